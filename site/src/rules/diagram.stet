@@ -1,0 +1,139 @@
+// What the analyst has drawn and typed. Nothing that's deduced is ever stored here.
+import json { Json }
+import ./amount { Amount }
+
+// These limits keep the page quick, since it solves the whole diagram after each change.
+pub const max_places = 150
+pub const max_flows = 300
+
+pub type Kind = source | junction | destination
+pub type PlaceId = Int where 1 <= it <= max_places
+pub type Coordinate = Int where -1_000_000 <= it <= 1_000_000
+
+pub data Spot { x: Coordinate = 0, y: Coordinate = 0 }
+pub data Place { kind: Kind, name: Text, spot: Spot = Spot {} }
+pub data Route { from: PlaceId, to: PlaceId }
+pub data Flow { typed: Amount? = none, is_hard_to_measure: Bool = false }
+
+pub table Refusal    | message: Str {
+  no_such_place      | "That place is no longer in the diagram."
+  to_itself          | "A flow has to join two different places."
+  into_source        | "Nothing flows into a source."
+  out_of_destination | "Nothing flows out of a destination."
+  already_joined     | "Those two are already joined."
+  too_many_places    | "A diagram can have up to 150 places."
+  too_many_flows     | "A diagram can have up to 300 flows."
+}
+
+pub type Diagram {
+  pub title: Text = "",
+  pub unit: Text = "",
+  pub readonly places: Map<PlaceId, Place>,
+  pub readonly flows: Map<Route, Flow>,
+}
+  // Every flow joins two different places, and never enters a source or leaves a destination.
+  claim every route, _ in @flows {
+    route.from != route.to
+      and @places.get(route.from) is some(from)
+      and from.kind != :destination
+      and @places.get(route.to) is some(to)
+      and to.kind != :source
+  }
+  claim @flows.size <= max_flows
+
+pub Diagram is Json
+
+pub fn Diagram.new() -> Diagram { Diagram { places: Map(), flows: Map() } }
+
+pub fn Route.touches(self, id: PlaceId) -> Bool { @from == id or @to == id }
+
+pub fn Diagram.place(self, id: PlaceId) -> read Place {
+  @places.get(id) else panic("no place has this id")
+}
+
+pub fn Diagram.label(self, route: Route) -> Text {
+  "{@place(route.from).name} → {@place(route.to).name}"
+}
+
+pub fn Diagram.add_place(edit self, take place: Place) -> PlaceId {
+  claim identical(@flows, old @flows)
+
+  for id in 1..=max_places {
+    if @places.has(id) { continue }
+    @places[id] = place
+    return id
+  }
+
+  fail Refusal.too_many_places
+}
+
+pub fn Diagram.rename(edit self, id: PlaceId, name: Str) {
+  claim identical(@flows, old @flows)
+
+  if edit @places.get(id) is some(place) { place.name = name }
+}
+
+pub fn Diagram.move(edit self, id: PlaceId, spot: Spot) {
+  claim identical(@flows, old @flows)
+
+  if edit @places.get(id) is some(place) { place.spot = spot }
+}
+
+pub fn Diagram.set_kind(edit self, id: PlaceId, kind: Kind) {
+  claim identical(@flows, old @flows)
+
+  if kind == :source and @flows.any((route, _) => route.to == id) { fail Refusal.into_source }
+  if kind == :destination and @flows.any((route, _) => route.from == id) {
+    fail Refusal.out_of_destination
+  }
+
+  if edit @places.get(id) is some(place) { place.kind = kind }
+}
+
+pub fn Diagram.remove_place(edit self, id: PlaceId) {
+  claim every route, flow in old @flows { route.touches(id) or @flows.get(route) == flow }
+
+  @flows.retain((route, _) => not route.touches(id))
+  @places.retain((other, _) => other != id)
+}
+
+pub fn Diagram.refusal_to_join(self, route: Route) -> Refusal? {
+  from = @places.get(route.from) else return some(:no_such_place)
+  to = @places.get(route.to) else return some(:no_such_place)
+  if route.from == route.to { return some(:to_itself) }
+  if from.kind == :destination { return some(:out_of_destination) }
+  if to.kind == :source { return some(:into_source) }
+  if @flows.has(route) { return some(:already_joined) }
+  if @flows.size >= max_flows { return some(:too_many_flows) }
+  none
+}
+
+pub fn Diagram.join(edit self, route: Route) {
+  claim every other, flow in old @flows { @flows.get(other) == flow }
+
+  if @refusal_to_join(route) is some(refusal) { fail refusal }
+  @flows[route] = Flow {}
+}
+
+pub fn Diagram.remove_flow(edit self, route: Route) {
+  claim every other, flow in old @flows { other == route or @flows.get(other) == flow }
+
+  @flows.retain((other, _) => other != route)
+}
+
+// This is the only function that writes an amount.
+pub fn Diagram.type_amount(edit self, route: Route, amount: Amount?) {
+  claim every other, flow in old @flows {
+    @flows.get(other) == if other == route { Flow { ..flow, typed: amount } } else { flow }
+  }
+
+  if edit @flows.get(route) is some(flow) { flow.typed = amount }
+}
+
+pub fn Diagram.set_hard_to_measure(edit self, route: Route, is_hard: Bool) {
+  claim every other, flow in old @flows {
+    @flows.get(other) is some(now) and now.typed == flow.typed
+  }
+
+  if edit @flows.get(route) is some(flow) { flow.is_hard_to_measure = is_hard }
+}
