@@ -1,0 +1,51 @@
+// The diagram as the solver sees it. Sources and destinations needn't balance, so they all become
+// one node, the outside. A flow is known by its position in the diagram.
+import ./diagram { Diagram, PlaceId, max_places }
+
+pub const outside = 0
+pub const node_count = max_places + 1
+
+// A junction's node is its id in the diagram.
+pub type Node = Int where 0 <= it < node_count
+pub type Units = Int where it >= 0
+
+pub data Link { from: Node, to: Node, typed: Units? = none }
+
+pub fn links_of(diagram: Diagram) -> List<Link> {
+  claim result.size == diagram.flows.size
+  claim every i, flow in diagram.flows.values() { result[i].typed == flow.typed?.units }
+  claim every i, route in diagram.flows.keys() {
+    result[i].from == node_of(diagram, route.from) and result[i].to == node_of(diagram, route.to)
+  }
+
+  diagram.flows.map((route, flow) => Link {
+    from: node_of(diagram, route.from),
+    to: node_of(diagram, route.to),
+    typed: flow.typed?.units,
+  })
+}
+
+fn node_of(diagram: Diagram, id: PlaceId) -> Node {
+  if diagram.place(id).kind == :junction { id } else { outside }
+}
+
+// ## What it means to balance
+// A filling gives every flow an amount. It keeps what was typed, and nothing in it runs backward.
+pub spec fn is_filling(links: [Link], amounts: [Int]) -> Bool {
+  amounts.size == links.size and every i, link in links {
+    amounts[i] >= 0 and (link.typed is none or link.typed == amounts[i])
+  }
+}
+
+// Whatever enters the junction leaves it.
+pub spec fn balances(links: [Link], amounts: [Int], junction: Node) -> Bool {
+  require amounts.size == links.size
+
+  range_list(0, links.size).sum(i => if links[i].to == junction { amounts[i] } else { 0 })
+    == range_list(0, links.size).sum(i => if links[i].from == junction { amounts[i] } else { 0 })
+}
+
+// Whether the balances of these junctions allow this filling.
+pub spec fn allows(links: [Link], junctions: [Node], amounts: [Int]) -> Bool {
+  is_filling(links, amounts) and every junction in junctions { balances(links, amounts, junction) }
+}
