@@ -29,6 +29,25 @@ fn node_of(diagram: Diagram, id: PlaceId) -> Node {
   if diagram.place(id).kind == :junction { id } else { outside }
 }
 
+// How much more enters a junction than leaves it, given an amount for each flow.
+pub fn surplus(links: [Link], amounts: [Int], junction: Node) -> Int {
+  require amounts.size == links.size
+  claim (result == 0) == balances(links, amounts, junction)
+
+  var entering = 0, leaving = 0
+  for flow, link in links {
+    invariant entering
+      == range_list(0, flow).sum(i => if links[i].to == junction { amounts[i] } else { 0 })
+    invariant leaving
+      == range_list(0, flow).sum(i => if links[i].from == junction { amounts[i] } else { 0 })
+
+    if link.to == junction { entering += amounts[flow] }
+    if link.from == junction { leaving += amounts[flow] }
+  }
+
+  entering - leaving
+}
+
 // ## What it means to balance
 // A filling gives every flow an amount. It keeps what was typed, and nothing in it runs backward.
 pub spec fn is_filling(links: [Link], amounts: [Int]) -> Bool {

@@ -1,0 +1,81 @@
+// A trial is one guess at all the blanks, which balances as many junctions as it can. It's never
+// shown. Where it gets stuck, it has found a group of junctions that's worth adding up.
+import ./group { Crossing, Group }
+import ./network { Link, Node, Units, is_filling, node_count, outside, surplus }
+import ./pipes { Pipes, Reach, Step }
+
+pub type Trial { blanks: Frozen<Pipes>, guesses: List<Units>, surpluses: List<Int> }
+
+pub fn Trial.new(links: [Link]) -> Trial {
+  typed: List<Int> = links.map(link => link.typed else 0)
+  var trial = Trial {
+    blanks: Frozen.of(Pipes(links, flow => links[flow].typed is none)),
+    guesses: List.filled(links.size, 0),
+    surpluses: List.filled_by(node_count, node => surplus(links, typed, node)),
+  }
+
+  for junction in 1..node_count { trial.even_out(junction) }
+  trial
+}
+
+pub fn Trial.amounts(self, links: [Link]) -> List<Int> {
+  claim is_filling(links, result)
+
+  List.filled_by(links.size, flow => links[flow].typed else @guesses[flow])
+}
+
+// The way in which too little flows at a junction that doesn't balance.
+pub fn Trial.short_way(self, junction: Node) -> Crossing? {
+  if @surpluses[junction] == 0 { return none }
+  some(if @surpluses[junction] > 0 { :leaves } else { :enters })
+}
+
+// Passes a junction's surplus or lack through the blanks, to the outside or to a junction that has
+// the opposite trouble.
+fn Trial.even_out(edit self, junction: Node) {
+  while @short_way(junction) is some(way) {
+    reach = @reach(junction, way)
+    partner = reach.nodes.first_where(node => node == outside or @short_way(node) == way.opposite())
+      else return
+    path = reach.path_to(partner) else panic("the partner was reached")
+
+    var units = @surpluses[junction].abs()
+    if partner != outside { units = min(units, @surpluses[partner].abs()) }
+    if @room(path, way) is some(room) { units = min(units, room) }
+    @send(path, way, units)
+
+    passed_on = if way == :leaves { units } else { -units }
+    @surpluses[junction] -= passed_on
+    @surpluses[partner] += passed_on
+  }
+}
+
+// A blank can always carry more, and can carry less until it's down to nothing.
+fn Trial.reach(self, start: Node, way: Crossing) -> Reach {
+  @blanks.explore(start, step => step.way == way or @guesses[step.flow] > 0)
+}
+
+// The most that can be sent along a path, or none if there's no limit.
+fn Trial.room(self, path: [Step], way: Crossing) -> Units? {
+  path.filter(step => step.way != way).map(step => @guesses[step.flow]).min()
+}
+
+fn Trial.send(edit self, path: [Step], way: Crossing, units: Units) {
+  for step in path {
+    @guesses[step.flow] += if step.way == way { units } else { -units }
+  }
+}
+
+// The junctions that share an unbalanced one's trouble. Those that compete for the same blanks are
+// put together, so that the group's totals show the whole gap.
+pub fn Trial.stuck_group(self, junction: Node, way: Crossing) -> Group {
+  claim result.has(junction)
+
+  var is_stuck = List.filled(node_count, false)
+  for other in 1..node_count {
+    if is_stuck[other] or @short_way(other) != way { continue }
+    for node in @reach(other, way).nodes { is_stuck[node] = true }
+  }
+
+  @blanks.explore(junction, step => is_stuck[step.to]).nodes
+}
