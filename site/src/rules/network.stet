@@ -68,3 +68,12 @@ pub spec fn balances(links: [Link], amounts: [Int], junction: Node) -> Bool {
 pub spec fn allows(links: [Link], junctions: [Node], amounts: [Int]) -> Bool {
   is_filling(links, amounts) and every junction in junctions { balances(links, amounts, junction) }
 }
+
+pub proof fn only_its_own_flows_count(links: [Link], junction: Node, first: [Int], second: [Int]) {
+  require first.size == links.size and second.size == links.size
+  require every i, link in links {
+    if link.from == junction or link.to == junction { first[i] == second[i] }
+  }
+
+  claim balances(links, first, junction) == balances(links, second, junction)
+}

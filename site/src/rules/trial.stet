@@ -51,8 +51,11 @@ fn Trial.even_out(edit self, junction: Node) {
 }
 
 // A blank can always carry more, and can carry less until it's down to nothing.
-fn Trial.reach(self, start: Node, way: Crossing) -> Reach {
-  @blanks.explore(start, step => step.way == way or @guesses[step.flow] > 0)
+fn Trial.reach(self, start: Node, way: Crossing, avoided: Size? = none) -> Reach {
+  @blanks.explore(
+    start,
+    step => avoided != step.flow and (step.way == way or @guesses[step.flow] > 0),
+  )
 }
 
 // The most that can be sent along a path, or none if there's no limit.
@@ -78,4 +81,16 @@ pub fn Trial.stuck_group(self, junction: Node, way: Crossing) -> Group {
   }
 
   @blanks.explore(junction, step => is_stuck[step.to]).nodes
+}
+
+// Sends all that it can from `start` to `end` without using one blank, and returns the smaller
+// group of junctions on either side of what stops it. It's none if nothing ever does.
+pub fn Trial.bottleneck(self, start: Node, end: Node, avoided: Size) -> Group? {
+  var pushed = copy self
+  while pushed.reach(start, :leaves, avoided).path_to(end) is some(path) {
+    pushed.send(path, :leaves, try pushed.room(path, :leaves))
+  }
+
+  sides = [pushed.reach(start, :leaves, avoided), pushed.reach(end, :enters, avoided)]
+  sides.filter_map(side => Group.of(side.nodes)).min_by(members => members.size)
 }

@@ -1,0 +1,62 @@
+// The least and the most that a blank can be, each with the group of junctions that shows it.
+import ./group { Group, ceiling, floor, limits_hold }
+import ./network { Link, allows }
+import ./trial { Trial }
+
+pub data Limit { units: Int, group: Group }
+
+// No flow is negative, which it takes no group to show.
+pub data Bounds { least: Limit = Limit { units: 0, group: [] }, most: Limit? = none }
+
+pub fn bounds_of(links: [Link], trial: Trial, blank: Size) -> Bounds {
+  require blank < links.size
+  claim result.are_shown(links, blank)
+
+  link = links[blank]
+  var bounds = Bounds {}
+
+  // A blank shrinks as others take over its load, and grows as they bring more round to its start.
+  if trial.bottleneck(link.from, link.to, blank) is some(members) {
+    units = floor(links, members, blank) else panic("no other blank crosses a bottleneck")
+    if units > 0 { bounds.least = Limit { units, group: members } }
+  }
+
+  if trial.bottleneck(link.to, link.from, blank) is some(members) {
+    units = ceiling(links, members, blank) else panic("no other blank crosses a bottleneck")
+    bounds.most = Limit { units, group: members }
+  }
+
+  bounds
+}
+
+pub fn Bounds.allow_only(self, units: Int) -> Bool {
+  @least.units == units and @most?.units == units
+}
+
+// Whether each limit is the one that its group gives.
+pub spec fn Bounds.are_shown(self, links: [Link], blank: Size) -> Bool {
+  require blank < links.size
+
+  (@least.units == 0 or floor(links, @least.group, blank) == @least.units)
+    and if @most is some(most) { ceiling(links, most.group, blank) == most.units }
+}
+
+// Whether a filling balances the junctions that these bounds rest on. It needn't balance the rest,
+// so the bounds still mean something when there's a contradiction elsewhere.
+pub spec fn Bounds.apply_to(self, links: [Link], amounts: [Int]) -> Bool {
+  allows(links, @least.group, amounts)
+    and if @most is some(most) { allows(links, most.group, amounts) }
+}
+
+pub spec fn Bounds.contain(self, units: Int) -> Bool {
+  @least.units <= units and if @most is some(most) { units <= most.units }
+}
+
+pub proof fn bounds_hold(links: [Link], bounds: Bounds, blank: Size, amounts: [Int]) {
+  require blank < links.size and links[blank].typed is none
+  require bounds.are_shown(links, blank) and bounds.apply_to(links, amounts)
+  claim bounds.contain(amounts[blank])
+
+  limits_hold(links, bounds.least.group, blank, amounts)
+  if bounds.most is some(most) { limits_hold(links, most.group, blank, amounts) }
+}

@@ -1,0 +1,75 @@
+// The rules of SPEC.md, each proved for every solution.
+import ./bounds { bounds_hold }
+import ./group { no_filling_if_short }
+import ./network {
+  Node, allows, balances, is_filling, node_count, only_its_own_flows_count, outside,
+}
+import ./solution { Solution }
+
+pub proof fn typed_amounts_are_never_altered(solved: Solution, flow: Size, units: Int) {
+  require flow < solved.links.size
+  claim (solved.figures[flow] == :typed(units)) == (solved.links[flow].typed == units)
+}
+
+// However the blanks are filled so as to balance, a deduced one gets the amount that was deduced.
+pub proof fn a_blank_is_filled_with_its_only_value(solved: Solution, flow: Size, amounts: [Int]) {
+  require flow < solved.links.size
+  claim if solved.figures[flow] is :deduced(units, found)
+      and found.apply_to(solved.links, amounts) {
+    amounts[flow] == units
+  }
+
+  if solved.figures[flow] is :deduced(_, found) and found.apply_to(solved.links, amounts) {
+    bounds_hold(solved.links, found, flow, amounts)
+  }
+}
+
+pub proof fn a_range_leaves_out_no_possible_value(solved: Solution, flow: Size, amounts: [Int]) {
+  require flow < solved.links.size
+  claim if solved.figures[flow] is :open(found) and found.apply_to(solved.links, amounts) {
+    found.contain(amounts[flow])
+  }
+
+  if solved.figures[flow] is :open(found) and found.apply_to(solved.links, amounts) {
+    bounds_hold(solved.links, found, flow, amounts)
+  }
+}
+
+// `shown` has the amounts that the page gives for the junction's flows, and anything for the rest.
+pub proof fn a_solved_junction_balances_or_is_named(
+  solved: Solution,
+  junction: Node,
+  shown: [Int],
+) {
+  require junction != outside and shown.size == solved.links.size
+  require every flow, link in solved.links {
+    if link.from == junction or link.to == junction { solved.figures[flow].units() == shown[flow] }
+  }
+
+  claim balances(solved.links, shown, junction)
+    or solved.contradictions.any(it => it.group.has(junction))
+
+  only_its_own_flows_count(solved.links, junction, shown, solved.example)
+}
+
+// Nobody is sent to look for a mistake in figures that could all be right.
+pub proof fn a_named_group_cannot_balance(solved: Solution, index: Size, amounts: [Int]) {
+  require index < solved.contradictions.size
+
+  spec found = solved.contradictions[index]
+  claim not allows(solved.links, found.group, amounts)
+
+  no_filling_if_short(solved.links, found.group, found.short, amounts)
+}
+
+// Nobody is told that figures agree when they can't all be right.
+pub proof fn no_contradiction_is_missed(solved: Solution) {
+  require solved.contradictions.is_empty()
+  claim is_filling(solved.links, solved.example)
+  claim every junction in 1..node_count { balances(solved.links, solved.example, junction) }
+}
+
+pub proof fn no_amount_is_negative(solved: Solution, flow: Size) {
+  require flow < solved.links.size
+  claim if solved.figures[flow].units() is some(units) { units >= 0 }
+}
