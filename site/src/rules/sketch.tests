@@ -3,3 +3,31 @@ import ./network { Link, Node, Units }
 
 pub fn typed(from: Node, to: Node, units: Units) -> Link { Link { from, to, typed: units } }
 pub fn blank(from: Node, to: Node) -> Link { Link { from, to } }
+
+// ## Generated sites
+
+pub type SiteNode = Int where 0 <= it <= 9
+pub type Load = Int where 0 <= it <= 1000
+
+// Some amount that goes round a ring of nodes. Any sum of these balances everywhere.
+pub data Round { through: List<SiteNode>, load: Load }
+
+// A site whose true amounts are known, though only some of them are typed.
+pub data Site { links: List<Link>, truth: List<Units> }
+
+pub fn site_of(rounds: [Round], typed_bits: u64) -> Site {
+  var loads = Map<(Node, Node), Units>()
+  for round in rounds {
+    for i, from in round.through {
+      to = round.through[(i + 1) % round.through.size]
+      if from != to { loads.get_or_insert((from, to), 0) += round.load }
+    }
+  }
+
+  var links = loads.map(((from, to), units) => typed(from, to, units))
+  for flow in 0..links.size {
+    if (typed_bits >> (flow % 64)) & 1 == 0 { links[flow].typed = none }
+  }
+
+  Site { links, truth: loads.values() }
+}
