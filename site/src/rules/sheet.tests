@@ -1,0 +1,37 @@
+fn kinds(text: Str) -> List<Text> {
+  read_sheet(text).places.map((_, place) => "{place.name} {place.kind.name}")
+}
+
+fn amounts(text: Str) -> List<Text> {
+  read_sheet(text).flows.map((_, flow) => flow.typed.map(it => units_text(it.units)) else "")
+}
+
+test "a place's kind follows from its flows, however its name is capitalized" {
+  expect kinds("Well, Tank, 5\ntank , Drain")
+    == ["Well source", "Tank junction", "Drain destination"]
+}
+
+test "rows can be typed, or pasted from a spreadsheet" {
+  expect amounts("Well, Tank, 1200.5\n\nTank, Drain") == ["1,200.5", ""]
+  expect amounts("From\tTo\tAmount\r\nWell\tTank\t1,200\r\nTank\tDrain\t\r\n") == ["1,200", ""]
+  expect amounts("Well, north\tTank\t1,200,000") == ["1,200,000"]
+  expect amounts("").is_empty()
+}
+
+test "a row that can't be read exactly is refused by its number" {
+  bad_row =
+    each("Tank, Drain, 1,200", "Tank, Drain, lots", "Tank", "Tank, Tank", "Well, Tank, 6", `"Tank`)
+  expect read_sheet("Well, Tank, 5\n{bad_row}") fails BadRow { number: 2, .. }
+}
+
+test "a written sheet keeps typed and deduced amounts apart, and reads back" {
+  original = read_sheet("Well,Tank,1200\nTank,Hall\nHall,Drain\nHall,Air")
+  written = write_sheet(Study(original))
+  expect csv.rows(written, ',')[1..].map(row => row.join("|")) == [
+    "Well|Tank|1200||||Typed",
+    "Tank|Hall||1200|||Deduced",
+    "Hall|Drain|||0|1200|Unknown",
+    "Hall|Air|||0|1200|Unknown",
+  ]
+  expect read_sheet("\u{feff}{written}") == original
+}

@@ -1,0 +1,81 @@
+// A diagram together with all that follows from it, in the terms that the page shows.
+import ./diagram { Diagram, PlaceId, Route }
+import ./network { links_of }
+import ./plan { Measurement, plan_measurements }
+import ./solution { Figure, Solution, solve }
+
+pub table Status | label: Str {
+  typed          | "Typed"
+  deduced        | "Deduced"
+  unknown        | "Unknown"
+  on_hold        | "On hold"
+  disputed       | "Disputed"
+}
+
+// What's known of one flow. `step` is its number in the list of suggested measurements.
+pub data Finding { key route: Route, label: Text, figure: Figure, status: Status, step: Int? }
+
+// The findings are in the order of the diagram's flows, as the solution's figures are.
+pub data Study {
+  diagram: Diagram,
+  solution: Solution,
+  plan: List<Measurement>,
+  findings: List<Finding>,
+}
+
+pub fn Study.new(diagram: Diagram) -> Study {
+  claim result.findings.size == diagram.flows.size
+  claim every i, route in diagram.flows.keys() { result.findings[i].route == route }
+  claim every i, finding in result.findings { finding.figure == result.solution.figures[i] }
+  claim every i, flow in diagram.flows.values() {
+    if flow.typed is some(amount) { result.findings[i].figure == :typed(amount.units) }
+  }
+
+  solved = solve(links_of(diagram))
+  steps = plan_measurements(solved, diagram.flows.map((_, flow) => flow.is_hard_to_measure))
+  var findings = List<Finding>()
+  for flow, route in diagram.flows.keys() {
+    findings.push(Finding {
+      route,
+      label: diagram.label(route),
+      figure: solved.figures[flow],
+      status: status_of(solved, flow),
+      step: steps.find_where(step => step.flow == flow).map(index => index + 1),
+    })
+  }
+
+  Study { diagram, solution: solved, plan: steps, findings }
+}
+
+fn status_of(solved: Solution, flow: Size) -> Status {
+  match solved.figures[flow] {
+    :typed(_) if solved.contradictions.any(it => it.disputes(solved.links[flow])) => :disputed
+    :typed(_) => :typed
+    :deduced(_, _) => :deduced
+    :open(_) => :unknown
+    :on_hold => :on_hold
+  }
+}
+
+pub fn Study.count(self, status: Status) -> Int { @findings.count(it => it.status == status) }
+
+pub fn Study.is_contradicted(self, id: PlaceId) -> Bool {
+  @solution.contradictions.any(it => it.group.has(id))
+}
+
+// How much passes through a place, if all its flows on one side are known and nothing disagrees.
+pub fn Study.throughput(self, id: PlaceId) -> Int? {
+  if @is_contradicted(id) { return none }
+  if @total(route => route.to == id) is some(entering) { return entering }
+  @total(route => route.from == id)
+}
+
+// It's none if there are no such flows, or if one of them has no amount.
+fn Study.total(self, includes: fn(Route) -> Bool) -> Int? {
+  var sum: Int? = none
+  for finding in @findings {
+    if includes(finding.route) { sum = (sum else 0) + try finding.figure.units() }
+  }
+
+  sum
+}
