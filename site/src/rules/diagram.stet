@@ -6,9 +6,11 @@ import ./amount { Amount }
 pub const max_places = 150
 pub const max_flows = 300
 
+const farthest = 1_000_000
+
 pub type Kind = source | junction | destination
 pub type PlaceId = Int where 1 <= it <= max_places
-pub type Coordinate = Int where -1_000_000 <= it <= 1_000_000
+pub type Coordinate = Int where -farthest <= it <= farthest
 
 pub data Spot { x: Coordinate = 0, y: Coordinate = 0 }
 pub data Place { kind: Kind, name: Text, spot: Spot = Spot {} }
@@ -44,6 +46,13 @@ pub type Diagram {
 pub Diagram is Json
 
 pub fn Diagram.new() -> Diagram { Diagram { places: Map(), flows: Map() } }
+
+pub fn Spot.near(x: F64, y: F64) -> Spot {
+  Spot {
+    x: x.round().to_int_clamped(-farthest, farthest),
+    y: y.round().to_int_clamped(-farthest, farthest),
+  }
+}
 
 pub fn Route.touches(self, id: PlaceId) -> Bool { @from == id or @to == id }
 

@@ -1,0 +1,27 @@
+// Arranges the places of a drawing in columns.
+import ../rules/diagram { Diagram, Spot }
+import ./layers { Layers }
+import ./stacking { Pull, stack }
+
+const column_pitch = 236.0
+const place_room = 136.0
+const passage_room = 56.0
+
+pub fn tidy_up(edit diagram: Diagram) {
+  claim identical(diagram.flows, old diagram.flows)
+
+  layers = Layers(diagram)
+  heights = layers.cells.map(cell => if cell.place is none { passage_room } else { place_room })
+  pulls = layers.hops.map(hop => Pull {
+    from: hop.from,
+    to: hop.to,
+    weight: 1.0,
+    drop: (heights[hop.from] - heights[hop.to]) / 2.0,
+  })
+
+  tops = stack(layers, heights, pulls)
+  for id, cell in layers.cell_of {
+    x = F64(layers.cells[cell].column) * column_pitch
+    diagram.move(id, Spot.near(x, tops[cell] + heights[cell] / 2.0))
+  }
+}
