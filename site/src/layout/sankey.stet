@@ -1,0 +1,53 @@
+// Lays out the chart, in which each ribbon is as thick as its amount.
+import ../rules/diagram { PlaceId, Route }
+import ../rules/study { Study }
+import ./layers { Layers }
+import ./shapes { Area, Curve, Point, claim_room, path_along }
+import ./stacking { Pull, stack }
+
+part sankey_frame, sankey_ribbons
+
+pub const bar_width = 12.0
+
+pub data Bar { key id: PlaceId, corner: Point, height: F64 }
+
+// `outline` is the ribbon's shape, and `spine` is the line along its middle.
+pub data Ribbon { thickness: F64, outline: Text, spine: Text, label_at: Point }
+
+// The ribbons are in the order of the diagram's flows. The top left corner is at 0, 0.
+pub data Sankey { bars: List<Bar>, ribbons: List<Ribbon>, width: F64, height: F64 }
+
+pub fn Sankey.new(study: Study, label_widths: [F64]) -> Sankey {
+  frame = Frame(study)
+  bars = frame.layers.cell_of.map((id, cell) => Bar {
+    id,
+    corner: frame.corner(cell),
+    height: frame.heights[cell],
+  })
+
+  courses = frame.courses()
+
+  // A junction's name is written above its bar.
+  var taken = bars.map(bar => Area {
+    middle: bar.corner.moved(bar_width / 2.0, -20.0),
+    width: 110.0,
+    height: 36.0,
+  })
+
+  var ribbons = List<Ribbon>()
+  for flow, course in courses {
+    ribbons.push(Ribbon {
+      thickness: frame.thickness(flow),
+      outline: course.outline,
+      spine: course.spine,
+      label_at: claim_room(edit taken, course.label_points, label_widths[flow], 18.0),
+    })
+  }
+
+  Sankey {
+    bars,
+    ribbons,
+    width: frame.width(),
+    height: frame.floor() + frame.lanes_width(_ => true),
+  }
+}
