@@ -29,6 +29,14 @@ test "the ribbons that leave a bar cover it, with no gap or overlap" {
   expect is_near(second.1, bar.corner.y + bar.height)
 }
 
+test "a returning ribbon reaches the bars at both its ends" {
+  chart = chart_of(read_sheet("A,B,20\nB,C\nC,B,10\nC,D"))
+  expect chart.ribbons[2].spine.starts_with(
+    "M {chart.bars[2].corner.moved(bar_width, 250.0).pair()}"
+  )
+  expect chart.ribbons[2].spine.ends_with(chart.bars[1].corner.moved(0.0, 250.0).pair())
+}
+
 type FewPlaces = Int where 1 <= it <= 8
 
 test "any diagram fits its chart, in proportion and with no bar on another" (

@@ -63,14 +63,16 @@ fn Loop.course(self, thickness: F64) -> Course {
   }
 }
 
-// The four corners of a line that keeps this far outside the inner edge.
+// The ends and the four corners of a line that keeps this far outside the inner edge.
 fn Loop.turns(self, out: F64) -> List<Curve> {
   radius = inner_radius + out
   [
+    Curve.level(@start.moved(0.0, -out), Point(@right - inner_radius, @start.y - out)),
     right_turn(Point(@right + out, @start.y - out), radius, 0.0),
     right_turn(Point(@right + out, @bottom + out), 0.0, radius),
     right_turn(Point(@left - out, @bottom + out), -radius, 0.0),
     right_turn(Point(@left - out, @end.y - out), 0.0, -radius),
+    Curve.level(Point(@left + inner_radius, @end.y - out), @end.moved(0.0, -out)),
   ]
 }
 

@@ -1,0 +1,168 @@
+// The chart of ribbons. Its look is in attributes, so that a saved copy needs no style sheet.
+import ../layout/sankey { Bar, Ribbon, Sankey, bar_width }
+import ../rules/amount { units_text }
+import ../rules/diagram { Diagram, Kind, PlaceId }
+import ../rules/study { Finding, Study }
+import ../wording { figure_text }
+
+const colors: List<Literal> = [
+  "#2f8fd0", "#27a7b8", "#5f7fe0", "#e0a030", "#45ad7c", "#9a78dc", "#c9803f", "#8aa63c",
+]
+
+const slate: Literal = "#64748b"
+const alarm: Literal = "#e0443e"
+const heading_height = 52.0
+const legend_height = 76.0
+const letter_width = 8.0
+
+fn color_of(id: PlaceId) -> Literal { colors[(id - 1) % colors.size] }
+
+table anchor_for(kind: Kind) -> Literal {
+  :source      => "end"
+  :junction    => "middle"
+  :destination => "start"
+}
+
+fn margin_for(diagram: Diagram, kind: Kind) -> F64 {
+  names = diagram.places.values()
+    .filter(place => place.kind == kind)
+    .map(place => place.name.char_count())
+  36.0 + letter_width * F64(max(names.max() else 0, 10))
+}
+
+pub view Chart(study: Study) {
+  live label_widths = study.findings.map(it => letter_width * F64(figure_text(it.figure).size + 1))
+  live chart = Sankey(study, @label_widths)
+  live left = margin_for(study.diagram, :source)
+  live width = max(@left + @chart.width + margin_for(study.diagram, :destination), 640.0)
+  live height = heading_height + @chart.height + legend_height
+
+  <svg
+    id="chart"
+    viewBox="0 0 {@width} {@height}"
+    role="img"
+    aria-label="Chart of the flows, which the table also lists"
+    font-family="system-ui, sans-serif"
+    font-size="13"
+    fill="currentColor"
+  >
+    <defs>
+      <pattern
+        id="hatching"
+        width="7"
+        height="7"
+        patternUnits="userSpaceOnUse"
+        patternTransform="rotate(45)"
+      >
+        <rect class="paper" width="2.5" height="7" fill="white" fill-opacity="0.7"/>
+      </pattern>
+    </defs>
+    <rect class="paper" width={@width} height={@height} fill="white"/>
+    <text x="24" y="36" font-size="20" font-weight="700">
+      {study.diagram.title}
+      <tspan dx="10" font-size="14" font-weight="400" fill-opacity="0.7">
+        {study.diagram.unit}
+      </tspan>
+    </text>
+    <g transform="translate({@left} {heading_height})">
+      for flow, finding in study.findings {
+        <RibbonShape finding={finding} ribbon={@chart.ribbons[flow]}/>
+      }
+      <g
+        class="lettering"
+        stroke="white"
+        stroke-width="3"
+        stroke-linejoin="round"
+        paint-order="stroke"
+      >
+        for bar in @chart.bars { <PlaceBar study={study} bar={bar}/> }
+        for flow, finding in study.findings {
+          <RibbonLabel finding={finding} ribbon={@chart.ribbons[flow]}/>
+        }
+      </g>
+    </g>
+    <g transform="translate(24 {@height - 32.0})">
+      <Legend has_disputes={study.count(:disputed) > 0}/>
+    </g>
+  </svg>
+}
+
+view RibbonShape(finding: Finding, ribbon: Ribbon) {
+  live color = if finding.status == :disputed { alarm } else { color_of(finding.route.from) }
+
+  <g class="ribbon {finding.status.name}">
+    <title>"{finding.label}: {figure_text(finding.figure)}"</title>
+    if finding.figure.units() is none {
+      <path d={ribbon.spine} fill="none" stroke={slate} stroke-width="1.5" stroke-dasharray="5 4"/>
+    } else {
+      <path class="outline" d={ribbon.outline} fill={@color} fill-opacity="0.5"/>
+      if finding.status == :deduced {
+        <path class="hatched" d={ribbon.outline} fill="url(#hatching)"/>
+      }
+      // A ribbon that's too thin to see still has to be followed.
+      if ribbon.thickness < 0.6 {
+        <path d={ribbon.spine} fill="none" stroke={@color} stroke-width="0.6"/>
+      }
+    }
+  </g>
+}
+
+view RibbonLabel(finding: Finding, ribbon: Ribbon) {
+  <text
+    class="ribbon-label"
+    x={ribbon.label_at.x}
+    y={ribbon.label_at.y + 4.5}
+    text-anchor="middle"
+    font-style={if finding.status == :deduced { "italic" } else { "normal" }}
+  >
+    {figure_text(finding.figure)}
+  </text>
+}
+
+view PlaceBar(study: Study, bar: Bar) {
+  live place = study.diagram.place(bar.id)
+  live is_contradicted = study.is_contradicted(bar.id)
+  live color = if @is_contradicted {
+    alarm
+  } else if @place.kind == :destination {
+    slate
+  } else {
+    color_of(bar.id)
+  }
+
+  live total = if @is_contradicted {
+    "doesn't balance"
+  } else {
+    study.throughput(bar.id).map(units_text) else "?"
+  }
+
+  (x, y) = match @place.kind {
+    :source => (-8.0, bar.height / 2.0 - 3.0)
+    :junction => (bar_width / 2.0, -21.0)
+    :destination => (bar_width + 8.0, bar.height / 2.0 - 3.0)
+  }
+
+  <g
+    class="bar"
+    transform="translate({bar.corner.x} {bar.corner.y})"
+    text-anchor={anchor_for(@place.kind)}
+  >
+    <rect width={bar_width} height={bar.height} fill={@color} stroke="none"/>
+    <text x={x} y={y} font-weight="650">{@place.name}</text>
+    <text x={x} y={y + 15.0} fill-opacity="0.75">{@total}</text>
+  </g>
+}
+
+view Legend(has_disputes: Bool) {
+  <rect width="30" height="14" fill={slate} fill-opacity="0.5"/>
+  <text x="38" y="12">"Typed"</text>
+  <rect x="104" width="30" height="14" fill={slate} fill-opacity="0.5"/>
+  <rect x="104" width="30" height="14" fill="url(#hatching)"/>
+  <text x="142" y="12" font-style="italic">"= Deduced"</text>
+  <path d="M 242,7 h 30" stroke={slate} stroke-width="1.5" stroke-dasharray="5 4"/>
+  <text x="280" y="12">"Unknown, not to scale"</text>
+  if has_disputes {
+    <rect x="452" width="30" height="14" fill={alarm} fill-opacity="0.5"/>
+    <text x="490" y="12">"Disputed"</text>
+  }
+}
