@@ -1,3 +1,30 @@
 @import "stet/look";
 
 @palette { color: #14739c }
+
+:root {
+  --typed: light-dark(#14739c, #5cb8e2);
+  --deduced: light-dark(#6d3fd0, #b79cff);
+  --unknown: light-dark(#667384, #98a4b3);
+  --disputed: light-dark(#c92f2a, #ff8078);
+  --suggested: #f7bc45;
+  --desk: light-dark(#f4f7f9, #11171c);
+}
+
+/* A flow's status gives it the same color wherever it appears. */
+.typed { --tone: var(--typed) }
+.deduced { --tone: var(--deduced) }
+.unknown, .on_hold { --tone: var(--unknown) }
+.disputed { --tone: var(--disputed) }
+
+.swatch { display: inline-flex; align-items: center; gap: 0.4em }
+.swatch::before { content: ""; width: 0.7em; height: 0.7em; border: 1.5px solid var(--tone); border-radius: 50%; background: var(--tone) }
+.swatch:is(.unknown, .on_hold)::before { background: none }
+
+.app { display: grid; grid-template: auto minmax(0, 1fr) / minmax(0, 1fr); height: 100dvh }
+.stage { display: grid; grid-template: auto minmax(0, 1fr) / minmax(0, 1fr); height: 100% }
+.stage > [role=tablist] { padding-inline: 1rem }
+.stage > [role=tabpanel] { margin: 0; padding: 0; overflow: auto }
+
+.sheet { display: flex; flex-direction: column; height: 100%; padding: 1rem }
+.sheet .flows { min-height: 0; max-height: 100% }

@@ -7,7 +7,7 @@ fn chart_of(diagram: Diagram) -> Sankey {
 }
 
 // An outline begins at the top of a ribbon's mouth, and ends at the bottom of it.
-pub fn mouth_of(outline: Str) -> (F64, F64) {
+fn mouth_of(outline: Str) -> (F64, F64) {
   heights = outline.words().list().filter_map(word => word.cut(',').1?.to_float())
   (heights[0], heights[heights.size - 1])
 }

@@ -1,9 +1,43 @@
-// The diagram that's open, which is saved in the browser.
+// The diagram that's open, which is saved in the browser. Each change is one step for Undo.
 import storage
+import extra/undo { History }
 import ../examples { Example }
+import ../rules/diagram { Diagram }
 import ../rules/study { Study }
 
-live saved = storage.slot("diagram", Example.brewery.diagram(), area: :unsent)
+var history = History<Diagram>.new(max_steps: 200)
+
+// Undo mustn't erase what another tab has done.
+live saved = storage.slot(
+  "diagram",
+  Example.brewery.diagram(),
+  area: :unsent,
+  on.outside_change: @history.clear(),
+)
 
 pub live diagram = @saved.value
 pub live study = Study(@diagram)
+pub live can_undo = @history.can_undo()
+pub live can_redo = @history.can_redo()
+
+// A change that fails leaves no trace.
+pub fn change<R: Owned, E>(make_change: fn(edit Diagram) -> R fails E) -> R fails E {
+  var next = copy @diagram
+  outcome = make_change(edit next)
+  if next != @diagram {
+    @history.record(@diagram)
+    @saved.set(next)
+  }
+
+  outcome
+}
+
+pub fn undo() {
+  var next = copy @diagram
+  if @history.undo(edit next) { @saved.set(next) }
+}
+
+pub fn redo() {
+  var next = copy @diagram
+  if @history.redo(edit next) { @saved.set(next) }
+}

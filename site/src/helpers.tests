@@ -1,0 +1,26 @@
+// Steps that the page tests share.
+import json
+import test_tabs { BrowserTab, open_tab }
+import ./layout/tidy { tidy_up }
+import ./rules/sheet { read_sheet }
+
+// Opens the page on a saved diagram, which is written as rows of from, to and amount.
+pub fn open_rows(rows: Str) -> BrowserTab {
+  var diagram = read_sheet(rows) catch _ { panic("the test's rows are valid") }
+  tidy_up(edit diagram)
+  tab = open_tab("/")
+  tab.store(:unsent, "diagram", json.encode(diagram))
+  tab.reload()
+  tab
+}
+
+pub fn enter(tab: BrowserTab, field: Str, text: Str) {
+  tab.type(field, text)
+  tab.press("enter")
+}
+
+// What a flow's field shows, whether it was typed or not.
+pub fn amount(tab: BrowserTab, flow: Str) -> Text {
+  field = "Amount of {flow}"
+  tab.value(field) + (tab.attribute(field, "placeholder") else "")
+}

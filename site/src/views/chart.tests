@@ -1,0 +1,35 @@
+import test_tabs { BrowserTab, css, open_tab }
+import ../helpers { open_rows }
+
+with test_tabs
+
+test "the chart gives each place's total and each flow's amount" {
+  tab = open_tab("/")
+  tab.click("Chart")
+  expect tab.texts(css(".bar text")).join("|")
+    == "Town mains|820|Storage tank|1,290|Borehole|380|Brewhouse|540|Bottle washer|410|Cooling tower|340|Beer|360|Treatment|?|Evaporation|?|Sewer|?|Irrigation|?"
+  expect tab.texts(css(".ribbon-label")).join("|")
+    == "820|380|540|410|= 340|360|= 180|= 410|?|?|?|?|90"
+}
+
+// An outline begins at the top of a ribbon's mouth, and ends at the bottom of it.
+fn thickness(tab: BrowserTab, ribbon: Int) -> F64 {
+  outline = tab.attribute(css(".ribbon:nth-child({ribbon}) .outline"), "d") else ""
+  heights = outline.words().list().filter_map(word => word.cut(',').1?.to_float())
+  (heights[heights.size - 1] - heights[0]).round()
+}
+
+test "ribbons are in proportion, and only the deduced ones are hatched" {
+  tab = open_rows("Well,Tank,30\nTank,Hall,10\nTank,Yard\nYard,Drain\nYard,Air")
+  tab.click("Chart")
+  expect [1, 2, 3].map(ribbon => thickness(tab, ribbon)) == [300.0, 100.0, 200.0]
+  expect tab.count(css(".outline")) == 3
+  expect tab.count(css(".hatched")) == 1 and tab.count(css(".ribbon:nth-child(3) .hatched")) == 1
+}
+
+test "the chart says where the figures disagree" {
+  tab = open_rows("Well,Tank,30\nTank,Hall,10")
+  tab.click("Chart")
+  expect tab.texts(css(".bar text")) == ["Well", "30", "Tank", "doesn't balance", "Hall", "10"]
+  expect tab.count(css(".ribbon.disputed")) == 2
+}

@@ -1,0 +1,54 @@
+// Every flow in one table, which is the quickest place to type many amounts.
+import fields
+import extra/data_table
+import ../rules/study { Study }
+import ../wording { range_text }
+import ./amount_field { AmountField }
+
+data Row { id: Text, flow: Size, from: Text, to: Text, amount: Int?, status: Text, range: Text }
+Row is fields.Fields
+
+fn rows_of(study: Study) -> List<Row> {
+  List.filled_by(study.findings.size, flow => {
+    finding = study.findings[flow]
+    Row {
+      id: "{finding.route.from}-{finding.route.to}",
+      flow,
+      from: study.diagram.place(finding.route.from).name,
+      to: study.diagram.place(finding.route.to).name,
+      amount: finding.figure.units(),
+      status: finding.status.label,
+      range: if finding.figure is :open(bounds) { range_text(bounds) } else { "" },
+    }
+  })
+}
+
+pub view FlowTable(study: Study) {
+  live columns = [
+    data_table.column("from", "From"),
+    data_table.column("to", "To"),
+    data_table.column("amount", "Amount", searchable: false),
+    data_table.column("status", "Status"),
+    data_table.column("range", "Could be", sortable: false),
+  ]
+  live table = data_table.table(rows_of(study), row => row.id, @columns, is_paged: false)
+
+  <div class="stack sheet">
+    <div class="row"><data_table.Search table={@table}/></div>
+    <data_table.Table
+      table={@table}
+      label="Flows"
+      class="flows"
+      empty="There are no flows yet. Join two places in the drawing."
+    >
+      view cell(row, field) {
+        finding = study.findings.get(row.flow) else return
+        match field {
+          "amount" => <AmountField finding={finding}/>
+          "status" => <span class="swatch {finding.status.name}">{row.status}</span>
+          else => "{@table.cell_text(row, field)}"
+        }
+      }
+    </data_table.Table>
+  </div>
+}
