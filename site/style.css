@@ -28,3 +28,29 @@
 
 .sheet { display: flex; flex-direction: column; height: 100%; padding: 1rem }
 .sheet .flows { min-height: 0; max-height: 100% }
+
+/* The number of a suggested measurement. */
+.step {
+  display: grid;
+  place-items: center;
+  min-width: 1.55em;
+  height: 1.55em;
+  border-radius: 1em;
+  background: var(--suggested);
+  color: #3b2a00;
+  font-size: 0.85em;
+  font-weight: 700;
+  line-height: 1;
+}
+
+.findings { height: 100%; overflow: auto; outline: none; font-size: 0.875rem; overflow-wrap: anywhere }
+.findings section { display: grid; gap: 0.65rem; padding: 1rem 1.1rem; border-bottom: 1px solid var(--border) }
+.findings :is(h2, h3, p, ul, ol) { margin: 0 }
+.findings h3 { display: flex; align-items: center; gap: 0.5rem; font-size: 0.98rem }
+.findings h3 svg { flex: none }
+.findings small { color: var(--muted-foreground); font-size: 0.8rem }
+
+@media (width < 800px) {
+  .app { display: block; height: auto }
+  .stage { height: 68dvh; border-bottom: 1px solid var(--border) }
+}

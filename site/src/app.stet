@@ -1,20 +1,46 @@
 import icons { Icon }
+import extra/panes { Pane, Panes }
 import widgets/tabs
 import widgets/toasts
 import widgets/tooltips
 import ./state/work
 import ./views/chart { Chart }
+import ./views/findings { Findings }
 import ./views/flow_table { FlowTable }
 import ./views/top_bar { TopBar }
 
 type Tab = chart | table
 
+const pane_layout = [
+  Pane { label: "Diagram", least: 460 },
+  Pane { label: "Findings", size: 330, least: 280, collapses: true },
+]
+
 var tab = Tab.chart
+var is_narrow = has_narrow_window()
+
+fn has_narrow_window() -> Bool { Window.size().0 < 800 }
+
+task follow_window {
+  loop {
+    await Window.wait_for(["resize"])
+    @is_narrow = has_narrow_window()
+  }
+}
 
 view Page() {
   <div class="app">
     <TopBar/>
-    <Stage/>
+    if @is_narrow {
+      <Stage/>
+      <Findings study={work.study}/>
+    } else {
+      <Panes panes={pane_layout}>
+        view pane(index) {
+          if index == 0 { <Stage/> } else { <Findings study={work.study}/> }
+        }
+      </Panes>
+    }
     <toasts.ToastList/>
     <tooltips.Tooltips/>
   </div>

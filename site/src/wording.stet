@@ -1,7 +1,12 @@
 // How the page words what it has found.
 import ./rules/amount { units_text }
 import ./rules/bounds { Bounds }
+import ./rules/contradiction { Contradiction }
+import ./rules/diagram { Diagram }
+import ./rules/group { Crossing, typed_total }
+import ./rules/network { Node }
 import ./rules/solution { Figure }
+import ./rules/study { Study }
 
 // A deduced amount is always marked with an equals sign, so that it can't pass for a typed one.
 pub fn figure_text(figure: Figure) -> Text {
@@ -18,4 +23,48 @@ pub fn range_text(bounds: Bounds) -> Text {
     some(most) => "{least} to {units_text(most.units)}"
     none => "{least} or more"
   }
+}
+
+pub fn with_unit(diagram: Diagram, units: Int) -> Text {
+  "{units_text(units)} {diagram.unit}".trim()
+}
+
+// Writes "A", "A and B" or "A, B and C".
+pub fn listed(items: [Text]) -> Text {
+  last = items.last() else return ""
+  if items.size == 1 { last } else { "{items[..items.size - 1].join(", ")} and {last}" }
+}
+
+pub fn group_names(diagram: Diagram, group: [Node]) -> Text {
+  listed(group.sorted().map(id => copy diagram.place(id).name))
+}
+
+pub fn contradiction_title(diagram: Diagram, found: Contradiction) -> Text {
+  verb = if found.group.size == 1 { "doesn't balance" } else { "don't balance together" }
+  "{group_names(diagram, found.group)} {verb}"
+}
+
+pub fn contradiction_text(study: Study, found: Contradiction) -> Text {
+  (entering, leaving) = (side_of(study, found.group, :enters), side_of(study, found.group, :leaves))
+  gap = Side {
+    units: (entering.units - leaving.units).abs(),
+    has_blank: entering.has_blank or leaving.has_blank,
+  }
+
+  fate = if found.short == :leaves { "goes missing" } else { "comes from nowhere" }
+  "The figures have {entering.words()} going in and {leaving.words()} coming out, so {gap.words()} {fate}."
+}
+
+// A typed total, which a blank beside it could only add to.
+data Side { units: Int, has_blank: Bool }
+
+fn side_of(study: Study, group: [Node], way: Crossing) -> Side {
+  Side {
+    units: typed_total(study.solution.links, group, way),
+    has_blank: study.flows_across(group, way).any(it => it.figure is not :typed(_)),
+  }
+}
+
+fn Side.words(self) -> Text {
+  if @has_blank { "at least {units_text(@units)}" } else { units_text(@units) }
 }

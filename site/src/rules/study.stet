@@ -1,6 +1,7 @@
 // A diagram together with all that follows from it, in the terms that the page shows.
 import ./diagram { Diagram, PlaceId, Route }
-import ./network { links_of }
+import ./group { Crossing, crossing }
+import ./network { Link, Node, links_of }
 import ./plan { Measurement, plan_measurements }
 import ./solution { Figure, Solution, solve }
 
@@ -61,6 +62,25 @@ pub fn Study.count(self, status: Status) -> Int { @findings.count(it => it.statu
 
 pub fn Study.is_contradicted(self, id: PlaceId) -> Bool {
   @solution.contradictions.any(it => it.group.has(id))
+}
+
+// The flows that enter or leave a group of places.
+pub fn Study.flows_across(self, places: [Node], way: Crossing) -> List<Finding> {
+  @findings.filter(it => crossing(places, Link { from: it.route.from, to: it.route.to }) == way)
+}
+
+// A junction with flows on one side only, which forces them all to zero. It's usually half drawn.
+pub data DeadEnd { key id: PlaceId, missing: Crossing }
+
+pub fn Study.dead_ends(self) -> List<DeadEnd> {
+  var found = List<DeadEnd>()
+  for id, place in @diagram.places {
+    if place.kind != :junction { continue }
+    [missing] = Crossing.all.filter(way => @flows_across([id], way).is_empty()) else continue
+    found.push(DeadEnd { id, missing })
+  }
+
+  found
 }
 
 // How much passes through a place, if all its flows on one side are known and nothing disagrees.
