@@ -17,6 +17,11 @@
 .unknown, .on_hold { --tone: var(--unknown) }
 .disputed { --tone: var(--disputed) }
 
+/* Each kind of place has its own shape and color. */
+.source { --corners: 1.8em 0.4em 0.4em 1.8em; --edge: light-dark(#3d9a72, #4fb589); --face: light-dark(#e6f6ee, #16352a) }
+.junction { --corners: 0.4em; --edge: light-dark(#4a5a6b, #8e9dad); --face: var(--card) }
+.destination { --corners: 0.4em 1.8em 1.8em 0.4em; --edge: light-dark(#a58a5c, #b39868); --face: light-dark(#f7f0e2, #332b1c) }
+
 .swatch { display: inline-flex; align-items: center; gap: 0.4em }
 .swatch::before { content: ""; width: 0.7em; height: 0.7em; border: 1.5px solid var(--tone); border-radius: 50%; background: var(--tone) }
 .swatch:is(.unknown, .on_hold)::before { background: none }

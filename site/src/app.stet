@@ -4,19 +4,20 @@ import widgets/tabs
 import widgets/toasts
 import widgets/tooltips
 import ./state/work
+import ./views/board { Board }
 import ./views/chart { Chart }
 import ./views/findings { Findings }
 import ./views/flow_table { FlowTable }
 import ./views/top_bar { TopBar }
 
-type Tab = chart | table
+type Tab = drawing | chart | table
 
 const pane_layout = [
   Pane { label: "Diagram", least: 460 },
   Pane { label: "Findings", size: 330, least: 280, collapses: true },
 ]
 
-var tab = Tab.chart
+var shown_tab = Tab.drawing
 var is_narrow = has_narrow_window()
 
 fn has_narrow_window() -> Bool { Window.size().0 < 800 }
@@ -52,18 +53,20 @@ view Stage() {
       id="views"
       aria-label="Views"
       items={Tab.all}
-      selected={@tab}
-      on.select={@tab = value}
+      selected={@shown_tab}
+      on.select={@shown_tab = value}
     >
       view label(shown) {
         match shown {
+          :drawing => <Icon name={icons.workflow}/> "Drawing"
           :chart => <Icon name={icons.waves}/> "Chart"
           :table => <Icon name={icons.table_2}/> "Table"
         }
       }
     </tabs.Tabs>
     <tabs.Panel id="views">
-      match @tab {
+      match @shown_tab {
+        :drawing => <Board study={work.study}/>
         :chart => <Chart study={work.study}/>
         :table => <FlowTable study={work.study}/>
       }

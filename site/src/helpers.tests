@@ -1,6 +1,6 @@
 // Steps that the page tests share.
 import json
-import test_tabs { BrowserTab, open_tab }
+import test_tabs { BrowserTab, css, open_tab }
 import ./layout/tidy { tidy_up }
 import ./rules/sheet { read_sheet }
 
@@ -24,3 +24,5 @@ pub fn amount(tab: BrowserTab, flow: Str) -> Text {
   field = "Amount of {flow}"
   tab.value(field) + (tab.attribute(field, "placeholder") else "")
 }
+
+pub fn card(name: Str) -> Text { css(".place .face", text: name) }

@@ -14,6 +14,15 @@ pub fn Point.toward(self, other: Point, share: F64) -> Point {
 
 pub data Area { middle: Point, width: F64, height: F64 }
 
+pub fn Area.around(areas: [Area]) -> Area? {
+  left = try areas.map(it => it.middle.x - it.width / 2.0).min()
+  right = try areas.map(it => it.middle.x + it.width / 2.0).max()
+  top = try areas.map(it => it.middle.y - it.height / 2.0).min()
+  bottom = try areas.map(it => it.middle.y + it.height / 2.0).max()
+  middle = Point(left, top).toward(Point(right, bottom), 0.5)
+  Area { middle, width: right - left, height: bottom - top }
+}
+
 pub fn Area.has(self, point: Point) -> Bool {
   @overlaps(Area { middle: point, width: 0.0, height: 0.0 })
 }
@@ -46,6 +55,15 @@ pub fn Curve.lowered(self, drop: F64) -> Curve {
     second_pull: @second_pull.moved(0.0, drop),
     end: @end.moved(0.0, drop),
   }
+}
+
+pub fn Curve.sagging(self, drop: F64) -> Curve {
+  Curve { ..@lowered(drop), start: @start, end: @end }
+}
+
+// The direction in which the curve arrives, in degrees.
+pub fn Curve.last_heading(self) -> F64 {
+  (@end.y - @second_pull.y).atan2(@end.x - @second_pull.x).to_degrees()
 }
 
 pub fn Curve.reversed(self) -> Curve {

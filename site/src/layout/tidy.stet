@@ -4,7 +4,7 @@ import ./layers { Layers }
 import ./stacking { Pull, stack }
 
 const column_pitch = 236.0
-const place_room = 136.0
+const place_room = 180.0
 const passage_room = 56.0
 
 pub fn tidy_up(edit diagram: Diagram) {

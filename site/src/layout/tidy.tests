@@ -4,5 +4,5 @@ test "a junction is level with its source, and midway between its destinations" 
   var diagram = read_sheet("A,B\nB,C\nB,D")
   tidy_up(edit diagram)
   spots = diagram.places.map((_, place) => (Int(place.spot.x), Int(place.spot.y)))
-  expect spots == [(0, 136), (236, 136), (472, 68), (472, 204)]
+  expect spots == [(0, 180), (236, 180), (472, 90), (472, 270)]
 }

@@ -1,0 +1,112 @@
+// Runs a wire for each flow between the cards of the drawing, wherever they've been put.
+import ../rules/diagram { Diagram, PlaceId, Route, Spot }
+import ./shapes { Area, Curve, Point, claim_room }
+
+pub const card_width = 124.0
+pub const card_height = 56.0
+
+const field_width = 80.0
+const field_height = 34.0
+const least_run = 30.0
+
+pub data Wire { curve: Curve, field_at: Point }
+
+pub fn card_at(spot: Spot) -> Area {
+  Area { middle: Point(F64(spot.x), F64(spot.y)), width: card_width, height: card_height }
+}
+
+pub fn cards_of(diagram: Diagram) -> List<Area> {
+  diagram.places.map((_, place) => card_at(place.spot))
+}
+
+// The wires are in the order of the diagram's flows.
+pub fn wires_of(diagram: Diagram) -> List<Wire> {
+  cards = cards_of(diagram)
+  routes = diagram.flows.keys()
+  var taken = copy cards
+  var wires = List<Wire>()
+  for route in routes {
+    curve = clearest(candidates(diagram, routes, route), cards)
+    wires.push(Wire {
+      curve,
+      field_at: claim_room(edit taken, curve.label_points(), field_width, field_height),
+    })
+  }
+
+  wires
+}
+
+// The smallest area that has every card and field in it.
+pub fn extent_of(diagram: Diagram) -> Area? {
+  fields = wires_of(diagram)
+    .map(wire => Area { middle: wire.field_at, width: field_width, height: field_height })
+  Area.around(cards_of(diagram) + fields)
+}
+
+fn middle_of(diagram: Diagram, id: PlaceId) -> Point { card_at(diagram.place(id).spot).middle }
+
+// The shapes that a wire could take, plainest first.
+fn candidates(diagram: Diagram, routes: [Route], route: Route) -> List<Curve> {
+  (from, to) = (middle_of(diagram, route.from), middle_of(diagram, route.to))
+  if from.x - to.x > card_width + least_run {
+    return [56.0, -56.0, 170.0, -170.0, 290.0, -290.0, 410.0, -410.0].map(
+      depth => loop_back(from, to, depth)
+    )
+  }
+
+  if to.x - from.x <= card_width + least_run { return [upright(from, to)] }
+
+  leaving = routes.filter(it => it.from == route.from).map(it => it.to)
+  entering = routes.filter(it => it.to == route.to).map(it => it.from)
+  level = Curve.level(
+    from.moved(card_width / 2.0, fan_out(diagram, leaving, route.to)),
+    to.moved(-card_width / 2.0, fan_out(diagram, entering, route.from)),
+  )
+  [0.0, 70.0, -70.0, 140.0, -140.0].map(sag => level.sagging(sag))
+}
+
+// Spreads the wires down a card's side, in the order of the places at their other ends.
+fn fan_out(diagram: Diagram, ends: [PlaceId], end: PlaceId) -> F64 {
+  rank = ends.sorted_by(id => diagram.place(id).spot.y).find(end) else panic("the end is listed")
+  card_height * ((F64(rank) + 0.5) / F64(ends.size) - 0.5) * 0.85
+}
+
+// A wire that runs from right to left goes under its two cards, or over them if `depth` is
+// negative.
+fn loop_back(from: Point, to: Point, depth: F64) -> Curve {
+  edge = if depth > 0.0 { card_height / 2.0 } else { -card_height / 2.0 }
+  y = depth + if depth > 0.0 { max(from.y, to.y) } else { min(from.y, to.y) }
+  Curve {
+    start: from.moved(0.0, edge),
+    first_pull: Point(from.x, y + edge),
+    second_pull: Point(to.x, y + edge),
+    end: to.moved(0.0, edge),
+  }
+}
+
+// Wires down and up keep to different sides, so that a pair of them can be told apart.
+fn upright(from: Point, to: Point) -> Curve {
+  down = if to.y >= from.y { 1.0 } else { -1.0 }
+  start = from.moved(down * card_width / 3.0, down * card_height / 2.0)
+  end = to.moved(down * card_width / 3.0, -down * card_height / 2.0)
+  reach = down * max((end.y - start.y).abs() / 2.0, least_run)
+  Curve { start, first_pull: start.moved(0.0, reach), second_pull: end.moved(0.0, -reach), end }
+}
+
+// Takes the first curve that passes behind no card, or else the plainest.
+fn clearest(curves: [Curve], cards: [Area]) -> Curve {
+  curves.first_where(curve => is_clear(curve, cards)) else curves[0]
+}
+
+fn is_clear(curve: Curve, cards: [Area]) -> Bool {
+  for step in 1..16 {
+    near = Area { middle: curve.at(F64(step) / 16.0), width: 20.0, height: 20.0 }
+    if cards.any(card => card.overlaps(near) and not ends_at(curve, card)) { return false }
+  }
+
+  true
+}
+
+fn ends_at(curve: Curve, card: Area) -> Bool {
+  [curve.start, curve.end].any(end => card.overlaps(Area { middle: end, width: 1.0, height: 1.0 }))
+}

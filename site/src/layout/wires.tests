@@ -1,0 +1,29 @@
+import ../examples { Example }
+import ../rules/sheet { read_sheet }
+
+fn drawn(rows: Str, spots: [(F64, F64)]) -> Diagram {
+  var diagram = read_sheet(rows)
+  for i, (x, y) in spots { diagram.move(i + 1, Spot.near(x, y)) }
+  diagram
+}
+
+test "a wire runs from the right of one card to the left of the next" {
+  wire = wires_of(drawn("A,B", [(0.0, 0.0), (300.0, 100.0)]))[0]
+  expect wire.curve.start == Point(62.0, 0.0) and wire.curve.end == Point(238.0, 100.0)
+  expect wire.field_at == Point(150.0, 50.0)
+}
+
+test "a wire bends round a card that's in its way" {
+  wires = wires_of(drawn("A,B\nB,C\nA,C", [(0.0, 0.0), (300.0, 0.0), (600.0, 0.0)]))
+  expect wires[2].curve.at(0.5).y.abs() > card_height / 2.0
+}
+
+test "flows each way between two cards don't share a wire" {
+  wires = wires_of(drawn("A,B\nB,A", [(0.0, 0.0), each((300.0, 0.0), (0.0, 200.0))]))
+  expect not Area { middle: wires[0].field_at, width: 160.0, height: 68.0 }.has(wires[1].field_at)
+}
+
+test "no wire in an example passes behind a card" {
+  diagram = each(Example.all).diagram()
+  expect wires_of(diagram).all(wire => is_clear(wire.curve, cards_of(diagram)))
+}

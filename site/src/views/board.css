@@ -1,0 +1,25 @@
+/* With `clip` in place of `hidden`, the browser can't scroll the board behind the camera's back. */
+.board { position: relative; height: 100%; overflow: clip; touch-action: none; user-select: none }
+
+.desk {
+  position: absolute;
+  inset: 0;
+  background: var(--desk) radial-gradient(color-mix(in srgb, var(--unknown) 28%, transparent) 1px, transparent 1.2px);
+  background-size: 22px 22px;
+  cursor: grab;
+}
+
+.world { position: absolute; top: 0; left: 0; transform-origin: 0 0; font-size: 16px }
+.wires { position: absolute; width: 1px; max-width: none; height: 1px; overflow: visible }
+
+.tools {
+  position: absolute;
+  display: flex;
+  padding: 0.2rem;
+  border: 1px solid var(--border);
+  border-radius: 0.7rem;
+  background: var(--card);
+  box-shadow: 0 1px 4px #0001;
+}
+
+.zoom { right: 0.75rem; bottom: 0.75rem }

@@ -1,0 +1,43 @@
+import test_tabs { BrowserTab, css, open_tab }
+import ../helpers { amount, card, enter, open_rows }
+
+with test_tabs
+
+fn shows_every_card(tab: BrowserTab) -> Bool {
+  board = tab.bounding_box(css("#board"))
+  tab.bounding_boxes(css(".place")).all(
+    box => board.x <= box.x <= board.x + board.width - box.width
+      and board.y <= box.y <= board.y + board.height - box.height
+  )
+}
+
+test "each field sits between the cards that its flow joins" {
+  tab = open_rows("Well,Tank,30\nTank,Drain")
+  lefts = [
+    card("Well"),
+    "Amount of Well → Tank",
+    card("Tank"),
+    "Amount of Tank → Drain",
+    card("Drain"),
+  ].map(target => tab.bounding_box(target).x)
+  expect lefts[0] < lefts[1] < lefts[2] < lefts[3] < lefts[4]
+  expect amount(tab, "Well → Tank") == "30" and amount(tab, "Tank → Drain") == "= 30"
+}
+
+test "typing over a deduced amount keeps both figures, and marks the junction between them" {
+  tab = open_rows("Well,Tank,30\nTank,Drain")
+  enter(tab, "Amount of Tank → Drain", "29.9999")
+  expect amount(tab, "Well → Tank") == "30" and amount(tab, "Tank → Drain") == "29.9999"
+  expect tab.texts(css(".contradicted .face")) == ["Tank"]
+  expect tab.count(css(".wire.disputed")) == 2
+}
+
+test "the whole drawing is in view at first, and again after Show all" {
+  tab = open_tab("/")
+  expect shows_every_card(tab)
+  tab.click("Zoom in")
+  tab.scroll_by(css("#board"), 0.0, 500.0)
+  expect not shows_every_card(tab)
+  tab.click("Show all")
+  expect shows_every_card(tab)
+}

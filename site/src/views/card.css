@@ -1,0 +1,21 @@
+.place { position: absolute; translate: -50% -50% }
+
+.face {
+  display: grid;
+  place-items: center;
+  width: 100%;
+  height: 100%;
+  padding: 0 8px;
+  border: 1.5px solid var(--edge);
+  border-radius: var(--corners);
+  background: var(--face);
+  box-shadow: 0 1px 3px #0002;
+  font-size: 15px;
+  font-weight: 600;
+  line-height: 1.15;
+  text-align: center;
+  white-space: normal;
+}
+
+.face span { display: -webkit-box; -webkit-box-orient: vertical; -webkit-line-clamp: 2; overflow: hidden; overflow-wrap: anywhere }
+.place.contradicted { --edge: var(--disputed); --face: color-mix(in srgb, var(--disputed) 14%, var(--card)) }
