@@ -1,7 +1,9 @@
 // Arranges the places of a drawing in columns.
 import ../rules/diagram { Diagram, Spot }
 import ./layers { Layers }
+import ./shapes { Area, Point }
 import ./stacking { Pull, stack }
+import ./wires { card_height, card_width, cards_of }
 
 const column_pitch = 236.0
 const place_room = 180.0
@@ -24,4 +26,12 @@ pub fn tidy_up(edit diagram: Diagram) {
     x = F64(layers.cells[cell].column) * column_pitch
     diagram.move(id, Spot.near(x, tops[cell] + heights[cell] / 2.0))
   }
+}
+
+// The nearest spot at or below a point where a new card would cover no other.
+pub fn free_spot(diagram: Diagram, near: Point) -> Spot {
+  cards = cards_of(diagram)
+  var room = Area { middle: near, width: card_width + 20.0, height: card_height + 80.0 }
+  while cards.any(card => card.overlaps(room)) { room.middle.y += 20.0 }
+  Spot.near(room.middle.x, room.middle.y)
 }

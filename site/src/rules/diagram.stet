@@ -8,7 +8,12 @@ pub const max_flows = 300
 
 const farthest = 1_000_000
 
-pub type Kind = source | junction | destination
+pub table Kind | label: Str {
+  source       | "Source"
+  junction     | "Junction"
+  destination  | "Destination"
+}
+
 pub type PlaceId = Int where 1 <= it <= max_places
 pub type Coordinate = Int where -farthest <= it <= farthest
 
@@ -62,6 +67,12 @@ pub fn Diagram.place(self, id: PlaceId) -> read Place {
 
 pub fn Diagram.label(self, route: Route) -> Text {
   "{@place(route.from).name} → {@place(route.to).name}"
+}
+
+pub fn Diagram.unused_name(self, kind: Kind) -> Text {
+  var number = 1
+  while @places.any((_, place) => place.name == "{kind.label} {number}") { number += 1 }
+  "{kind.label} {number}"
 }
 
 pub fn Diagram.add_place(edit self, take place: Place) -> PlaceId {

@@ -55,3 +55,21 @@ pub fn point_under(client_x: F64, client_y: F64) -> Point {
   (x, y) = @placement.point_under(client_x - board.x, client_y - board.y)
   Point(x, y)
 }
+
+pub fn hold_still() { @is_chosen = true }
+
+// The point of the drawing that's this share of the way across the board, and a third of the way
+// down.
+pub fn point_across(share: F64) -> Point {
+  board = page.rect("#board") else panic("the drawing is showing")
+  point_under(board.x + share * board.width, board.y + board.height / 3.0)
+}
+
+// Brings a point into view if it's off the board, as when the keyboard's focus has gone there.
+pub fn bring_into_view(point: Point) {
+  board = page.rect("#board") else return
+  x = @placement.x + point.x * @placement.scale
+  y = @placement.y + point.y * @placement.scale
+  if 0.0 <= x <= board.width and 0.0 <= y <= board.height { return }
+  follow(Motion { x, y, dx: board.width / 2.0 - x, dy: board.height / 2.0 - y })
+}

@@ -23,3 +23,14 @@
 }
 
 .zoom { right: 0.75rem; bottom: 0.75rem }
+.adding { top: 0.75rem; left: 0.75rem }
+.shape { width: 1.5em; height: 1em; border: 1.5px solid var(--edge); border-radius: var(--corners); background: var(--face) }
+
+.note { position: absolute; margin: 0; color: var(--muted-foreground); pointer-events: none }
+.welcome { inset: 42% 1rem auto; text-align: center }
+.welcome strong { display: block; color: var(--foreground); font-size: 1.2rem }
+
+@media (width < 800px) {
+  .adding button { padding-inline: 0.45rem }
+  .shape { display: none }
+}

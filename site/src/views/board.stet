@@ -4,7 +4,12 @@ import page
 import extra/gestures
 import ../layout/wires { wires_of }
 import ../rules/study { Study }
+import ../state/building
 import ../state/camera
+import ../state/selection
+import ../state/work
+import ../layout/tidy { tidy_up }
+import ../rules/diagram { Kind }
 import ./card { Card }
 import ./wire { WireField, WireLine }
 
@@ -30,6 +35,13 @@ pub view Board(study: Study) {
       for id, place in study.diagram.places key id { <Card study={study} id={id} place={place}/> }
       for flow, finding in study.findings { <WireField finding={finding} wire={@wires[flow]}/> }
     </div>
+    if study.diagram.places.is_empty() {
+      <p class="note welcome">
+        <strong>"Start with a source"</strong>
+        "Add one above, such as a water main or a gas supply."
+      </p>
+    }
+    <AddButtons/>
     <ZoomButtons/>
   </div>
 }
@@ -42,13 +54,43 @@ view Desk() {
     style.background-position="{camera.placement.x}px {camera.placement.y}px"
     on.pointerdown={@pointers.press(event)}
     on.pointermove={if @pointers.move(event) is some(motion) { camera.follow(motion) }}
-    on.pointerup={@pointers.lift(event)}
+    on.pointerup={if @pointers.lift(event) { selection.clear() }}
     on.pointercancel={@pointers.cancel(event)}
   ></div>
 }
 
+// New places appear in the order that things flow, from left to right.
+table share_across(kind: Kind) -> F64 {
+  :source      => 0.18
+  :junction    => 0.5
+  :destination => 0.82
+}
+
+fn tidy_drawing() {
+  work.change(diagram => tidy_up(edit diagram))
+  camera.fit()
+}
+
+view AddButtons() {
+  <div class="tools adding">
+    for kind in Kind.all {
+      <button
+        class="ghost"
+        aria-label="Add a {kind.name}"
+        on.click={building.add_place(kind, camera.point_across(share_across(kind)))}
+      >
+        <span class="shape {kind.name}"></span>
+        "+ {kind.label}"
+      </button>
+    }
+  </div>
+}
+
 view ZoomButtons() {
   <div class="tools zoom">
+    <button class="ghost" on.click={tidy_drawing()}>
+      <Icon name={icons.wand_sparkles}/>"Tidy"
+    </button>
     <button
       class="ghost icon"
       aria-label="Zoom out"

@@ -19,3 +19,16 @@
 
 .face span { display: -webkit-box; -webkit-box-orient: vertical; -webkit-line-clamp: 2; overflow: hidden; overflow-wrap: anywhere }
 .place.contradicted { --edge: var(--disputed); --face: color-mix(in srgb, var(--disputed) 14%, var(--card)) }
+.chosen .face { outline: 3px solid var(--typed); outline-offset: 3px }
+
+.name {
+  position: absolute;
+  inset: 10px 6px;
+  width: calc(100% - 12px);
+  height: calc(100% - 20px);
+  min-height: 0;
+  padding: 0 4px;
+  background: var(--card);
+  font-size: 16px;
+  text-align: center;
+}
