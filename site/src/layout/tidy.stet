@@ -5,7 +5,7 @@ import ./shapes { Area, Point }
 import ./stacking { Pull, stack }
 import ./wires { card_height, card_width, cards_of }
 
-const column_pitch = 236.0
+pub const column_pitch = 236.0
 const place_room = 180.0
 const passage_room = 56.0
 

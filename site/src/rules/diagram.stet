@@ -99,6 +99,13 @@ pub fn Diagram.move(edit self, id: PlaceId, spot: Spot) {
   if edit @places.get(id) is some(place) { place.spot = spot }
 }
 
+pub fn Diagram.nudge(edit self, id: PlaceId, dx: F64, dy: F64) {
+  claim identical(@flows, old @flows)
+
+  spot = @places.get(id)?.spot else return
+  @move(id, Spot.near(F64(spot.x) + dx, F64(spot.y) + dy))
+}
+
 pub fn Diagram.set_kind(edit self, id: PlaceId, kind: Kind) {
   claim identical(@flows, old @flows)
 
@@ -126,6 +133,10 @@ pub fn Diagram.refusal_to_join(self, route: Route) -> Refusal? {
   if @flows.has(route) { return some(:already_joined) }
   if @flows.size >= max_flows { return some(:too_many_flows) }
   none
+}
+
+pub fn Diagram.can_join(self, from: PlaceId, to: PlaceId) -> Bool {
+  @refusal_to_join(Route { from, to }) is none
 }
 
 pub fn Diagram.join(edit self, route: Route) {

@@ -1,11 +1,18 @@
 // Adds places and flows to the diagram, and says why when it can't.
+import widgets/floating
 import widgets/toasts
+import ../layout/wires { card_at }
 import ../layout/shapes { Point }
-import ../layout/tidy { free_spot }
+import ../layout/tidy { column_pitch, free_spot }
 import ../rules/diagram { Kind, Place, PlaceId, Route }
 import ./camera
 import ./selection
 import ./work
+
+// A menu of things to add. A new place would go `at` this point, with a flow `from` that place.
+pub data Offer { anchor: floating.Anchor, at: Point, from: PlaceId?, lists_places: Bool = false }
+
+pub var offer: Offer? = none
 
 pub fn add_place(kind: Kind, near: Point, fed_by: PlaceId? = none) {
   place = Place { kind, name: work.diagram.unused_name(kind), spot: free_spot(work.diagram, near) }
@@ -20,3 +27,28 @@ pub fn add_place(kind: Kind, near: Point, fed_by: PlaceId? = none) {
   camera.hold_still()
   selection.start_renaming(added)
 }
+
+// The new flow's field takes the focus, so that its amount can be typed at once.
+pub fn join(route: Route) {
+  work.change(diagram => diagram.join(route)) catch refusal {
+    return toasts.show(refusal.message, kind: :warning)
+  }
+
+  selection.choose(:flow(route))
+  Window.focus("flow-{route.from}-{route.to}")
+}
+
+// Offers a new place under the pointer.
+pub fn offer_places(event: PointerEvent, from: PlaceId? = none) {
+  (x, y) = (event.client_x, event.client_y)
+  @offer = Offer { anchor: :point(x, y), at: camera.point_under(x, y), from }
+}
+
+// Offers everywhere that a flow could go from a place, for someone who can't drag.
+pub fn offer_flows(from: PlaceId) {
+  place = work.diagram.places.get(from) else return
+  at = card_at(place.spot).middle.moved(column_pitch, 0.0)
+  @offer = Offer { anchor: :element("#handle-{from}"), at, from, lists_places: true }
+}
+
+pub fn withdraw_offer() { @offer = none }

@@ -12,6 +12,8 @@
 .world { position: absolute; top: 0; left: 0; transform-origin: 0 0; font-size: 16px }
 .wires { position: absolute; width: 1px; max-width: none; height: 1px; overflow: visible }
 
+.loose { fill: none; stroke: var(--typed); stroke-width: 3; stroke-dasharray: 6 5 }
+
 .tools {
   position: absolute;
   display: flex;
@@ -27,10 +29,11 @@
 .shape { width: 1.5em; height: 1em; border: 1.5px solid var(--edge); border-radius: var(--corners); background: var(--face) }
 
 .note { position: absolute; margin: 0; color: var(--muted-foreground); pointer-events: none }
+.hint { bottom: 1.2rem; left: 1rem; max-width: calc(100% - 15rem); font-size: 0.82rem }
 .welcome { inset: 42% 1rem auto; text-align: center }
 .welcome strong { display: block; color: var(--foreground); font-size: 1.2rem }
 
 @media (width < 800px) {
   .adding button { padding-inline: 0.45rem }
-  .shape { display: none }
+  .shape, .hint { display: none }
 }

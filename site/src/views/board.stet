@@ -10,11 +10,14 @@ import ../state/selection
 import ../state/work
 import ../layout/tidy { tidy_up }
 import ../rules/diagram { Kind }
+import ../layout/shapes { path_along }
+import ../state/dragging
 import ./card { Card }
+import ./offer_menu { OfferMenu }
 import ./wire { WireField, WireLine }
 
 pub view Board(study: Study) {
-  live wires = wires_of(study.diagram)
+  live wires = wires_of(dragging.preview)
   live largest = study.findings.filter_map(finding => finding.figure.units()).max() else 0
 
   task keep_in_view {
@@ -31,8 +34,11 @@ pub view Board(study: Study) {
         for flow, finding in study.findings {
           <WireLine finding={finding} wire={@wires[flow]} largest={@largest}/>
         }
+        if dragging.loose_wire is some(curve) { <path class="loose" d={path_along([curve])}/> }
       </svg>
-      for id, place in study.diagram.places key id { <Card study={study} id={id} place={place}/> }
+      for id, place in dragging.preview.places key id {
+        <Card study={study} id={id} place={place}/>
+      }
       for flow, finding in study.findings { <WireField finding={finding} wire={@wires[flow]}/> }
     </div>
     if study.diagram.places.is_empty() {
@@ -40,10 +46,15 @@ pub view Board(study: Study) {
         <strong>"Start with a source"</strong>
         "Add one above, such as a water main or a gas supply."
       </p>
+    } else {
+      <p class="note hint">
+        "Drag a card's round arrow to draw a flow. Click an amount to type it, or to see why."
+      </p>
     }
     <AddButtons/>
     <ZoomButtons/>
   </div>
+  if building.offer is some(offer) { <OfferMenu diagram={study.diagram} offer={offer}/> }
 }
 
 view Desk() {
@@ -56,6 +67,7 @@ view Desk() {
     on.pointermove={if @pointers.move(event) is some(motion) { camera.follow(motion) }}
     on.pointerup={if @pointers.lift(event) { selection.clear() }}
     on.pointercancel={@pointers.cancel(event)}
+    on.dblclick={building.offer_places(event)}
   ></div>
 }
 

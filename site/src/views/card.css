@@ -15,6 +15,7 @@
   line-height: 1.15;
   text-align: center;
   white-space: normal;
+  cursor: grab;
 }
 
 .face span { display: -webkit-box; -webkit-box-orient: vertical; -webkit-line-clamp: 2; overflow: hidden; overflow-wrap: anywhere }
@@ -32,3 +33,26 @@
   font-size: 16px;
   text-align: center;
 }
+
+.refusing { opacity: 0.35 }
+
+.handle {
+  position: absolute;
+  right: -12px;
+  bottom: -12px;
+  display: grid;
+  place-items: center;
+  width: 26px;
+  height: 26px;
+  min-height: 0;
+  padding: 0;
+  border: 1.5px solid var(--edge);
+  border-radius: 50%;
+  background: var(--card);
+  color: var(--edge);
+  cursor: crosshair;
+}
+
+/* It's easier to hit than it looks. */
+.handle::before { content: ""; position: absolute; inset: -7px }
+.handle:is(:hover, :focus-visible) { background: var(--edge); color: var(--card) }

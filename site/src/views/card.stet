@@ -1,5 +1,9 @@
 // A place in the drawing.
 import browser
+import icons { Icon }
+import ../state/building
+import ../state/dragging
+import ../state/work
 import ../layout/wires { card_at, card_height, card_width }
 import ../rules/diagram { Place, PlaceId }
 import ../rules/study { Study }
@@ -10,6 +14,7 @@ pub view Card(study: Study, id: PlaceId, place: Place) {
   <div
     class="place {place.kind.name}"
     class.chosen={selection.chosen == some(:place(id))}
+    class.refusing={dragging.refusing.has(id)}
     class.contradicted={study.is_contradicted(id)}
     style.left="{place.spot.x}px"
     style.top="{place.spot.y}px"
@@ -18,8 +23,17 @@ pub view Card(study: Study, id: PlaceId, place: Place) {
     on.focusin={camera.bring_into_view(card_at(place.spot).middle)}
   >
     <Face id={id} place={place}/>
+    if place.kind != :destination { <Handle id={id} name={place.name}/> }
     if selection.renaming == id { <NameField id={id} name={place.name}/> }
   </div>
+}
+
+table arrow_step(key: Str) -> (F64, F64)? {
+  "ArrowLeft"  => (-20.0, 0.0)
+  "ArrowRight" => (20.0, 0.0)
+  "ArrowUp"    => (0.0, -20.0)
+  "ArrowDown"  => (0.0, 20.0)
+  else         => none
 }
 
 view Face(id: PlaceId, place: Place) {
@@ -27,10 +41,38 @@ view Face(id: PlaceId, place: Place) {
     id="place-{id}"
     class="plain face"
     aria-label="{place.name}, a {place.kind.name}"
+    on.focus={selection.choose(:place(id))}
     on.click={selection.choose(:place(id))}
+    on.pointerdown={dragging.begin(:move, id, event)}
+    on.pointermove={dragging.follow(event)}
+    on.pointerup={dragging.finish(event)}
+    on.pointercancel={dragging.cancel()}
+    on.keydown={
+      if arrow_step(event.key) is some((dx, dy)) {
+        event.prevent_default()
+        work.change(diagram => diagram.nudge(id, dx, dy))
+      }
+    }
     on.dblclick={selection.start_renaming(id)}
   >
     <span>{place.name}</span>
+  </button>
+}
+
+// A click that has no count comes from the keyboard.
+view Handle(id: PlaceId, name: Str) {
+  <button
+    id="handle-{id}"
+    class="plain handle"
+    aria-label="Add a flow from {name}"
+    aria-haspopup="menu"
+    on.click={if dragging.was_click or event.click_count == 0 { building.offer_flows(id) }}
+    on.pointerdown={dragging.begin(:join, id, event)}
+    on.pointermove={dragging.follow(event)}
+    on.pointerup={dragging.finish(event)}
+    on.pointercancel={dragging.cancel()}
+  >
+    <Icon name={icons.arrow_right}/>
   </button>
 }
 

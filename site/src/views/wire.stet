@@ -2,6 +2,8 @@
 import ../layout/shapes { path_along }
 import ../layout/wires { Wire }
 import ../rules/study { Finding }
+import ../state/camera
+import ../state/selection
 import ./amount_field { AmountField }
 
 const thinnest = 2.0
@@ -13,7 +15,12 @@ pub view WireLine(finding: Finding, wire: Wire, largest: Int) {
     max(thickest * F64(finding.figure.units() else 0) / F64(max(largest, 1)), thinnest)
   live end = wire.curve.end
 
-  <g class="wire {finding.status.name}">
+  <g
+    class="wire {finding.status.name}"
+    class.chosen={selection.chosen == some(:flow(finding.route))}
+    on.click={selection.choose(:flow(finding.route))}
+  >
+    <path class="target" d={@path}/>
     <path class="line" d={@path} style.stroke-width="{@thickness}px"/>
     <path
       class="arrow"
@@ -25,7 +32,14 @@ pub view WireLine(finding: Finding, wire: Wire, largest: Int) {
 
 pub view WireField(finding: Finding, wire: Wire) {
   <div class="wire-field" style.left="{wire.field_at.x}px" style.top="{wire.field_at.y}px">
-    <AmountField finding={finding}/>
+    <AmountField
+      id="flow-{finding.route.from}-{finding.route.to}"
+      finding={finding}
+      on.focus={
+        selection.choose(:flow(finding.route))
+        camera.bring_into_view(wire.field_at)
+      }
+    />
     if finding.step is some(number) {
       <span class="step" data-tip="Suggested measurement">{number}</span>
     }
