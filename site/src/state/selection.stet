@@ -1,5 +1,7 @@
 // The place or the flow that's chosen, and the changes that act on it.
+import ../reasons { reasons_for }
 import ../rules/diagram { PlaceId, Route }
+import ../rules/network { Node }
 import ./work
 
 pub type Choice = place(PlaceId) | flow(Route)
@@ -14,6 +16,14 @@ pub live chosen: Choice? = match @latest {
   some(:place(id)) if work.diagram.places.has(id) => @latest
   some(:flow(route)) if work.diagram.flows.has(route) => @latest
   else => none
+}
+
+// The junctions whose balance explains the chosen flow.
+pub live witnesses: List<Node> = if @chosen is some(:flow(route))
+    and work.diagram.flows.keys().find(route) is some(flow) {
+  reasons_for(work.study, flow).flat_map(reason => reason.group)
+} else {
+  []
 }
 
 pub fn choose(choice: Choice) { @latest = choice }

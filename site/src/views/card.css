@@ -19,6 +19,7 @@
 }
 
 .face span { display: -webkit-box; -webkit-box-orient: vertical; -webkit-line-clamp: 2; overflow: hidden; overflow-wrap: anywhere }
+.place.witness { --edge: var(--deduced); --face: color-mix(in srgb, var(--deduced) 16%, var(--card)) }
 .place.contradicted { --edge: var(--disputed); --face: color-mix(in srgb, var(--disputed) 14%, var(--card)) }
 .chosen .face { outline: 3px solid var(--typed); outline-offset: 3px }
 

@@ -15,6 +15,7 @@ pub view Card(study: Study, id: PlaceId, place: Place) {
     class="place {place.kind.name}"
     class.chosen={selection.chosen == some(:place(id))}
     class.refusing={dragging.refusing.has(id)}
+    class.witness={selection.witnesses.has(id)}
     class.contradicted={study.is_contradicted(id)}
     style.left="{place.spot.x}px"
     style.top="{place.spot.y}px"

@@ -5,11 +5,13 @@ import ../rules/plan { Measurement }
 import ../rules/study { Status, Study }
 import ../wording { contradiction_text, contradiction_title, listed, range_text }
 import ./amount_field { AmountField }
+import ./inspector { Inspector }
 import ./ledger { Ledger }
 
 pub view Findings(study: Study) {
   <aside class="findings" aria-label="Findings" tabindex="-1">
     <Summary study={study}/>
+    <Inspector study={study}/>
     for dead_end in study.dead_ends() {
       side = if dead_end.missing == :enters { "in" } else { "out" }
       <p class="dead-end">

@@ -1,0 +1,101 @@
+// Shows the chosen flow or place in full.
+import icons { Icon }
+import widgets/toasts
+import ../reasons { reasons_for, verdict }
+import ../rules/diagram { Kind, PlaceId, Route }
+import ../rules/study { Study }
+import ../state/selection
+import ../state/work
+import ../wording { with_unit }
+import ./ledger { Ledger }
+
+pub view Inspector(study: Study) {
+  match selection.chosen {
+    some(:flow(route)) => <FlowDetails study={study} route={route}/>
+    some(:place(id)) => <PlaceDetails key={id} study={study} id={id}/>
+    none => {}
+  }
+}
+
+view Details(title: Str, children: view()) {
+  <section class="inspector">
+    <header>
+      <h3>{title}</h3>
+      <button
+        class="ghost icon small"
+        aria-label="Delete"
+        data-tip="Delete"
+        on.click={selection.delete()}
+      >
+        <Icon name={icons.trash_2}/>
+      </button>
+      <button
+        class="ghost icon small"
+        aria-label="Close"
+        data-tip="Close"
+        on.click={selection.clear()}
+      >
+        <Icon name={icons.x}/>
+      </button>
+    </header>
+    children()
+  </section>
+}
+
+view FlowDetails(study: Study, route: Route) {
+  flow = study.findings.find_where(finding => finding.route == route) else return
+
+  <Details title={study.findings[flow].label}>
+    <p class="verdict {study.findings[flow].status.name}">{verdict(study, flow)}</p>
+    for i, reason in reasons_for(study, flow) key i {
+      <p>{reason.text}</p>
+      <Ledger study={study} places={reason.group}/>
+    }
+    if study.findings[flow].status == :unknown {
+      <label>
+        <input
+          type="checkbox"
+          checked={study.diagram.flows.get(route)?.is_hard_to_measure == true}
+          on.change={work.change(diagram => diagram.set_hard_to_measure(route, checked))}
+        />
+        "Hard to measure, so suggest others first"
+      </label>
+    }
+  </Details>
+}
+
+fn balance_text(study: Study, id: PlaceId) -> Text {
+  if study.is_contradicted(id) { return "It's part of a contradiction." }
+  total = with_unit(study.diagram, study.throughput(id) else return "Its total isn't known yet.")
+  match study.diagram.place(id).kind {
+    :source => "It supplies {total}."
+    :junction => "It passes on {total}."
+    :destination => "It receives {total}."
+  }
+}
+
+fn set_kind(id: PlaceId, kind: Kind) {
+  work.change(diagram => diagram.set_kind(id, kind)) catch refusal {
+    toasts.show("{refusal.message} Delete those flows first.", kind: :warning)
+  }
+}
+
+view PlaceDetails(study: Study, id: PlaceId) {
+  place = study.diagram.places.get(id) else return
+
+  <Details title={place.name}>
+    <div class="pair">
+      <label>
+        "Name" <input maxlength="40" value={place.name} on.change={selection.rename(id, value)}/>
+      </label>
+      <label>
+        "Kind"
+        <select value={place.kind} on.change={set_kind(id, value)}>
+          for kind in Kind.all { <option value={kind.name}>{kind.label}</option> }
+        </select>
+      </label>
+    </div>
+    <p>{balance_text(study, id)}</p>
+    <Ledger study={study} places={[id]}/>
+  </Details>
+}

@@ -1,0 +1,63 @@
+import test_tabs { css }
+import ../helpers { amount, card, enter, open_rows }
+
+with test_tabs
+
+const site = "Well,Tank,30\nTank,Leak,4\nTank,Hall\nHall,Air\nHall,Drain"
+
+test "a chosen flow shows its reason, and lights up the junctions in that" {
+  tab = open_rows(site)
+  enter(tab, "Unit", "kg")
+  tab.click("Amount of Hall → Air")
+  expect tab.texts(css(".inspector :is(h3, p, h4)")) == [
+    "Hall → Air",
+    "It could be 0 to 26 kg.",
+    "To balance Tank and Hall, it takes out at most 30 − 4 = 26.",
+    "In 30 typed",
+    "Out 4 typed",
+  ]
+  expect tab.texts(css(".witness .face")) == ["Tank", "Hall"]
+  tab.click("Close")
+  expect tab.count(css(".inspector, .witness")) == 0
+}
+
+test "a flow that's hard to measure gives way to another" {
+  tab = open_rows(site)
+  expect tab.texts(css(".plan strong")) == ["Hall → Air"]
+  tab.click("Amount of Hall → Air")
+  tab.click("Hard to measure, so suggest others first")
+  expect tab.texts(css(".plan strong")) == ["Hall → Drain"]
+  expect tab.name_of(css(".wire-field:has(.step) input")) == "Amount of Hall → Drain"
+}
+
+test "deleting a flow or a place changes what's deduced, and can be undone" {
+  tab = open_rows(site)
+  tab.click("Amount of Tank → Leak")
+  tab.click("Delete")
+  expect amount(tab, "Tank → Hall") == "= 30"
+  tab.click(card("Air"))
+  tab.click("Delete")
+  expect amount(tab, "Hall → Drain") == "= 30"
+  tab.click("Undo")
+  tab.click("Undo")
+  expect amount(tab, "Tank → Leak") == "4" and amount(tab, "Hall → Drain") == "?"
+}
+
+test "a place's kind changes only if its flows allow it" {
+  tab = open_rows(site)
+  tab.click(card("Leak"))
+  expect tab.is_visible("It receives 4.")
+  tab.type("Kind", "Source")
+  expect tab.value("Kind") == "destination"
+  expect tab.is_visible("Nothing flows into a source. Delete those flows first.")
+  tab.type("Kind", "Junction")
+  expect tab.is_visible("Leak doesn't balance")
+}
+
+test "a half-typed name goes to the place that it was typed for" {
+  tab = open_rows(site)
+  tab.click(card("Tank"))
+  tab.type("Name", "Cistern")
+  tab.click(card("Hall"))
+  expect tab.value("Name") == "Hall" and amount(tab, "Cistern → Hall") == "= 26"
+}
