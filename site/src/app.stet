@@ -5,19 +5,17 @@ import widgets/toasts
 import widgets/tooltips
 import ./state/work
 import ./views/board { Board }
-import ./views/chart { Chart }
+import ./views/poster { Poster }
+import ./state/stage { Tab }
 import ./views/findings { Findings }
 import ./views/flow_table { FlowTable }
 import ./views/top_bar { TopBar }
-
-type Tab = drawing | chart | table
 
 const pane_layout = [
   Pane { label: "Diagram", least: 460 },
   Pane { label: "Findings", size: 330, least: 280, collapses: true },
 ]
 
-var shown_tab = Tab.drawing
 var is_narrow = has_narrow_window()
 
 fn has_narrow_window() -> Bool { Window.size().0 < 800 }
@@ -53,8 +51,8 @@ view Stage() {
       id="views"
       aria-label="Views"
       items={Tab.all}
-      selected={@shown_tab}
-      on.select={@shown_tab = value}
+      selected={stage.shown}
+      on.select={stage.show(value)}
     >
       view label(shown) {
         match shown {
@@ -65,9 +63,9 @@ view Stage() {
       }
     </tabs.Tabs>
     <tabs.Panel id="views">
-      match @shown_tab {
+      match stage.shown {
         :drawing => <Board study={work.study}/>
-        :chart => <Chart study={work.study}/>
+        :chart => <Poster study={work.study}/>
         :table => <FlowTable study={work.study}/>
       }
     </tabs.Panel>

@@ -1,5 +1,6 @@
 /* On the page the chart follows light and dark. A saved copy is black on white. */
 svg { display: block; width: 100%; font-family: inherit }
+.thumbnail { max-height: 11rem }
 .paper { fill: var(--card) }
 .lettering { stroke: color-mix(in srgb, var(--card) 75%, transparent) }
 .ribbon:hover .outline { fill-opacity: 0.8 }

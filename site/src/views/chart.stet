@@ -46,17 +46,7 @@ pub view Chart(study: Study) {
     font-size="13"
     fill="currentColor"
   >
-    <defs>
-      <pattern
-        id="hatching"
-        width="7"
-        height="7"
-        patternUnits="userSpaceOnUse"
-        patternTransform="rotate(45)"
-      >
-        <rect class="paper" width="2.5" height="7" fill="white" fill-opacity="0.7"/>
-      </pattern>
-    </defs>
+    <Hatching/>
     <rect class="paper" width={@width} height={@height} fill="white"/>
     <text x="24" y="36" font-size="20" font-weight="700">
       {study.diagram.title}
@@ -85,6 +75,35 @@ pub view Chart(study: Study) {
       <Legend has_disputes={study.count(:disputed) > 0}/>
     </g>
   </svg>
+}
+
+// The ribbons alone, with no words.
+pub view Thumbnail(study: Study) {
+  live chart = Sankey(study, List.filled(study.findings.size, 0.0))
+
+  <svg class="thumbnail" viewBox="0 0 {@chart.width} {@chart.height}" aria-hidden="true">
+    <Hatching/>
+    for flow, finding in study.findings {
+      <RibbonShape finding={finding} ribbon={@chart.ribbons[flow]}/>
+    }
+    for bar in @chart.bars {
+      <rect x={bar.corner.x} y={bar.corner.y} width={bar_width} height={bar.height} fill={slate}/>
+    }
+  </svg>
+}
+
+view Hatching() {
+  <defs>
+    <pattern
+      id="hatching"
+      width="7"
+      height="7"
+      patternUnits="userSpaceOnUse"
+      patternTransform="rotate(45)"
+    >
+      <rect class="paper" width="2.5" height="7" fill="white" fill-opacity="0.7"/>
+    </pattern>
+  </defs>
 }
 
 view RibbonShape(finding: Finding, ribbon: Ribbon) {

@@ -7,6 +7,7 @@ import ../wording { contradiction_text, contradiction_title, listed, range_text 
 import ./amount_field { AmountField }
 import ./inspector { Inspector }
 import ./ledger { Ledger }
+import ./poster { Preview }
 
 pub view Findings(study: Study) {
   <aside class="findings" aria-label="Findings" tabindex="-1">
@@ -22,6 +23,7 @@ pub view Findings(study: Study) {
       <Disagreement study={study} found={found}/>
     }
     if not study.plan.is_empty() { <Plan study={study}/> }
+    <Preview study={study}/>
   </aside>
 }
 

@@ -1,6 +1,8 @@
 // Every flow in one table, which is the quickest place to type many amounts.
 import fields
+import icons { Icon }
 import extra/data_table
+import ../state/filing
 import ../rules/study { Study }
 import ../wording { range_text }
 import ./amount_field { AmountField }
@@ -34,7 +36,12 @@ pub view FlowTable(study: Study) {
   live table = data_table.table(rows_of(study), row => row.id, @columns, is_paged: false)
 
   <div class="stack sheet">
-    <div class="row"><data_table.Search table={@table}/></div>
+    <div class="row">
+      <data_table.Search table={@table}/>
+      <button class="end" on.click={filing.save_table()}>
+        <Icon name={icons.download}/>"Download CSV"
+      </button>
+    </div>
     <data_table.Table
       table={@table}
       label="Flows"

@@ -1,5 +1,10 @@
 import icons { Icon }
+import widgets/menus
+import ../examples { Example }
+import ../rules/diagram { Diagram }
+import ../state/filing
 import ../state/work
+import ./open_dialog { OpenDialog }
 
 pub view TopBar() {
   <header>
@@ -39,6 +44,36 @@ pub view TopBar() {
       >
         <Icon name={icons.redo_2}/>
       </button>
+      <FileMenu/>
+      <ExampleMenu/>
     </div>
   </header>
+}
+
+view FileMenu() {
+  var is_opening = false
+
+  <menus.Menu class="ghost" aria-label="File">
+    view label() {
+      <Icon name={icons.folder}/><span class="wide-only">"File"</span>
+    }
+    <menus.MenuItem on.click={filing.open(Diagram())}>"New diagram"</menus.MenuItem>
+    <menus.MenuItem on.click={@is_opening = true}>"Open a file or paste rows…"</menus.MenuItem>
+    <menus.MenuItem on.click={filing.save_diagram()}>"Save as a file"</menus.MenuItem>
+  </menus.Menu>
+  if @is_opening { <OpenDialog on.close={@is_opening = false}/> }
+}
+
+view ExampleMenu() {
+  <menus.Menu class="ghost" aria-label="Examples">
+    view label() {
+      <Icon name={icons.shapes}/><span class="wide-only">"Examples"</span>
+    }
+    for example in Example.all {
+      <menus.MenuItem on.click={filing.open(example.diagram())}>
+        {example.title}
+        <small class="muted">{example.hint}</small>
+      </menus.MenuItem>
+    }
+  </menus.Menu>
 }

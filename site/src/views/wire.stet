@@ -16,6 +16,7 @@ pub view WireLine(finding: Finding, wire: Wire, largest: Int) {
   live end = wire.curve.end
 
   <g
+    role="presentation"
     class="wire {finding.status.name}"
     class.chosen={selection.chosen == some(:flow(finding.route))}
     on.click={selection.choose(:flow(finding.route))}

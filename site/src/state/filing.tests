@@ -1,0 +1,77 @@
+import test_tabs { BrowserTab, css, open_tab, role }
+import ../helpers { amount, enter, open_rows }
+
+with test_tabs
+
+fn pick(tab: BrowserTab, menu: Str, item: Str) {
+  tab.click(menu)
+  tab.click(css("[role=menuitem]", showing: item))
+}
+
+fn open_file(tab: BrowserTab, name: Str, bytes: [u8]) {
+  tab.add_file(name, "", bytes)
+  tab.drop_files(css(".drop-zone"), [name])
+}
+
+test "each example is what its menu item says" {
+  tab = open_tab("/")
+  pick(tab, "Examples", "Hospital energy")
+  expect tab.texts(css(".disagreement :is(h3, p)")) == [
+    "CHP engine, Boilers and Heat main don't balance together",
+    "The figures have 8,300 going in and 8,660 coming out, so 360 comes from nowhere.",
+  ]
+
+  pick(tab, "Examples", "Foundry metal")
+  expect tab.is_visible("Every flow is known")
+  expect amount(tab, "Bought scrap → Furnace") == "= 28.3"
+    and amount(tab, "Furnace → Casting") == "= 132"
+}
+
+test "a new diagram starts in the drawing, and Undo brings back the old one" {
+  tab = open_tab("/")
+  tab.click("See the chart")
+  pick(tab, "File", "New diagram")
+  expect tab.is_visible("Start with a source") and tab.value("Title") == ""
+  tab.click("Chart")
+  expect tab.is_visible("The chart appears once the drawing has a flow.")
+  tab.click("Undo")
+  expect tab.value("Title") == "Brewery water" and tab.count(css(".ribbon")) == 13
+}
+
+test "pasted rows are drawn, once their mistakes are mended" {
+  tab = open_tab("/")
+  pick(tab, "File", "Open")
+  tab.type("Or paste rows", "Mains, Tank, 120\nTank, Garden, -4")
+  tab.click("Draw these rows")
+  expect tab.has_text(role(:alert), "Row 2 can't be used. An amount can't be negative.")
+  tab.type("Or paste rows", "Mains, Tank, 120\nTank, Garden")
+  tab.click("Draw these rows")
+  expect amount(tab, "Tank → Garden") == "= 120"
+}
+
+test "a saved file opens as it was, and a damaged one is refused" {
+  tab = open_rows("Well,Tank,0.0001\nTank,Drain")
+  enter(tab, "Title", "Farm")
+  pick(tab, "File", "Save")
+  [saved] = tab.downloads() else panic("one file was saved")
+  expect saved.name == "Farm.json"
+
+  pick(tab, "File", "New diagram")
+  pick(tab, "File", "Open")
+  open_file(tab, "cut.json", saved.body[..40])
+  expect tab.is_visible("That isn't a diagram that this page saved.")
+  open_file(tab, saved.name, saved.body)
+  expect tab.value("Title") == "Farm" and amount(tab, "Tank → Drain") == "= 0.0001"
+}
+
+test "the chart and the table can be downloaded" {
+  tab = open_rows("R&D <1>,Tank,30\nTank,Drain")
+  tab.click("Chart")
+  tab.click("Download SVG")
+  tab.click("Table")
+  tab.click("Download CSV")
+  [svg, sheet] = tab.downloads().map(file => file.body.utf8_lossy()) else panic("two were saved")
+  expect svg.starts_with(`<svg xmlns="http://www.w3.org/2000/svg"`)
+  expect svg.contains("R&amp;D &lt;1&gt;") and svg.contains(">= 30<")
+  expect sheet.contains("Tank,Drain,,30,,,Deduced")
+}
