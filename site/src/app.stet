@@ -1,8 +1,11 @@
 import icons { Icon }
 import extra/panes { Pane, Panes }
+import widgets/shortcuts
 import widgets/tabs
 import widgets/toasts
 import widgets/tooltips
+import ./commands { commands, run }
+import ./views/help { Help }
 import ./state/work
 import ./views/board { Board }
 import ./views/poster { Poster }
@@ -28,7 +31,9 @@ task follow_window {
 }
 
 view Page() {
-  <div class="app">
+  var keys = shortcuts.Listener()
+
+  <div class="app" on.keydown={if @keys.press(event, commands) is some(wanted) { run(wanted) }}>
     <TopBar/>
     if @is_narrow {
       <Stage/>
@@ -40,6 +45,7 @@ view Page() {
         }
       </Panes>
     }
+    if stage.is_help_open { <Help on.close={stage.set_help_open(false)}/> }
     <toasts.ToastList/>
     <tooltips.Tooltips/>
   </div>

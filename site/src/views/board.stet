@@ -8,6 +8,7 @@ import ../state/building
 import ../state/camera
 import ../state/selection
 import ../state/work
+import ./icon_button { IconButton }
 import ../layout/tidy { tidy_up }
 import ../rules/diagram { Kind }
 import ../layout/shapes { path_along }
@@ -103,19 +104,8 @@ view ZoomButtons() {
     <button class="ghost" on.click={tidy_drawing()}>
       <Icon name={icons.wand_sparkles}/>"Tidy"
     </button>
-    <button
-      class="ghost icon"
-      aria-label="Zoom out"
-      data-tip="Zoom out"
-      on.click={camera.zoom(0.8)}
-    >
-      <Icon name={icons.zoom_out}/>
-    </button>
-    <button class="ghost icon" aria-label="Zoom in" data-tip="Zoom in" on.click={camera.zoom(1.25)}>
-      <Icon name={icons.zoom_in}/>
-    </button>
-    <button class="ghost icon" aria-label="Show all" data-tip="Show all" on.click={camera.fit()}>
-      <Icon name={icons.scan}/>
-    </button>
+    <IconButton label="Zoom out" icon={icons.zoom_out} on.click={camera.zoom(0.8)}/>
+    <IconButton label="Zoom in" icon={icons.zoom_in} on.click={camera.zoom(1.25)}/>
+    <IconButton label="Show all" icon={icons.scan} on.click={camera.fit()}/>
   </div>
 }

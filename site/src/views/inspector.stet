@@ -1,11 +1,12 @@
 // Shows the chosen flow or place in full.
-import icons { Icon }
+import icons
 import widgets/toasts
 import ../reasons { reasons_for, verdict }
 import ../rules/diagram { Kind, PlaceId, Route }
 import ../rules/study { Study }
 import ../state/selection
 import ../state/work
+import ./icon_button { IconButton }
 import ../wording { with_unit }
 import ./ledger { Ledger }
 
@@ -21,22 +22,8 @@ view Details(title: Str, children: view()) {
   <section class="inspector">
     <header>
       <h3>{title}</h3>
-      <button
-        class="ghost icon small"
-        aria-label="Delete"
-        data-tip="Delete"
-        on.click={selection.delete()}
-      >
-        <Icon name={icons.trash_2}/>
-      </button>
-      <button
-        class="ghost icon small"
-        aria-label="Close"
-        data-tip="Close"
-        on.click={selection.clear()}
-      >
-        <Icon name={icons.x}/>
-      </button>
+      <IconButton label="Delete" icon={icons.trash_2} class="small" on.click={selection.delete()}/>
+      <IconButton label="Close" icon={icons.x} class="small" on.click={selection.clear()}/>
     </header>
     children()
   </section>

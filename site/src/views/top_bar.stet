@@ -3,7 +3,9 @@ import widgets/menus
 import ../examples { Example }
 import ../rules/diagram { Diagram }
 import ../state/filing
+import ../state/stage
 import ../state/work
+import ./icon_button { IconButton }
 import ./open_dialog { OpenDialog }
 
 pub view TopBar() {
@@ -26,26 +28,25 @@ pub view TopBar() {
       on.change={work.change(diagram => diagram.unit = value.trim())}
     />
     <div class="buttons">
-      <button
-        class="ghost icon"
-        aria-label="Undo"
-        data-tip="Undo"
+      <IconButton
+        label="Undo"
+        icon={icons.undo_2}
         disabled={not work.can_undo}
         on.click={work.undo()}
-      >
-        <Icon name={icons.undo_2}/>
-      </button>
-      <button
-        class="ghost icon"
-        aria-label="Redo"
-        data-tip="Redo"
+      />
+      <IconButton
+        label="Redo"
+        icon={icons.redo_2}
         disabled={not work.can_redo}
         on.click={work.redo()}
-      >
-        <Icon name={icons.redo_2}/>
-      </button>
+      />
       <FileMenu/>
       <ExampleMenu/>
+      <IconButton
+        label="Help"
+        icon={icons.circle_question_mark}
+        on.click={stage.set_help_open(true)}
+      />
     </div>
   </header>
 }

@@ -1,0 +1,74 @@
+import test_tabs { css, open_tab }
+import ./helpers { amount, card, enter, open_rows }
+
+with test_tabs
+
+const line = "Well,Tank,30\nTank,Drain"
+
+test "a site can be drawn from nothing, and becomes a chart" {
+  tab = open_rows("")
+  tab.click("Add a source")
+  enter(tab, "New name", "Mains")
+  for (from, kind, name) in [
+    ("Mains", "junction", "House"), ("House", "destination", "Sewer"),
+    ("House", "destination", "Garden"),
+  ] {
+    tab.press_in("Add a flow from {from}", "enter")
+    tab.click("New {kind}")
+    enter(tab, "New name", name)
+  }
+
+  enter(tab, "Amount of Mains → House", "410")
+  enter(tab, "Amount of House → Sewer", "275.5")
+  tab.click("Chart")
+  expect tab.texts(css(".ribbon-label")) == ["410", "275.5", "= 134.5"]
+}
+
+test "the keys delete, undo and redo" {
+  tab = open_rows(line)
+  tab.click(card("Tank"))
+  tab.press("delete")
+  expect tab.texts(css(".face")) == ["Well", "Drain"]
+  tab.press("ctrl+z")
+  expect amount(tab, "Well → Tank") == "30"
+  tab.press("ctrl+shift+z")
+  expect tab.is_visible("No flows yet")
+}
+
+test "Delete in an amount's field leaves the flow alone" {
+  tab = open_rows(line)
+  tab.press_in("Amount of Tank → Drain", "delete")
+  expect amount(tab, "Tank → Drain") == "= 30"
+}
+
+test "Escape calls off a drag" {
+  tab = open_rows(line)
+  tab.hover(each(card("Tank"), "Add a flow from Well"))
+  tab.pointer_down()
+  tab.point_at(card("Drain"), 30.0, 30.0)
+  tab.press("escape")
+  tab.pointer_up()
+  expect tab.is_disabled("Undo") and tab.count(css("[role=menu]")) == 0
+}
+
+test "the help opens and closes" {
+  tab = open_tab("/")
+  tab.click("Help")
+  expect tab.is_visible("Rename the chosen place")
+  tab.click("Got it")
+  expect not tab.is_visible("Rename the chosen place")
+}
+
+test "every view fits a phone" {
+  tab = open_tab("/")
+  tab.resize(360, 740)
+  for name in ["Chart", "Table", "Drawing"] {
+    tab.click(name)
+    expect not tab.overflows_horizontally(css("html"))
+  }
+}
+
+test "random use never breaks the page" {
+  set_time_limit(3m)
+  open_tab("/").run_random_steps(100)
+}

@@ -1,0 +1,35 @@
+// The keyboard's shortcuts.
+import widgets/shortcuts { Command }
+import ./state/camera
+import ./state/dragging
+import ./state/selection
+import ./state/stage
+import ./state/work
+
+pub type Action = undo | redo | delete | rename | let_go | show_all | help
+
+pub const commands: List<Command<Action>> = [
+  Command { id: :undo, label: "Undo", keys: "mod+z" },
+  Command { id: :redo, label: "Redo", keys: "mod+shift+z" },
+  Command { id: :rename, label: "Rename the chosen place", keys: "f2" },
+  Command { id: :delete, label: "Delete what's chosen", keys: "delete" },
+  Command { id: :delete, label: "Delete it, on a Mac", keys: "backspace" },
+  Command { id: :let_go, label: "Cancel a drag, an entry or a choice", keys: "escape" },
+  Command { id: :show_all, label: "Show the whole drawing", keys: "f" },
+  Command { id: :help, label: "Show this help", keys: "?" },
+]
+
+pub fn run(wanted: Action) {
+  dragging.cancel()
+  match wanted {
+    :undo => work.undo()
+    :redo => work.redo()
+    :delete => selection.delete()
+    :rename => if stage.shown == :drawing and selection.chosen is some(:place(id)) {
+      selection.start_renaming(id)
+    }
+    :let_go => selection.clear()
+    :show_all => camera.fit()
+    :help => stage.set_help_open(true)
+  }
+}
