@@ -2,12 +2,16 @@
 import ../rules/diagram { PlaceId, Route }
 import ../rules/study { Study }
 import ./layers { Layers }
-import ./shapes { Area, Curve, Point, claim_room, path_along }
+import ./labels { Label, place_labels }
+import ./shapes { Area, Curve, Point, path_along }
 import ./stacking { Pull, stack }
 
 part sankey_frame, sankey_ribbons
 
 pub const bar_width = 12.0
+
+// This is a generous guess, since text isn't measured.
+pub const letter_width = 8.0
 
 pub data Bar { key id: PlaceId, corner: Point, height: F64 }
 
@@ -26,23 +30,19 @@ pub fn Sankey.new(study: Study, label_widths: [F64]) -> Sankey {
   })
 
   courses = frame.courses()
-
-  // A junction's name is written above its bar.
-  var taken = bars.map(bar => Area {
-    middle: bar.corner.moved(bar_width / 2.0, -20.0),
-    width: 110.0,
-    height: 36.0,
+  amounts = List.filled_by(courses.size, flow => Label {
+    points: courses[flow].label_points,
+    width: label_widths[flow],
+    height: 16.0,
   })
 
-  var ribbons = List<Ribbon>()
-  for flow, course in courses {
-    ribbons.push(Ribbon {
-      thickness: frame.thickness(flow),
-      outline: course.outline,
-      spine: course.spine,
-      label_at: claim_room(edit taken, course.label_points, label_widths[flow], 18.0),
-    })
-  }
+  middles = place_labels(amounts, bars.map(bar => bar.caption()))
+  ribbons = List.filled_by(courses.size, flow => Ribbon {
+    thickness: frame.thickness(flow),
+    outline: courses[flow].outline,
+    spine: courses[flow].spine,
+    label_at: middles[flow],
+  })
 
   Sankey {
     bars,
@@ -50,4 +50,9 @@ pub fn Sankey.new(study: Study, label_widths: [F64]) -> Sankey {
     width: frame.width(),
     height: frame.floor() + frame.lanes_width(_ => true),
   }
+}
+
+// Where a junction's name and total are written.
+fn Bar.caption(self) -> Area {
+  Area { middle: @corner.moved(bar_width / 2.0, -20.0), width: 110.0, height: 36.0 }
 }

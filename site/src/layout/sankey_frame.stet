@@ -37,7 +37,7 @@ fn Frame.new(study: Study) -> Frame {
   frame.attach_flows()
   frame.size_cells()
   frame.stack_cells()
-  frame.space_columns()
+  frame.space_columns(study.diagram.longest_name(:junction))
   frame
 }
 
@@ -96,8 +96,10 @@ fn Frame.stack_cells(edit self) {
 }
 
 // Each column has room at its sides for the returning flows that turn there.
-fn Frame.space_columns(edit self) {
-  gap = max(least_column_gap, least_total_gap / F64(max(Int(@layers.columns.size) - 1, 1)))
+fn Frame.space_columns(edit self, longest_name: Int) {
+  hops = F64(max(Int(@layers.columns.size) - 1, 1))
+  for_names = letter_width * F64(longest_name)
+  gap = max(max(least_column_gap, for_names), max(least_total_gap, @floor()) / hops)
   var x = 0.0
   for column in 0..@layers.columns.size {
     x += @lanes_width(route => @column(route.to) == column)

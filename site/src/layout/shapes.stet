@@ -24,12 +24,21 @@ pub fn Area.around(areas: [Area]) -> Area? {
 }
 
 pub fn Area.has(self, point: Point) -> Bool {
-  @overlaps(Area { middle: point, width: 0.0, height: 0.0 })
+  2.0 * (@middle.x - point.x).abs() < @width and 2.0 * (@middle.y - point.y).abs() < @height
 }
 
 pub fn Area.overlaps(self, other: Area) -> Bool {
   2.0 * (@middle.x - other.middle.x).abs() < @width + other.width
     and 2.0 * (@middle.y - other.middle.y).abs() < @height + other.height
+}
+
+pub fn Area.shared_with(self, other: Area) -> F64 {
+  shared_length(@middle.x - other.middle.x, @width, other.width)
+    * shared_length(@middle.y - other.middle.y, @height, other.height)
+}
+
+fn shared_length(apart: F64, first: F64, second: F64) -> F64 {
+  ((first + second) / 2.0 - apart.abs()).clamp(0.0, min(first, second))
 }
 
 // A cubic Bézier curve.
@@ -76,15 +85,6 @@ pub fn path_along(curves: [Curve]) -> Text {
     it => "{it.start.pair()} C {it.first_pull.pair()} {it.second_pull.pair()} {it.end.pair()}"
   )
   "M {pieces.join(" L ")}"
-}
-
-// Puts a label at the first of these points where it covers nothing, or else where it covers least.
-pub fn claim_room(edit taken: List<Area>, points: [Point], width: F64, height: F64) -> Point {
-  areas = points.map(middle => Area { middle, width, height })
-  best = areas.min_by(area => taken.count(other => other.overlaps(area)))
-    else panic("there's a point to try")
-  taken.push(best)
-  best.middle
 }
 
 // Points at which to try a label, from the middle outward.

@@ -1,4 +1,5 @@
 // Arranges the places of a drawing in columns.
+import ../rules/amount { units_text }
 import ../rules/diagram { Diagram, Spot }
 import ./layers { Layers }
 import ./shapes { Area, Point }
@@ -22,10 +23,17 @@ pub fn tidy_up(edit diagram: Diagram) {
   })
 
   tops = stack(layers, heights, pulls)
+  pitch = pitch_for(diagram)
   for id, cell in layers.cell_of {
-    x = F64(layers.cells[cell].column) * column_pitch
+    x = F64(layers.cells[cell].column) * pitch
     diagram.move(id, Spot.near(x, tops[cell] + heights[cell] / 2.0))
   }
+}
+
+// Long amounts need more room between the columns.
+fn pitch_for(diagram: Diagram) -> F64 {
+  letters = diagram.flows.map((_, flow) => units_text(flow.typed?.units else 0).size).max() else 0
+  column_pitch + 10.0 * F64(max(Int(letters) - 6, 0))
 }
 
 // The nearest spot at or below a point where a new card would cover no other.

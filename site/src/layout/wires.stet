@@ -1,11 +1,12 @@
 // Runs a wire for each flow between the cards of the drawing, wherever they've been put.
 import ../rules/diagram { Diagram, PlaceId, Route, Spot }
-import ./shapes { Area, Curve, Point, claim_room }
+import ./labels { Label, place_labels }
+import ./shapes { Area, Curve, Point }
 
 pub const card_width = 124.0
 pub const card_height = 56.0
 
-const field_width = 80.0
+const field_width = 72.0
 const field_height = 34.0
 const least_run = 30.0
 
@@ -23,17 +24,15 @@ pub fn cards_of(diagram: Diagram) -> List<Area> {
 pub fn wires_of(diagram: Diagram) -> List<Wire> {
   cards = cards_of(diagram)
   routes = diagram.flows.keys()
-  var taken = copy cards
-  var wires = List<Wire>()
-  for route in routes {
-    curve = clearest(candidates(diagram, routes, route), cards)
-    wires.push(Wire {
-      curve,
-      field_at: claim_room(edit taken, curve.label_points(), field_width, field_height),
-    })
-  }
+  curves = routes.map(route => clearest(candidates(diagram, routes, route), cards))
+  fields = curves.map(curve => Label {
+    points: curve.label_points(),
+    width: field_width,
+    height: field_height,
+  })
 
-  wires
+  middles = place_labels(fields, cards)
+  List.filled_by(curves.size, flow => Wire { curve: curves[flow], field_at: middles[flow] })
 }
 
 // The smallest area that has every card and field in it.

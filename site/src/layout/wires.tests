@@ -27,3 +27,14 @@ test "no wire in an example passes behind a card" {
   diagram = each(Example.all).diagram()
   expect wires_of(diagram).all(wire => is_clear(wire.curve, cards_of(diagram)))
 }
+
+test "no field in an example hides another" {
+  fields = wires_of(each(Example.all).diagram())
+    .map(wire => Area { middle: wire.field_at, width: 70.0, height: 30.0 })
+  expect fields.all(field => fields.count(other => other.overlaps(field)) == 1)
+}
+
+test "neither field sits where two wires cross" {
+  wires = wires_of(drawn("A,B\nC,D", [(0.0, 0.0), (400.0, 300.0), (0.0, 300.0), (400.0, 0.0)]))
+  expect wires.all(wire => (wire.field_at.y - 150.0).abs() > field_height / 2.0)
+}

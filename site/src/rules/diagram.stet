@@ -69,6 +69,11 @@ pub fn Diagram.label(self, route: Route) -> Text {
   "{@place(route.from).name} → {@place(route.to).name}"
 }
 
+pub fn Diagram.longest_name(self, kind: Kind) -> Int {
+  @places.values().filter(place => place.kind == kind).map(place => place.name.char_count()).max()
+    else 0
+}
+
 pub fn Diagram.unused_name(self, kind: Kind) -> Text {
   var number = 1
   while @places.any((_, place) => place.name == "{kind.label} {number}") { number += 1 }

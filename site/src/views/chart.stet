@@ -1,5 +1,5 @@
 // The chart of ribbons. Its look is in attributes, so that a saved copy needs no style sheet.
-import ../layout/sankey { Bar, Ribbon, Sankey, bar_width }
+import ../layout/sankey { Bar, Ribbon, Sankey, bar_width, letter_width }
 import ../rules/amount { units_text }
 import ../rules/diagram { Diagram, Kind, PlaceId }
 import ../rules/study { Finding, Study }
@@ -13,7 +13,6 @@ const slate: Literal = "#64748b"
 const alarm: Literal = "#e0443e"
 const heading_height = 52.0
 const legend_height = 76.0
-const letter_width = 8.0
 
 fn color_of(id: PlaceId) -> Literal { colors[(id - 1) % colors.size] }
 
@@ -24,10 +23,7 @@ table anchor_for(kind: Kind) -> Literal {
 }
 
 fn margin_for(diagram: Diagram, kind: Kind) -> F64 {
-  names = diagram.places.values()
-    .filter(place => place.kind == kind)
-    .map(place => place.name.char_count())
-  36.0 + letter_width * F64(max(names.max() else 0, 10))
+  36.0 + letter_width * F64(max(diagram.longest_name(kind), 12))
 }
 
 pub view Chart(study: Study) {
