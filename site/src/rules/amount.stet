@@ -50,7 +50,7 @@ fn without_trailing_zeros(digits: Str) -> Str {
   kept
 }
 
-// Writes a number of units in full, as in "1,250.5". Nothing on the page is rounded.
+// Writes a number of units in full, as in "1,250.5". No amount on the page is rounded.
 pub fn units_text(units: Int) -> Text {
   require units >= 0
 

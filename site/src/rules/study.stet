@@ -1,5 +1,5 @@
 // A diagram together with all that follows from it, in the terms that the page shows.
-import ./diagram { Diagram, PlaceId, Route }
+import ./diagram { Diagram, Kind, PlaceId, Route }
 import ./group { Crossing, crossing }
 import ./network { Link, Node, links_of }
 import ./plan { Measurement, plan_measurements }
@@ -98,4 +98,19 @@ fn Study.total(self, includes: fn(Route) -> Bool) -> Int? {
   }
 
   sum
+}
+
+pub data Share { key id: PlaceId, units: Int }
+
+// What each source supplies or each destination receives, largest first. It's empty unless all of
+// those are known and the figures agree, since a share of part of the total would mislead.
+pub fn Study.shares(self, kind: Kind) -> List<Share> {
+  if not @solution.contradictions.is_empty() { return [] }
+  var found = List<Share>()
+  for id, place in @diagram.places {
+    if place.kind != kind or not @findings.any(it => it.route.touches(id)) { continue }
+    found.push(Share { id, units: @throughput(id) else return [] })
+  }
+
+  found.sorted_by(share => -share.units)
 }

@@ -2,5 +2,6 @@
 svg { display: block; width: 100%; font-family: inherit }
 .thumbnail { max-height: 11rem }
 .paper { fill: var(--card) }
-.lettering { stroke: color-mix(in srgb, var(--card) 75%, transparent) }
+.lettering { stroke: color-mix(in srgb, var(--card) 75%, transparent); pointer-events: none }
+.ribbon { cursor: pointer }
 .ribbon:hover .outline { fill-opacity: 0.8 }

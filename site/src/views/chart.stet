@@ -3,6 +3,7 @@ import ../layout/sankey { Bar, Ribbon, Sankey, bar_width, letter_width }
 import ../rules/amount { units_text }
 import ../rules/diagram { Diagram, Kind, PlaceId }
 import ../rules/study { Finding, Study }
+import ../state/selection
 import ../wording { figure_text }
 
 const colors: List<Literal> = [
@@ -52,7 +53,11 @@ pub view Chart(study: Study) {
     </text>
     <g transform="translate({@left} {heading_height})">
       for flow, finding in study.findings {
-        <RibbonShape finding={finding} ribbon={@chart.ribbons[flow]}/>
+        <RibbonShape
+          finding={finding}
+          ribbon={@chart.ribbons[flow]}
+          on.click={selection.choose(:flow(finding.route))}
+        />
       }
       <g
         class="lettering"
@@ -102,10 +107,10 @@ view Hatching() {
   </defs>
 }
 
-view RibbonShape(finding: Finding, ribbon: Ribbon) {
+view RibbonShape(finding: Finding, ribbon: Ribbon, ...g) {
   live color = if finding.status == :disputed { alarm } else { color_of(finding.route.from) }
 
-  <g class="ribbon {finding.status.name}">
+  <g role="presentation" class="ribbon {finding.status.name}" ...>
     <title>"{finding.label}: {figure_text(finding.figure)}"</title>
     if finding.figure.units() is none {
       <path d={ribbon.spine} fill="none" stroke={slate} stroke-width="1.5" stroke-dasharray="5 4"/>

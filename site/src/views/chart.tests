@@ -33,3 +33,10 @@ test "the chart says where the figures disagree" {
   expect tab.texts(css(".bar text")) == ["Well", "30", "Tank", "doesn't balance", "Hall", "10"]
   expect tab.count(css(".ribbon.disputed")) == 2
 }
+
+test "clicking a ribbon explains it" {
+  tab = open_rows("Well,Tank,30\nTank,Hall")
+  tab.click("Chart")
+  tab.click(css(".ribbon.deduced"))
+  expect tab.is_visible("It has to be 30.")
+}

@@ -8,6 +8,7 @@ import ./amount_field { AmountField }
 import ./inspector { Inspector }
 import ./ledger { Ledger }
 import ./poster { Preview }
+import ./totals { Totals }
 
 pub view Findings(study: Study) {
   <aside class="findings" aria-label="Findings" tabindex="-1">
@@ -24,6 +25,8 @@ pub view Findings(study: Study) {
     }
     if not study.plan.is_empty() { <Plan study={study}/> }
     <Preview study={study}/>
+    <Totals study={study} kind={:source} verb="comes in"/>
+    <Totals study={study} kind={:destination} verb="goes out"/>
   </aside>
 }
 
