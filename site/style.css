@@ -27,9 +27,15 @@
 .swatch:is(.unknown, .on_hold)::before { background: none }
 
 .app { display: grid; grid-template: auto minmax(0, 1fr) / minmax(0, 1fr); height: 100dvh }
-.stage { display: grid; grid-template: auto minmax(0, 1fr) / minmax(0, 1fr); height: 100% }
+.stage { position: relative; display: grid; grid-template: auto minmax(0, 1fr) / minmax(0, 1fr); height: 100%; container-type: inline-size }
 .stage > [role=tablist] { padding-inline: 1rem }
 .stage > [role=tabpanel] { margin: 0; padding: 0; overflow: auto }
+
+.motto { position: absolute; top: 0.6rem; right: 1rem; margin: 0; color: var(--muted-foreground); font-size: 0.82rem }
+@container (width < 900px) { .motto { display: none } }
+
+.toasts { --toasts-inset: auto auto 3.5rem 1rem }
+.pasted-rows { min-height: 8rem }
 
 .sheet { display: flex; flex-direction: column; height: 100%; padding: 1rem }
 .sheet .flows { min-height: 0; max-height: 100% }

@@ -68,6 +68,9 @@ view Stage() {
         }
       }
     </tabs.Tabs>
+    <p class="motto">
+      "Whatever enters a junction must leave it. Type what you know, and the rest may follow."
+    </p>
     <tabs.Panel id="views">
       match stage.shown {
         :drawing => <Board study={work.study}/>

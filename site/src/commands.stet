@@ -1,4 +1,4 @@
-// The keyboard's shortcuts.
+// The commands that have keyboard shortcuts.
 import widgets/shortcuts { Command }
 import ./state/camera
 import ./state/dragging
@@ -22,8 +22,10 @@ pub const commands: List<Command<Action>> = [
 pub fn run(wanted: Action) {
   dragging.cancel()
   match wanted {
-    :undo => work.undo()
-    :redo => work.redo()
+    :undo | :redo => {
+      if wanted == :undo { work.undo() } else { work.redo() }
+      camera.fit_unless_chosen()
+    }
     :delete => selection.delete()
     :rename => if stage.shown == :drawing and selection.chosen is some(:place(id)) {
       selection.start_renaming(id)

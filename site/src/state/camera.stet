@@ -7,6 +7,8 @@ import ./work
 
 const least_scale = 0.05
 const most_scale = 2.5
+const readable_scale = 0.65
+const phone_width = 460.0
 
 // These keep a fitted drawing clear of the board's edges and its buttons.
 const side_margin = 24.0
@@ -46,7 +48,21 @@ pub fn fit() {
 }
 
 pub fn fit_unless_chosen() {
-  if not @is_chosen { fit() }
+  if @is_chosen { return }
+  fit()
+
+  // On a phone the whole drawing is too small to read, so the view starts at its left end.
+  board = page.rect("#board") else return
+  if board.width < phone_width and @placement.scale < readable_scale {
+    @placement.follow(
+      Motion {
+        x: side_margin,
+        y: board.height / 2.0,
+        scale: min(readable_scale / @placement.scale, 2.0),
+      },
+      least_scale,
+    )
+  }
 }
 
 // The point of the drawing that's under a point of the window.

@@ -69,6 +69,7 @@ pub fn cancel() { @drag = none }
 pub fn finish(event: PointerEvent) {
   if @drag?.pointer != event.id { return }
   held = replace(edit @drag, none) else return
+  if held.now is not none { camera.hold_still() }
   match held.purpose {
     :move => work.change(diagram => diagram = moved(diagram, held))
     :join => drop_wire(held, event)

@@ -58,6 +58,7 @@ test "a flow that's dropped on the desk can end at a new place" {
   tab.click("New junction")
   enter(tab, "New name", "Filter")
   expect amount(tab, "Tank → Filter") == "= 0"
+  expect tab.is_visible("The drawing isn't finished")
   expect tab.is_visible("Filter has no way out yet, so nothing can pass through it.")
 }
 

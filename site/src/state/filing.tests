@@ -38,6 +38,14 @@ test "a new diagram starts in the drawing, and Undo brings back the old one" {
   expect tab.value("Title") == "Brewery water" and tab.count(css(".ribbon")) == 13
 }
 
+test "a diagram that Undo brings back is in view" {
+  tab = open_tab("/")
+  before = tab.bounding_boxes(css(".place"))
+  pick(tab, "File", "New diagram")
+  tab.click("Undo")
+  expect tab.bounding_boxes(css(".place")) == before
+}
+
 test "pasted rows are drawn, once their mistakes are mended" {
   tab = open_tab("/")
   pick(tab, "File", "Open")

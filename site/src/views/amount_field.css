@@ -22,5 +22,5 @@
 .unknown, .on_hold { border-style: dashed }
 
 @supports (field-sizing: content) {
-  .amount { field-sizing: content; width: auto; min-width: calc(max(var(--letters), 3) * 1ch + 1.4em) }
+  .amount { field-sizing: content; width: auto; min-width: 3em; padding-inline: 0.6em }
 }

@@ -4,4 +4,6 @@ svg { display: block; width: 100%; font-family: inherit }
 .paper { fill: var(--card) }
 .lettering { stroke: color-mix(in srgb, var(--card) 75%, transparent); pointer-events: none }
 .ribbon { cursor: pointer }
-.ribbon:hover .outline { fill-opacity: 0.8 }
+.ribbon:hover .outline { fill-opacity: 0.9 }
+
+@media (prefers-color-scheme: dark) { .outline { fill-opacity: 0.7 } }

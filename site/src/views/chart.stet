@@ -151,7 +151,7 @@ view PlaceBar(study: Study, bar: Bar) {
   }
 
   live total = if @is_contradicted {
-    "doesn't balance"
+    "in dispute"
   } else {
     study.throughput(bar.id).map(units_text) else "?"
   }

@@ -30,7 +30,7 @@ test "ribbons are in proportion, and only the deduced ones are hatched" {
 test "the chart says where the figures disagree" {
   tab = open_rows("Well,Tank,30\nTank,Hall,10")
   tab.click("Chart")
-  expect tab.texts(css(".bar text")) == ["Well", "30", "Tank", "doesn't balance", "Hall", "10"]
+  expect tab.texts(css(".bar text")) == ["Well", "30", "Tank", "in dispute", "Hall", "10"]
   expect tab.count(css(".ribbon.disputed")) == 2
 }
 

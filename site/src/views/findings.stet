@@ -37,6 +37,7 @@ fn headline(study: Study) -> Text {
     return contradictions.with_noun("contradiction", "contradictions")
   }
 
+  if not study.dead_ends().is_empty() { return "The drawing isn't finished" }
   if study.plan.is_empty() { return "Every flow is known" }
   known = study.count(:typed) + study.count(:deduced)
   "{known} of {study.findings.size.with_noun("flow", "flows")} known"

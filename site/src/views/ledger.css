@@ -1,5 +1,6 @@
 .ledger { display: grid; gap: 0.25rem; font-size: 0.82rem }
 h4, label { display: flex; align-items: center; justify-content: space-between; gap: 0.5rem }
+label span { margin: 0 }
 label { font-size: inherit; font-weight: 400 }
 label :global(input) { flex: none }
 

@@ -25,7 +25,7 @@ input:not(:hover, :focus) { border-color: transparent; background: none; box-sha
 
 @media (width < 800px) {
   header { padding-inline: 0.5rem }
-  h1 { margin: 0; padding: 0; border: 0 }
-  h1 span { position: absolute; clip-path: inset(50%) }
+  h1 { position: absolute; clip-path: inset(50%) }
+  .buttons { gap: 0 }
   input { padding-inline: 0.3rem }
 }

@@ -3,7 +3,7 @@ import widgets/menus
 import ../examples { Example }
 import ../rules/diagram { Diagram }
 import ../state/filing
-import ../state/stage
+import ../commands { run }
 import ../state/work
 import ./icon_button { IconButton }
 import ./open_dialog { OpenDialog }
@@ -32,21 +32,17 @@ pub view TopBar() {
         label="Undo"
         icon={icons.undo_2}
         disabled={not work.can_undo}
-        on.click={work.undo()}
+        on.click={run(:undo)}
       />
       <IconButton
         label="Redo"
         icon={icons.redo_2}
         disabled={not work.can_redo}
-        on.click={work.redo()}
+        on.click={run(:redo)}
       />
       <FileMenu/>
       <ExampleMenu/>
-      <IconButton
-        label="Help"
-        icon={icons.circle_question_mark}
-        on.click={stage.set_help_open(true)}
-      />
+      <IconButton label="Help" icon={icons.circle_question_mark} on.click={run(:help)}/>
     </div>
   </header>
 }

@@ -1,0 +1,1 @@
+ol { display: grid; gap: 0.5rem }
