@@ -37,7 +37,9 @@ pub fn Layers.new(diagram: Diagram, aligns_ends: Bool = false) -> Layers {
     }
   }
 
-  untangled(layers)
+  layers = untangled(layers)
+  layers.turn_loops_down(diagram)
+  layers
 }
 
 pub fn Layers.cell(self, id: PlaceId) -> Size {
@@ -69,7 +71,11 @@ fn choose_columns(diagram: Diagram, aligns_ends: Bool) -> List<Size> {
     placed.add(id)
   }
 
-  last = column_of.max() else 0
+  // The destinations have a column to themselves, so that no loop runs over their names.
+  last = diagram.places
+      .map((id, place) => if place.kind == :destination { 0 } else { column_of[id] + 1 })
+      .max()
+    else 0
   for id, place in diagram.places {
     if aligns_ends and place.kind == :destination { column_of[id] = last }
     if not aligns_ends and place.kind == :source {
@@ -79,6 +85,23 @@ fn choose_columns(diagram: Diagram, aligns_ends: Bool) -> List<Size> {
   }
 
   column_of
+}
+
+// Returning flows pass under the chart. So this turns it upside down if they'd then cross less.
+fn Layers.turn_loops_down(edit self, diagram: Diagram) {
+  var above = 0, below = 0
+  for route, _ in diagram.flows {
+    (from, to) = (@cells[@cell(route.from)], @cells[@cell(route.to)])
+    if from.column < to.column { continue }
+    for end in [from, to] {
+      above += end.row
+      below += @columns[end.column].size - 1 - end.row
+    }
+  }
+
+  if below <= above { return }
+  for edit column in @columns { column.reverse() }
+  for edit cell in @cells { cell.row = @columns[cell.column].size - 1 - cell.row }
 }
 
 // Sweeps back and forth, and keeps the order that has the fewest crossings.

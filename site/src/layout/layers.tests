@@ -21,6 +21,10 @@ test "a flow that closes a loop doesn't push places to the right" {
   expect columns("").is_empty()
 }
 
+test "a loop keeps to the bottom, and out of the destinations' column" {
+  expect columns("A,B\nB,C\nC,B\nB,D", aligns_ends: true) == ["A", "B", "-C", "D"]
+}
+
 test "flows that needn't cross don't" {
   expect Layers(read_sheet("A,X\nB,Y\nC,X\nC,Z\nB,Z")).crossings() == 0
 }
