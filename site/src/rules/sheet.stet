@@ -11,22 +11,19 @@ const headings: List<Text> = ["From", "To", "Typed", "Deduced", "At least", "At 
 
 // A place that nothing enters becomes a source, and one that nothing leaves becomes a destination.
 pub fn read_sheet(text: Str) -> Diagram {
-  rows = csv.rows(text, csv.guess_separator(text)) catch problem {
+  separator: csv.Separator = if text.has('\t') { '\t' } else { csv.guess_separator(text) }
+  rows = csv.rows(text, separator) catch problem {
     fail BadRow { number: problem.line, reason: "Its quotation marks don't pair up." }
   }
 
   var diagram = Diagram()
   has_headings = rows.first() is some(first) and is_headings(first)
+  width = if has_headings { rows[0].size } else { 3 }
   for index, cells in rows {
     if (index == 0 and has_headings) or cells.all(cell => cell.is_blank()) { continue }
 
-    // Otherwise "Well, Tank, 1,200" would be read as an amount of 1.
-    width = if has_headings { rows[0].size } else { 3 }
-    if cells.size > width and cells[width..].any(cell => not cell.is_blank()) {
-      fail BadRow {
-        number: index + 1,
-        reason: "It has too many cells. Leave commas out of amounts.",
-      }
+    if has_stray_comma(cells, width, separator) {
+      fail BadRow { number: index + 1, reason: "It has a comma in its amount, or too many cells." }
     }
 
     add_row(edit diagram, cells, index + 1)
@@ -34,6 +31,13 @@ pub fn read_sheet(text: Str) -> Diagram {
 
   mark_ends(edit diagram)
   diagram
+}
+
+// In "Well, Tank, 1,200" the comma cuts the amount short, and in "Well;Tank;1,200" it's likely to
+// be a decimal mark. Either would be read as a different amount from the one that was meant.
+fn has_stray_comma(cells: [Text], width: Size, separator: csv.Separator) -> Bool {
+  if separator == ';' and cells.get(2) is some(amount) and amount.has(',') { return true }
+  cells.size > width and cells[width..].any(cell => not cell.is_blank())
 }
 
 fn is_headings(cells: [Text]) -> Bool {

@@ -24,6 +24,12 @@ test "a row that can't be read exactly is refused by its number" {
   expect read_sheet("Well, Tank, 5\n{bad_row}") fails BadRow { number: 2, .. }
 }
 
+test "a comma in an amount is never misread" {
+  expect amounts("Well, north\tTank\t1,200") == ["1,200"]
+  expect amounts("Well;Tank;1.2") == ["1.2"]
+  expect read_sheet("Well;Tank;1,200") fails BadRow { number: 1, .. }
+}
+
 test "a written sheet keeps typed and deduced amounts apart, and reads back" {
   original = read_sheet("Well,Tank,1200\nTank,Hall\nHall,Drain\nHall,Air")
   written = write_sheet(Study(original))
