@@ -30,6 +30,16 @@ task follow_window {
   }
 }
 
+task report_unreadable_save {
+  run while work.is_save_unreadable
+
+  toasts.show(
+    "The diagram that was saved here couldn't be read, so this is an example.",
+    kind: :error,
+    duration: 0s,
+  )
+}
+
 view Page() {
   var keys = shortcuts.Listener()
 

@@ -59,6 +59,13 @@ test "the help opens and closes" {
   expect not tab.is_visible("Rename the chosen place")
 }
 
+test "a damaged save is reported" {
+  tab = open_tab("/")
+  tab.store(:unsent, "diagram", "nonsense")
+  tab.reload()
+  expect tab.has_text(css(".toast"), "couldn't be read") and tab.value("Title") == "Brewery water"
+}
+
 test "every view fits a phone" {
   tab = open_tab("/")
   tab.resize(360, 740)

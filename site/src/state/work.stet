@@ -17,6 +17,7 @@ live saved = storage.slot(
 
 pub live diagram = @saved.value
 pub live study = Study(@diagram)
+pub live is_save_unreadable = @saved.is_unreadable
 pub live can_undo = @history.can_undo()
 pub live can_redo = @history.can_redo()
 
