@@ -75,6 +75,15 @@ test "every view fits a phone" {
   }
 }
 
+test "the largest diagram, with the largest amounts, adds up exactly" {
+  set_time_limit(2m)
+  var rows = "Header,Out\nIn,Out,0\nIn,Header,0\nT0,T1,0\nT1,T2,0\nT2,T0,0"
+  for tank in 0..147 { rows += "\nIn,T{tank},99999999999.9999\nT{tank},Header" }
+  tab = open_rows(rows)
+  expect tab.texts(css(".summary li")) == ["152 typed", "148 deduced"]
+  expect amount(tab, "Header → Out") == "= 14,699,999,999,999.9853"
+}
+
 test "random use never breaks the page" {
   set_time_limit(3m)
   open_tab("/").run_random_steps(100)

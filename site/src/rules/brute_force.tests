@@ -1,5 +1,6 @@
 // The proofs say that whatever the solver says is true. These tests are for the other half, that it
 // says all that can be said.
+import random
 import ./network { Link }
 import ./sketch { Round, site_of }
 import ./solution { Solution, solve }
@@ -99,4 +100,21 @@ test "one mistyped amount is in every contradiction that it causes" (
   flow = Int(pick) % links.size
   links[flow].typed = Int(wrong)
   expect solve(links).contradictions.all(found => found.disputes(links[flow]))
+}
+
+// Several contradictions at once, among sound parts, are what could trip the solver's own checks.
+test "a network of careless figures has each junction named at most once" (seed: u32) {
+  var rng = random.new(seed)
+  links = List.filled_by(10 + rng.below(30), _ => Link {
+    from: max(rng.below(18) - 4, 0),
+    to: max(rng.below(18) - 4, 0),
+    typed: if rng.below(2) == 0 { some(rng.below(4)) } else { none },
+  })
+
+  solved = solve(links)
+  named = solved.contradictions.flat_map(found => found.group)
+  expect Set.of(named).size == named.size
+  for figure in solved.figures {
+    if figure is :open(found) and found.most is some(most) { expect found.least.units < most.units }
+  }
 }

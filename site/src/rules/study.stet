@@ -25,6 +25,7 @@ pub data Study {
 }
 
 pub fn Study.new(diagram: Diagram) -> Study {
+  claim result.solution.links == links_of(diagram)
   claim result.findings.size == diagram.flows.size
   claim every i, route in diagram.flows.keys() { result.findings[i].route == route }
   claim every i, finding in result.findings { finding.figure == result.solution.figures[i] }
