@@ -41,3 +41,20 @@ test "the whole drawing is in view at first, and again after Show all" {
   tab.click("Show all")
   expect shows_every_card(tab)
 }
+
+test "wires are as thick as their amounts, and point the way that they flow" {
+  tab = open_rows("Well,Tank,40\nTank,Hall,10\nTank,Drain")
+  for wire, pixels in ["26", "6.5", "19.5"] {
+    style = tab.attribute(css(".wire:nth-child({wire + 1}) .line"), "style") else ""
+    expect style.starts_with("stroke-width: {pixels}")
+  }
+
+  expect tab.count(css(`.arrow[transform$="rotate(0)"]`)) == 3
+}
+
+test "the suggested flows are numbered as they are in the list" {
+  tab = open_tab("/")
+  for i, flow in ["Cooling tower → Treatment", "Treatment → Sewer"] {
+    expect tab.texts(css(`[aria-label="Amount of ` + flow + `"] + .step`)) == ["{i + 1}"]
+  }
+}

@@ -40,3 +40,17 @@ test "clicking a ribbon explains it" {
   tab.click(css(".ribbon.deduced"))
   expect tab.is_visible("It has to be 30.")
 }
+
+test "bars are as tall as their totals, and each amount is written on its own ribbon" {
+  tab = open_rows("Well,Tank,30\nTank,Hall,10\nTank,Yard")
+  tab.click("Chart")
+  heights = [1, 2, 3, 4].map(
+    bar => tab.attribute(css(".bar:nth-child({bar}) rect"), "height")?.to_float() else 0.0
+  )
+  expect heights.map(height => height.round()) == [300.0, 300.0, 100.0, 200.0]
+
+  ribbons = tab.bounding_boxes(css(".outline"))
+  for flow, label in tab.bounding_boxes(css(".ribbon-label")) {
+    expect ribbons.find_where(ribbon => ribbon.overlaps(label)) == flow
+  }
+}

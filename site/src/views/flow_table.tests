@@ -59,3 +59,11 @@ test "the page goes on working when the browser can't save" {
   enter(tab, "Amount of Tank → Hall", "0.1")
   expect amount(tab, "Tank → Yard") == "= 0.2"
 }
+
+test "amounts sort as numbers, whether typed or deduced" {
+  tab = open_rows("Well,Tank,100\nTank,Hall,9\nTank,Yard")
+  tab.click("Table")
+  tab.click(css("th button", text: "Amount"))
+  expect tab.texts(css("tbody tr:has(input)"))
+    == ["Tank Hall Typed", "Tank Yard Deduced", "Well Tank Typed"]
+}
