@@ -11,7 +11,7 @@ part sankey_frame, sankey_ribbons
 pub const bar_width = 12.0
 
 // This is a generous guess, since text isn't measured.
-pub const letter_width = 8.0
+pub const letter_width = 8.5
 
 pub data Bar { key id: PlaceId, corner: Point, height: F64 }
 

@@ -3,8 +3,8 @@ part of sankey
 
 // The amounts in the heaviest column add up to this many pixels.
 const full_thickness = 300.0
-const least_column_gap = 150.0
-const least_total_gap = 660.0
+const least_column_gap = 116.0
+const least_total_gap = 580.0
 const unknown_room = 14.0
 const bar_headroom = 46.0
 const passage_headroom = 14.0

@@ -75,12 +75,8 @@ fn fan_out(diagram: Diagram, ends: [PlaceId], end: PlaceId) -> F64 {
 fn loop_back(from: Point, to: Point, depth: F64) -> Curve {
   edge = if depth > 0.0 { card_height / 2.0 } else { -card_height / 2.0 }
   y = depth + if depth > 0.0 { max(from.y, to.y) } else { min(from.y, to.y) }
-  Curve {
-    start: from.moved(0.0, edge),
-    first_pull: Point(from.x, y + edge),
-    second_pull: Point(to.x, y + edge),
-    end: to.moved(0.0, edge),
-  }
+  (start, end) = (from.moved(-card_width / 8.0, edge), to.moved(card_width / 8.0, edge))
+  Curve { start, first_pull: Point(start.x, y + edge), second_pull: Point(end.x, y + edge), end }
 }
 
 // Wires down and up keep to different sides, so that a pair of them can be told apart.

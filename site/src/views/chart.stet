@@ -40,7 +40,7 @@ pub view Chart(study: Study) {
     role="img"
     aria-label="Chart of the flows, which the table also lists"
     font-family="system-ui, sans-serif"
-    font-size="13"
+    font-size="14"
     fill="currentColor"
   >
     <Hatching/>
@@ -72,7 +72,7 @@ pub view Chart(study: Study) {
         }
       </g>
     </g>
-    <g transform="translate(24 {@height - 32.0})">
+    <g font-size="13" transform="translate(24 {@height - 32.0})">
       <Legend has_disputes={study.count(:disputed) > 0}/>
     </g>
   </svg>
