@@ -20,6 +20,8 @@ var drag: Drag? = none
 // The browser sends a click after a drag too, and this tells the two apart.
 pub var was_click = true
 
+pub live is_pressed = @drag is not none
+
 // The diagram as it would be if the card were let go now.
 pub live preview = moved(work.diagram, @drag)
 

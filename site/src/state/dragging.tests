@@ -24,6 +24,15 @@ test "a dragged card stays where it's dropped, and one Undo puts it back" {
   expect tab.bounding_box(card("Tank")) == before and tab.is_disabled("Undo")
 }
 
+test "pressing a card that's half off the board doesn't shift the view" {
+  tab = open_rows(two_lines)
+  tab.scroll_by(css("#board"), tab.bounding_box(card("Well")).x + 100.0, 0.0)
+  before = tab.bounding_box(card("Well"))
+  tab.point_at(card("Well"), 115.0, 15.0)
+  tab.pointer_down()
+  expect tab.bounding_box(card("Well")) == before
+}
+
 test "a touch that's interrupted moves nothing" {
   tab = open_rows(two_lines)
   before = tab.bounding_box(card("Tank"))

@@ -21,7 +21,7 @@ pub view Card(study: Study, id: PlaceId, place: Place) {
     style.top="{place.spot.y}px"
     style.width="{card_width}px"
     style.height="{card_height}px"
-    on.focusin={camera.bring_into_view(card_at(place.spot).middle)}
+    on.focusin={if not dragging.is_pressed { camera.bring_into_view(card_at(place.spot).middle) }}
   >
     <Face id={id} place={place}/>
     if place.kind != :destination { <Handle id={id} name={place.name}/> }
