@@ -5,13 +5,13 @@ import widgets/tabs
 import widgets/toasts
 import widgets/tooltips
 import ./commands { commands, run }
-import ./views/help { Help }
+import ./state/stage { Tab }
 import ./state/work
 import ./views/board { Board }
-import ./views/poster { Poster }
-import ./state/stage { Tab }
 import ./views/findings { Findings }
 import ./views/flow_table { FlowTable }
+import ./views/help { Help }
+import ./views/poster { Poster }
 import ./views/top_bar { TopBar }
 
 const pane_layout = [

@@ -1,8 +1,8 @@
 // Lays out the chart, in which each ribbon is as thick as its amount.
 import ../rules/diagram { PlaceId, Route }
 import ../rules/study { Study }
-import ./layers { Layers }
 import ./labels { Label, place_labels }
+import ./layers { Layers }
 import ./shapes { Area, Curve, Point, path_along }
 import ./stacking { Pull, stack }
 

@@ -1,6 +1,6 @@
+import ../rules/amount { Amount }
 import ../rules/diagram { Diagram, Kind, Place }
 import ../rules/sheet { read_sheet }
-import ../rules/amount { Amount }
 
 fn chart_of(diagram: Diagram) -> Sankey {
   Sankey(Study(diagram), List.filled(diagram.flows.size, 30.0))

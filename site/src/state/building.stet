@@ -1,9 +1,9 @@
 // Adds places and flows to the diagram, and says why when it can't.
 import widgets/floating
 import widgets/toasts
-import ../layout/wires { card_at }
 import ../layout/shapes { Point }
 import ../layout/tidy { column_pitch, free_spot }
+import ../layout/wires { card_at }
 import ../rules/diagram { Kind, Place, PlaceId, Route }
 import ./camera
 import ./selection

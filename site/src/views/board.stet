@@ -2,18 +2,18 @@
 import icons { Icon }
 import page
 import extra/gestures
+import ../layout/shapes { path_along }
+import ../layout/tidy { tidy_up }
 import ../layout/wires { wires_of }
+import ../rules/diagram { Kind }
 import ../rules/study { Study }
 import ../state/building
 import ../state/camera
+import ../state/dragging
 import ../state/selection
 import ../state/work
-import ./icon_button { IconButton }
-import ../layout/tidy { tidy_up }
-import ../rules/diagram { Kind }
-import ../layout/shapes { path_along }
-import ../state/dragging
 import ./card { Card }
+import ./icon_button { IconButton }
 import ./offer_menu { OfferMenu }
 import ./wire { WireField, WireLine }
 

@@ -1,14 +1,14 @@
 // A place in the drawing.
 import browser
 import icons { Icon }
-import ../state/building
-import ../state/dragging
-import ../state/work
 import ../layout/wires { card_at, card_height, card_width }
 import ../rules/diagram { Place, PlaceId }
 import ../rules/study { Study }
+import ../state/building
 import ../state/camera
+import ../state/dragging
 import ../state/selection
+import ../state/work
 
 pub view Card(study: Study, id: PlaceId, place: Place) {
   <div

@@ -2,8 +2,8 @@
 import fields
 import icons { Icon }
 import extra/data_table
-import ../state/filing
 import ../rules/study { Study }
+import ../state/filing
 import ../wording { range_text }
 import ./amount_field { AmountField }
 

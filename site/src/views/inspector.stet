@@ -6,8 +6,8 @@ import ../rules/diagram { Kind, PlaceId, Route }
 import ../rules/study { Study }
 import ../state/selection
 import ../state/work
-import ./icon_button { IconButton }
 import ../wording { with_unit }
+import ./icon_button { IconButton }
 import ./ledger { Ledger }
 
 pub view Inspector(study: Study) {

@@ -1,9 +1,9 @@
 import icons { Icon }
 import widgets/menus
+import ../commands { run }
 import ../examples { Example }
 import ../rules/diagram { Diagram }
 import ../state/filing
-import ../commands { run }
 import ../state/work
 import ./icon_button { IconButton }
 import ./open_dialog { OpenDialog }
