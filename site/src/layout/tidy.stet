@@ -1,6 +1,6 @@
 // Arranges the places of a drawing in columns.
 import ../rules/amount { units_text }
-import ../rules/diagram { Diagram, Spot }
+import ../rules/diagram { Diagram, PlaceId, Spot }
 import ./layers { Layers }
 import ./shapes { Area, Point }
 import ./stacking { Pull, stack }
@@ -12,6 +12,7 @@ const passage_room = 56.0
 
 pub fn tidy_up(edit diagram: Diagram) {
   claim identical(diagram.flows, old diagram.flows)
+  claim every id: PlaceId { diagram.kind_of(id) == (old diagram).kind_of(id) }
 
   layers = Layers(diagram)
   heights = layers.cells.map(cell => if cell.place is none { passage_room } else { place_room })

@@ -65,6 +65,8 @@ pub fn Diagram.place(self, id: PlaceId) -> read Place {
   @places.get(id) else panic("no place has this id")
 }
 
+pub spec fn Diagram.kind_of(self, id: PlaceId) -> Kind? { @places.get(id)?.kind }
+
 pub fn Diagram.label(self, route: Route) -> Text {
   "{@place(route.from).name} → {@place(route.to).name}"
 }
@@ -81,6 +83,18 @@ pub fn Diagram.unused_name(self, kind: Kind) -> Text {
 }
 
 pub fn Diagram.add_place(edit self, take place: Place) -> PlaceId {
+  claim fails == every id in 1..=max_places { (old @places).has(id) }
+  claim if fails { identical(self, old self) }
+  claim if succeeds {
+    not (old @places).has(result) and @places.get(result) == old place
+  }
+
+  claim if succeeds {
+    every other: PlaceId {
+      other == result or @places.get(other) == (old @places).get(other)
+    }
+  }
+
   claim identical(@flows, old @flows)
 
   for id in 1..=max_places {
@@ -94,18 +108,21 @@ pub fn Diagram.add_place(edit self, take place: Place) -> PlaceId {
 
 pub fn Diagram.rename(edit self, id: PlaceId, name: Str) {
   claim identical(@flows, old @flows)
+  claim every other: PlaceId { @kind_of(other) == old @kind_of(other) }
 
   if edit @places.get(id) is some(place) { place.name = name }
 }
 
 pub fn Diagram.move(edit self, id: PlaceId, spot: Spot) {
   claim identical(@flows, old @flows)
+  claim every other: PlaceId { @kind_of(other) == old @kind_of(other) }
 
   if edit @places.get(id) is some(place) { place.spot = spot }
 }
 
 pub fn Diagram.nudge(edit self, id: PlaceId, dx: F64, dy: F64) {
   claim identical(@flows, old @flows)
+  claim every other: PlaceId { @kind_of(other) == old @kind_of(other) }
 
   spot = @places.get(id)?.spot else return
   @move(id, Spot.near(F64(spot.x) + dx, F64(spot.y) + dy))
@@ -113,6 +130,11 @@ pub fn Diagram.nudge(edit self, id: PlaceId, dx: F64, dy: F64) {
 
 pub fn Diagram.set_kind(edit self, id: PlaceId, kind: Kind) {
   claim identical(@flows, old @flows)
+  claim if fails { identical(self, old self) }
+  claim if succeeds { @kind_of(id) == (old @kind_of(id)).map(_ => kind) }
+  claim every other: PlaceId {
+    other == id or @places.get(other) == (old @places).get(other)
+  }
 
   if kind == :source and @flows.any((route, _) => route.to == id) { fail Refusal.into_source }
   if kind == :destination and @flows.any((route, _) => route.from == id) {
@@ -123,7 +145,14 @@ pub fn Diagram.set_kind(edit self, id: PlaceId, kind: Kind) {
 }
 
 pub fn Diagram.remove_place(edit self, id: PlaceId) {
-  claim every route, flow in old @flows { route.touches(id) or @flows.get(route) == flow }
+  claim every route: Route {
+    @flows.get(route)
+      == if route.from == id or route.to == id { none } else { (old @flows).get(route) }
+  }
+
+  claim every other: PlaceId {
+    @places.get(other) == if other == id { none } else { (old @places).get(other) }
+  }
 
   @flows.retain((route, _) => not route.touches(id))
   @places.retain((other, _) => other != id)
@@ -145,14 +174,34 @@ pub fn Diagram.can_join(self, from: PlaceId, to: PlaceId) -> Bool {
 }
 
 pub fn Diagram.join(edit self, route: Route) {
-  claim every other, flow in old @flows { @flows.get(other) == flow }
+  claim succeeds
+    == (route.from != route.to
+      and old @kind_of(route.from) is some(:source | :junction)
+      and old @kind_of(route.to) is some(:junction | :destination)
+      and not (old @flows).has(route)
+      and old @flows.size < max_flows)
+  claim if fails { identical(self, old self) }
+  claim if succeeds {
+    @flows.get(route) == Flow { typed: none, is_hard_to_measure: false }
+  }
+
+  claim every other: Route {
+    other == route or @flows.get(other) == (old @flows).get(other)
+  }
+
+  claim identical(@places, old @places)
 
   if @refusal_to_join(route) is some(refusal) { fail refusal }
   @flows[route] = Flow {}
 }
 
 pub fn Diagram.remove_flow(edit self, route: Route) {
-  claim every other, flow in old @flows { other == route or @flows.get(other) == flow }
+  claim not @flows.has(route)
+  claim every other: Route {
+    other == route or @flows.get(other) == (old @flows).get(other)
+  }
+
+  claim identical(@places, old @places)
 
   @flows.retain((other, _) => other != route)
 }
@@ -163,13 +212,18 @@ pub fn Diagram.type_amount(edit self, route: Route, amount: Amount?) {
     @flows.get(other) == if other == route { Flow { ..flow, typed: amount } } else { flow }
   }
 
+  claim @flows.keys() == (old @flows).keys() and identical(@places, old @places)
+
   if edit @flows.get(route) is some(flow) { flow.typed = amount }
 }
 
 pub fn Diagram.set_hard_to_measure(edit self, route: Route, is_hard: Bool) {
   claim every other, flow in old @flows {
-    @flows.get(other) is some(now) and now.typed == flow.typed
+    @flows.get(other)
+      == if other == route { Flow { ..flow, is_hard_to_measure: is_hard } } else { flow }
   }
+
+  claim @flows.keys() == (old @flows).keys() and identical(@places, old @places)
 
   if edit @flows.get(route) is some(flow) { flow.is_hard_to_measure = is_hard }
 }
