@@ -7,6 +7,8 @@ import ./trial { Trial }
 pub data Contradiction { group: Group, short: Crossing }
 
 pub fn Contradiction.disputes(self, link: Link) -> Bool {
+  claim result == (link.typed is not none and @group.has(link.from) != @group.has(link.to))
+
   link.typed is not none and crossing(@group, link) is not none
 }
 

@@ -15,7 +15,7 @@ pub fn links_of(diagram: Diagram) -> List<Link> {
   claim result.size == diagram.flows.size
   claim every i, flow in diagram.flows.values() { result[i].typed == flow.typed?.units }
   claim every i, route in diagram.flows.keys() {
-    result[i].from == node_of(diagram, route.from) and result[i].to == node_of(diagram, route.to)
+    stands_for(diagram, result[i].from, route.from) and stands_for(diagram, result[i].to, route.to)
   }
 
   diagram.flows.map((route, flow) => Link {
@@ -27,6 +27,15 @@ pub fn links_of(diagram: Diagram) -> List<Link> {
 
 fn node_of(diagram: Diagram, id: PlaceId) -> Node {
   if diagram.place(id).kind == :junction { id } else { outside }
+}
+
+// The solver balances the places that were drawn as junctions, and no others.
+pub spec fn stands_for(diagram: Diagram, node: Node, id: PlaceId) -> Bool {
+  match diagram.kind_of(id) {
+    some(:junction) => node == id and node != outside
+    some(:source | :destination) => node == outside
+    none => false
+  }
 }
 
 // How much more enters a junction than leaves it, given an amount for each flow.

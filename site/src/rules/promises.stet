@@ -1,10 +1,12 @@
 // The rules of SPEC.md, each proved for every solution.
 import ./bounds { bounds_hold }
+import ./diagram { Kind, PlaceId }
 import ./group { no_filling_if_short }
 import ./network {
   Node, allows, balances, is_filling, node_count, only_its_own_flows_count, outside,
 }
 import ./solution { Solution }
+import ./study { Study }
 
 pub proof fn typed_amounts_are_never_altered(solved: Solution, flow: Size, units: Int) {
   require flow < solved.links.size
@@ -72,4 +74,27 @@ pub proof fn no_contradiction_is_missed(solved: Solution) {
 pub proof fn no_amount_is_negative(solved: Solution, flow: Size) {
   require flow < solved.links.size
   claim if solved.figures[flow].units() is some(units) { units >= 0 }
+}
+
+// ## In the drawing's own terms
+
+// The chart hatches a ribbon by its status, so no amount can pass for a measured one unless it is.
+pub proof fn just_the_untyped_amounts_are_marked_as_deduced(study: Study, flow: Size) {
+  require flow < study.findings.size
+
+  spec finding = study.findings[flow]
+  spec is_blank = study.diagram.flows.get(finding.route) is some(drawn) and drawn.typed is none
+  claim (finding.status == :deduced) == (is_blank and finding.figure.units() is not none)
+}
+
+pub proof fn a_drawn_junction_passes_on_all_that_enters(study: Study, id: PlaceId) {
+  require study.diagram.kind_of(id) == Kind.junction and not study.is_contradicted(id)
+  require every it in study.findings {
+    if it.route.touches(id) { it.figure.units() is not none }
+  }
+
+  claim study.findings.sum(it => if it.route.to == id { it.figure.units() else 0 } else { 0 })
+    == study.findings.sum(it => if it.route.from == id { it.figure.units() else 0 } else { 0 })
+
+  prove balances(study.solution.links, study.solution.example, id)
 }

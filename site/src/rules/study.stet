@@ -1,7 +1,7 @@
 // A diagram together with all that follows from it, in the terms that the page shows.
 import ./diagram { Diagram, Kind, PlaceId, Route }
 import ./group { Crossing, crossing }
-import ./network { Link, Node, links_of }
+import ./network { Link, Node, links_of, stands_for }
 import ./plan { Measurement, plan_measurements }
 import ./solution { Figure, Solution, solve }
 
@@ -17,18 +17,40 @@ pub table Status | label: Str {
 pub data Finding { key route: Route, label: Text, figure: Figure, status: Status, step: Int? }
 
 // The findings are in the order of the diagram's flows, as the solution's figures are.
-pub data Study {
-  diagram: Diagram,
-  solution: Solution,
-  plan: List<Measurement>,
-  findings: List<Finding>,
+pub type Study {
+  pub readonly diagram: Diagram,
+  pub readonly solution: Solution,
+  pub readonly plan: List<Measurement>,
+  pub readonly findings: List<Finding>,
+}
+  claim @findings.size == @diagram.flows.size and @solution.links.size == @findings.size
+  claim every i, route in @diagram.flows.keys() { @findings[i].route == route }
+  claim every i, flow in @diagram.flows.values() { @solution.links[i].typed == flow.typed?.units }
+  claim every i, link in @solution.links {
+    stands_for(@diagram, link.from, @findings[i].route.from)
+      and stands_for(@diagram, link.to, @findings[i].route.to)
+  }
+  claim every i, finding in @findings {
+    finding.figure == @solution.figures[i] and finding.status.is_true_of(@solution, i)
+  }
+
+pub spec fn Status.is_true_of(self, solved: Solution, flow: Size) -> Bool {
+  require flow < solved.links.size
+
+  figure = solved.figures[flow]
+  is_disputed = any found in solved.contradictions { found.disputes(solved.links[flow]) }
+  match self {
+    :typed => figure is :typed(_) and not is_disputed
+    :disputed => figure is :typed(_) and is_disputed
+    :deduced => figure is :deduced(_, _)
+    :unknown => figure is :open(_)
+    :on_hold => figure is :on_hold
+  }
 }
 
 pub fn Study.new(diagram: Diagram) -> Study {
+  claim identical(result.diagram, diagram)
   claim result.solution.links == links_of(diagram)
-  claim result.findings.size == diagram.flows.size
-  claim every i, route in diagram.flows.keys() { result.findings[i].route == route }
-  claim every i, finding in result.findings { finding.figure == result.solution.figures[i] }
   claim every i, flow in diagram.flows.values() {
     if flow.typed is some(amount) { result.findings[i].figure == :typed(amount.units) }
   }
