@@ -38,6 +38,17 @@ pub spec fn stands_for(diagram: Diagram, node: Node, id: PlaceId) -> Bool {
   }
 }
 
+// Whether a blank joins each node to one that's listed before it, in either direction.
+pub spec fn are_joined_by_blanks(links: [Link], nodes: [Node]) -> Bool {
+  every i in 1..nodes.size {
+    any link in links {
+      link.typed is none
+        and ((link.to == nodes[i] and nodes[..i].has(link.from))
+          or (link.from == nodes[i] and nodes[..i].has(link.to)))
+    }
+  }
+}
+
 // How much more enters a junction than leaves it, given an amount for each flow.
 pub fn surplus(links: [Link], amounts: [Int], junction: Node) -> Int {
   require amounts.size == links.size

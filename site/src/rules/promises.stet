@@ -71,6 +71,12 @@ pub proof fn no_contradiction_is_missed(solved: Solution) {
   claim every junction in 1..node_count { balances(solved.links, solved.example, junction) }
 }
 
+pub proof fn nothing_waits_without_a_contradiction(solved: Solution) {
+  require solved.contradictions.is_empty()
+  claim every node in 0..node_count { not solved.is_doubtful[node] }
+  claim every figure in solved.figures { figure is not :on_hold }
+}
+
 pub proof fn no_amount_is_negative(solved: Solution, flow: Size) {
   require flow < solved.links.size
   claim if solved.figures[flow].units() is some(units) { units >= 0 }

@@ -1,9 +1,9 @@
 // Works out all that can be said about each flow.
 import ./bounds { Bounds, bounds_of }
 import ./contradiction { Contradiction, find_contradictions }
+import ./doubt { doubtful_junctions, marks_the_doubt }
 import ./group { falls_short }
-import ./network { Link, balances, is_filling, node_count, outside }
-import ./pipes { Pipes }
+import ./network { Link, balances, is_filling, node_count }
 import ./trial { Trial }
 
 pub type Figure =
@@ -17,6 +17,8 @@ pub type Solution {
   pub readonly links: List<Link>,
   pub readonly figures: List<Figure>,
   pub readonly contradictions: List<Contradiction>,
+  // Whether each node is in doubt.
+  pub readonly is_doubtful: List<Bool>,
   // One way to fill every blank, which is never shown.
   pub readonly example: List<Int>,
 }
@@ -25,6 +27,11 @@ pub type Solution {
   claim every found in @contradictions { falls_short(@links, found.group, found.short) }
   claim every junction in 1..node_count {
     balances(@links, @example, junction) or @contradictions.any(it => it.group.has(junction))
+  }
+  claim marks_the_doubt(@links, @contradictions, @is_doubtful)
+  claim every flow, link in @links {
+    (@figures[flow] is :on_hold)
+      == (link.typed is none and (@is_doubtful[link.from] or @is_doubtful[link.to]))
   }
 
 pub fn Figure.units(self) -> Int? {
@@ -52,7 +59,7 @@ pub fn solve(links: [Link]) -> Solution {
     })
   }
 
-  Solution { links, figures, contradictions, example: amounts }
+  Solution { links, figures, contradictions, is_doubtful, example: amounts }
 }
 
 fn deduce(links: [Link], trial: Trial, blank: Size, guess: Int) -> Figure {
@@ -61,21 +68,6 @@ fn deduce(links: [Link], trial: Trial, blank: Size, guess: Int) -> Figure {
 
   found = bounds_of(links, trial, blank)
   if found.allow_only(guess) { :deduced(guess, found) } else { :open(found) }
-}
-
-// Marks the junctions at the ends of each disputed figure, and all those joined to them by blanks.
-fn doubtful_junctions(links: [Link], contradictions: [Contradiction]) -> List<Bool> {
-  blanks = Pipes(links, flow => links[flow].typed is none)
-  var is_doubtful = List.filled(node_count, false)
-  for link in links {
-    if not contradictions.any(it => it.disputes(link)) { continue }
-    for end in [link.from, link.to] {
-      if end == outside or is_doubtful[end] { continue }
-      for node in blanks.explore(end, step => step.to != outside).nodes { is_doubtful[node] = true }
-    }
-  }
-
-  is_doubtful
 }
 
 pub spec fn Figure.is_sound(self, links: [Link], flow: Size, guess: Int) -> Bool {
