@@ -1,6 +1,6 @@
 // The least and the most that a blank can be, each with the group of junctions that shows it.
 import ./group { Group, ceiling, floor, limits_hold }
-import ./network { Link, allows }
+import ./network { Link, Node, allows, are_joined_by_blanks }
 import ./trial { Trial }
 
 pub data Limit { units: Int, group: Group }
@@ -10,6 +10,8 @@ pub data Bounds { least: Limit = Limit { units: 0, group: [] }, most: Limit? = n
 
 pub fn bounds_of(links: [Link], trial: Trial, blank: Size) -> Bounds {
   require blank < links.size
+  proved require trial.links == links
+  claim result.are_local(links, blank)
   claim result.are_shown(links, blank)
 
   link = links[blank]
@@ -39,6 +41,22 @@ pub spec fn Bounds.are_shown(self, links: [Link], blank: Size) -> Bool {
 
   (@least.units == 0 or floor(links, @least.group, blank) == @least.units)
     and if @most is some(most) { ceiling(links, most.group, blank) == most.units }
+}
+
+// Whether each group is at an end of the blank, and is held together by blanks.
+pub spec fn Bounds.are_local(self, links: [Link], blank: Size) -> Bool {
+  require blank < links.size
+
+  (@least.group.is_empty() or @least.is_local(links, links[blank]))
+    and if @most is some(most) { most.is_local(links, links[blank]) }
+}
+
+spec fn Limit.is_local(self, links: [Link], link: Link) -> Bool {
+  are_joined_by_blanks(links, @group) and (@group.has(link.from) or @group.has(link.to))
+}
+
+pub spec fn Bounds.rest_on(self, junction: Node) -> Bool {
+  @least.group.has(junction) or (@most is some(most) and most.group.has(junction))
 }
 
 // Whether a filling balances the junctions that these bounds rest on. It needn't balance the rest,

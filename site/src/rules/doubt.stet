@@ -97,3 +97,11 @@ fn spread(edit marks: List<Bool>, links: [Link], blanks: Pipes, start: Node) {
   for node in reach.nodes { marks[node] = true }
   prove every node in 0..node_count { marks[node] == ((old marks)[node] or reach.nodes.has(node)) }
 }
+
+pub proof fn doubt_is_shared(links: [Link], marks: [Bool], group: [Node]) {
+  require spreads_along_blanks(links, marks)
+  require are_joined_by_blanks(links, group) and not group.has(outside)
+  claim every member in group { marks[member] == marks[group[0]] }
+
+  if group.size > 1 { doubt_is_shared(links, marks, group[..group.size - 1]) }
+}

@@ -12,6 +12,13 @@ pub proof fn no_filling_if_short(links: [Link], group: [Node], way: Crossing, am
   }
 }
 
+pub proof fn a_figure_crosses_if_short(links: [Link], group: [Node], way: Crossing) {
+  require falls_short(links, group, way)
+  claim any link in links {
+    link.typed is not none and group.has(link.from) != group.has(link.to)
+  }
+}
+
 // However a group is balanced, each blank stays between the floor and the ceiling that it gives.
 pub proof fn limits_hold(links: [Link], group: [Node], blank: Size, amounts: [Int]) {
   require blank < links.size and links[blank].typed is none and allows(links, group, amounts)

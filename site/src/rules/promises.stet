@@ -1,12 +1,15 @@
 // The rules of SPEC.md, each proved for every solution.
 import ./bounds { bounds_hold }
 import ./diagram { Kind, PlaceId }
-import ./group { no_filling_if_short }
+import ./doubt { doubt_is_shared, is_disputed }
+import ./group { a_figure_crosses_if_short, no_filling_if_short }
 import ./network {
   Node, allows, balances, is_filling, node_count, only_its_own_flows_count, outside,
 }
 import ./solution { Solution }
 import ./study { Study }
+
+part promises_proofs
 
 pub proof fn typed_amounts_are_never_altered(solved: Solution, flow: Size, units: Int) {
   require flow < solved.links.size
@@ -35,6 +38,41 @@ pub proof fn a_range_leaves_out_no_possible_value(solved: Solution, flow: Size, 
   if solved.figures[flow] is :open(found) and found.apply_to(solved.links, amounts) {
     bounds_hold(solved.links, found, flow, amounts)
   }
+}
+
+// The two promises above are never empty, even if there's a contradiction somewhere.
+pub proof fn some_filling_is_possible(solved: Solution) {
+  claim solved.is_possible(solved.example)
+
+  prove every index, found in solved.contradictions {
+    every member in found.group { solved.is_doubtful[member] }
+  } by {
+    a_named_group_is_in_doubt(solved, index)
+  }
+}
+
+// And they speak of every possible filling.
+pub proof fn bounds_apply_to_all_that_is_possible(solved: Solution, flow: Size, amounts: [Int]) {
+  require flow < solved.links.size and solved.is_possible(amounts)
+  claim if solved.figures[flow] is :deduced(_, found) | :open(found) {
+    found.apply_to(solved.links, amounts)
+  }
+
+  nothing_rests_on_a_junction_in_doubt(solved, flow)
+}
+
+// Nobody is shown an amount or a range that was worked out from a figure that may be wrong.
+pub proof fn nothing_rests_on_a_disputed_figure(solved: Solution, flow: Size) {
+  require flow < solved.links.size
+
+  spec figure = solved.figures[flow]
+  claim every link in solved.links {
+    if is_disputed(solved.contradictions, link) {
+      not figure.rests_on(link.from) and not figure.rests_on(link.to)
+    }
+  }
+
+  nothing_rests_on_a_junction_in_doubt(solved, flow)
 }
 
 // `shown` has the amounts that the page gives for the junction's flows, and anything for the rest.

@@ -3,7 +3,7 @@ import ./bounds { Bounds, bounds_of }
 import ./contradiction { Contradiction, find_contradictions }
 import ./doubt { doubtful_junctions, marks_the_doubt }
 import ./group { falls_short }
-import ./network { Link, balances, is_filling, node_count }
+import ./network { Link, Node, are_joined_by_blanks, balances, is_filling, node_count }
 import ./trial { Trial }
 
 pub type Figure =
@@ -24,6 +24,7 @@ pub type Solution {
 }
   claim @figures.size == @links.size and is_filling(@links, @example)
   claim every flow, figure in @figures { figure.is_sound(@links, flow, @example[flow]) }
+  claim every found in @contradictions { are_joined_by_blanks(@links, found.group) }
   claim every found in @contradictions { falls_short(@links, found.group, found.short) }
   claim every junction in 1..node_count {
     balances(@links, @example, junction) or @contradictions.any(it => it.group.has(junction))
@@ -33,6 +34,21 @@ pub type Solution {
     (@figures[flow] is :on_hold)
       == (link.typed is none and (@is_doubtful[link.from] or @is_doubtful[link.to]))
   }
+
+// A filling is possible if it balances every junction that isn't in doubt. With no contradiction,
+// that's all of them.
+pub spec fn Solution.is_possible(self, amounts: [Int]) -> Bool {
+  is_filling(@links, amounts) and every junction in 1..node_count {
+    @is_doubtful[junction] or balances(@links, amounts, junction)
+  }
+}
+
+pub spec fn Figure.rests_on(self, junction: Node) -> Bool {
+  match self {
+    :deduced(_, found) | :open(found) => found.rest_on(junction)
+    :typed(_) | :on_hold => false
+  }
+}
 
 pub fn Figure.units(self) -> Int? {
   match self {
@@ -64,6 +80,7 @@ pub fn solve(links: [Link]) -> Solution {
 
 fn deduce(links: [Link], trial: Trial, blank: Size, guess: Int) -> Figure {
   require blank < links.size and links[blank].typed is none
+  proved require trial.links == links
   claim result.is_sound(links, blank, guess)
 
   found = bounds_of(links, trial, blank)
@@ -76,9 +93,12 @@ pub spec fn Figure.is_sound(self, links: [Link], flow: Size, guess: Int) -> Bool
   is_blank = links[flow].typed is none
   match self {
     :typed(units) => links[flow].typed == units and units == guess
-    :deduced(units, found) =>
-      is_blank and found.are_shown(links, flow) and found.allow_only(units) and units == guess
-    :open(found) => is_blank and found.are_shown(links, flow)
+    :deduced(units, found) => is_blank
+      and found.are_shown(links, flow)
+      and found.are_local(links, flow)
+      and found.allow_only(units)
+      and units == guess
+    :open(found) => is_blank and found.are_shown(links, flow) and found.are_local(links, flow)
     :on_hold => is_blank
   }
 }

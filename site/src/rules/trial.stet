@@ -1,14 +1,25 @@
 // A trial is one guess at all the blanks, which balances as many junctions as it can. It's never
 // shown. Where it gets stuck, it has found a group of junctions that's worth adding up.
 import ./group { Crossing, Group }
-import ./network { Link, Node, Units, is_filling, node_count, outside, surplus }
-import ./pipes { Pipes, Reach, Step }
+import ./network {
+  Link, Node, Units, are_joined_by_blanks, is_filling, node_count, outside, surplus,
+}
+import ./pipes { Pipes, Reach, Step, blanks_join_what_they_reach }
 
-pub type Trial { blanks: Frozen<Pipes>, guesses: List<Units>, surpluses: List<Int> }
+pub type Trial {
+  pub readonly links: ProofOnly<List<Link>>,
+  blanks: Frozen<Pipes>,
+  guesses: List<Units>,
+  surpluses: List<Int>,
+}
+  claim @blanks.are_the_blanks_of(@links) and @guesses.size == @links.size
 
 pub fn Trial.new(links: [Link]) -> Trial {
+  claim result.links == links
+
   typed: List<Int> = links.map(link => link.typed else 0)
   var trial = Trial {
+    links: proof_only(links),
     blanks: Frozen.of(Pipes(links, flow => links[flow].typed is none)),
     guesses: List.filled(links.size, 0),
     surpluses: List.filled_by(node_count, node => surplus(links, typed, node)),
@@ -52,10 +63,15 @@ fn Trial.even_out(edit self, junction: Node) {
 
 // A blank can always carry more, and can carry less until it's down to nothing.
 fn Trial.reach(self, start: Node, way: Crossing, avoided: Size? = none) -> Reach {
-  @blanks.explore(
+  claim result.start == start and are_joined_by_blanks(@links, result.nodes)
+
+  reach = @blanks.explore(
     start,
     step => avoided != step.flow and (step.way == way or @guesses[step.flow] > 0),
   )
+
+  proof blanks_join_what_they_reach(@links, reach)
+  reach
 }
 
 // The most that can be sent along a path, or none if there's no limit.
@@ -72,7 +88,7 @@ fn Trial.send(edit self, path: [Step], way: Crossing, units: Units) {
 // The junctions that share an unbalanced one's trouble. Those that compete for the same blanks are
 // put together, so that the group's totals show the whole gap.
 pub fn Trial.stuck_group(self, junction: Node, way: Crossing) -> Group {
-  claim result.has(junction)
+  claim result.has(junction) and are_joined_by_blanks(@links, result)
 
   var is_stuck = List.filled(node_count, false)
   for other in 1..node_count {
@@ -80,12 +96,16 @@ pub fn Trial.stuck_group(self, junction: Node, way: Crossing) -> Group {
     for node in @reach(other, way).nodes { is_stuck[node] = true }
   }
 
-  @blanks.explore(junction, step => is_stuck[step.to]).nodes
+  stuck = @blanks.explore(junction, step => is_stuck[step.to])
+  proof blanks_join_what_they_reach(@links, stuck)
+  stuck.nodes
 }
 
 // Sends all that it can from `start` to `end` without using one blank, and returns the smaller
 // group of junctions on either side of what stops it. It's none if nothing ever does.
 pub fn Trial.bottleneck(self, start: Node, end: Node, avoided: Size) -> Group? {
+  claim if result is some(members) { are_joined_by_blanks(@links, members) }
+
   var pushed = copy self
   while pushed.reach(start, :leaves, avoided).path_to(end) is some(path) {
     pushed.send(path, :leaves, try pushed.room(path, :leaves))
