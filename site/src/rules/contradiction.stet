@@ -17,13 +17,12 @@ pub fn find_contradictions(links: [Link], trial: Trial) -> List<Contradiction> {
   claim every found in result { are_joined_by_blanks(links, found.group) }
   claim every found in result { falls_short(links, found.group, found.short) }
   claim every junction in 1..node_count {
-    balances(links, trial.amounts(links), junction) or result.any(it => it.group.has(junction))
+    balances(links, trial.amounts, junction) or result.any(it => it.group.has(junction))
   }
 
-  amounts = trial.amounts(links)
   var found = List<Contradiction>()
   for junction in 1..node_count {
-    excess = surplus(links, amounts, junction)
+    excess = surplus(links, trial.amounts, junction)
     if excess == 0 or found.any(it => it.group.has(junction)) { continue }
 
     short: Crossing = if excess > 0 { :leaves } else { :enters }

@@ -96,10 +96,22 @@ pub proof fn blanks_join_what_they_reach(links: [Link], reach: Reach) {
   claim are_joined_by_blanks(links, reach.nodes)
 }
 
-// The steps of a shortest path, last step first.
+// A path is listed last step first.
+pub spec fn leads(path: [Step], start: Node, end: Node) -> Bool {
+  first = path.last() else return start == end
+  first.from == start and leads(path[..path.size - 1], first.to, end)
+}
+
+// The steps of a shortest path.
 pub fn Reach.path_to(self, end: Node) -> List<Step>? {
+  claim if result is some(path) {
+    leads(path, @start, end) and every step in path { @took(step) }
+  }
+
   var path = List<Step>(), node = end
   while node != @start {
+    invariant leads(path, node, end)
+
     step = try @arrivals[node]
     path.push(step)
     node = step.from

@@ -3,7 +3,7 @@ import ./bounds { Bounds, bounds_of }
 import ./contradiction { Contradiction, find_contradictions }
 import ./doubt { doubtful_junctions, marks_the_doubt }
 import ./group { falls_short }
-import ./network { Link, Node, are_joined_by_blanks, balances, is_filling, node_count }
+import ./network { Link, Node, Units, are_joined_by_blanks, balances, is_filling, node_count }
 import ./trial { Trial }
 
 pub type Figure =
@@ -20,7 +20,7 @@ pub type Solution {
   // Whether each node is in doubt.
   pub readonly is_doubtful: List<Bool>,
   // One way to fill every blank, which is never shown.
-  pub readonly example: List<Int>,
+  pub readonly example: List<Units>,
 }
   claim @figures.size == @links.size and is_filling(@links, @example)
   claim every flow, figure in @figures { figure.is_sound(@links, flow, @example[flow]) }
@@ -61,7 +61,6 @@ pub fn solve(links: [Link]) -> Solution {
   claim result.links == links
 
   trial = Trial(links)
-  amounts = trial.amounts(links)
   contradictions = find_contradictions(links, trial)
   is_doubtful = doubtful_junctions(links, contradictions)
 
@@ -71,11 +70,11 @@ pub fn solve(links: [Link]) -> Solution {
     figures.push(match link.typed {
       some(units) => :typed(units)
       none if is_held => :on_hold
-      none => deduce(links, trial, flow, amounts[flow])
+      none => deduce(links, trial, flow, trial.amounts[flow])
     })
   }
 
-  Solution { links, figures, contradictions, is_doubtful, example: amounts }
+  Solution { links, figures, contradictions, is_doubtful, example: trial.amounts }
 }
 
 fn deduce(links: [Link], trial: Trial, blank: Size, guess: Int) -> Figure {

@@ -5,34 +5,29 @@ import ./network {
   Link, Node, Units, are_joined_by_blanks, is_filling, node_count, outside, surplus,
 }
 import ./pipes { Pipes, Reach, Step, blanks_join_what_they_reach }
+import ./rings { sent }
 
 pub type Trial {
   pub readonly links: ProofOnly<List<Link>>,
+  pub readonly amounts: List<Units>,
   blanks: Frozen<Pipes>,
-  guesses: List<Units>,
   surpluses: List<Int>,
 }
-  claim @blanks.are_the_blanks_of(@links) and @guesses.size == @links.size
+  claim @blanks.are_the_blanks_of(@links) and is_filling(@links, @amounts)
 
 pub fn Trial.new(links: [Link]) -> Trial {
   claim result.links == links
 
-  typed: List<Int> = links.map(link => link.typed else 0)
+  typed: List<Units> = links.map(link => link.typed else 0)
   var trial = Trial {
     links: proof_only(links),
+    amounts: typed,
     blanks: Frozen.of(Pipes(links, flow => links[flow].typed is none)),
-    guesses: List.filled(links.size, 0),
     surpluses: List.filled_by(node_count, node => surplus(links, typed, node)),
   }
 
   for junction in 1..node_count { trial.even_out(junction) }
   trial
-}
-
-pub fn Trial.amounts(self, links: [Link]) -> List<Int> {
-  claim is_filling(links, result)
-
-  List.filled_by(links.size, flow => links[flow].typed else @guesses[flow])
 }
 
 // The way in which too little flows at a junction that doesn't balance.
@@ -64,10 +59,13 @@ fn Trial.even_out(edit self, junction: Node) {
 // A blank can always carry more, and can carry less until it's down to nothing.
 fn Trial.reach(self, start: Node, way: Crossing, avoided: Size? = none) -> Reach {
   claim result.start == start and are_joined_by_blanks(@links, result.nodes)
+  claim every step: Step {
+    if result.took(step) { step.is_on_a_blank(@links) }
+  }
 
   reach = @blanks.explore(
     start,
-    step => avoided != step.flow and (step.way == way or @guesses[step.flow] > 0),
+    step => avoided != step.flow and (step.way == way or @amounts[step.flow] > 0),
   )
 
   proof blanks_join_what_they_reach(@links, reach)
@@ -76,12 +74,17 @@ fn Trial.reach(self, start: Node, way: Crossing, avoided: Size? = none) -> Reach
 
 // The most that can be sent along a path, or none if there's no limit.
 fn Trial.room(self, path: [Step], way: Crossing) -> Units? {
-  path.filter(step => step.way != way).map(step => @guesses[step.flow]).min()
+  path.filter(step => step.way != way).map(step => @amounts[step.flow]).min()
 }
 
 fn Trial.send(edit self, path: [Step], way: Crossing, units: Units) {
-  for step in path {
-    @guesses[step.flow] += if step.way == way { units } else { -units }
+  proved require every step in path { step.is_on_a_blank(@links) }
+  claim @amounts == sent(old @amounts, path, way, units) and @links == old @links
+
+  for done, step in path {
+    invariant @amounts == sent(old @amounts, path[..done], way, units)
+
+    @amounts[step.flow] += if step.way == way { units } else { -units }
   }
 }
 
