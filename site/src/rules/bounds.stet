@@ -1,6 +1,8 @@
 // The least and the most that a blank can be, each with the group of junctions that shows it.
 import ./group { Group, ceiling, floor, limits_hold }
-import ./network { Link, Node, allows, are_joined_by_blanks }
+import ./network { Link, Node, Units, allows, are_joined_by_blanks, is_as_good }
+import ./pipes { Step }
+import ./rings { is_on_a_loop }
 import ./trial { Trial }
 
 pub data Limit { units: Int, group: Group }
@@ -10,20 +12,21 @@ pub data Bounds { least: Limit = Limit { units: 0, group: [] }, most: Limit? = n
 
 pub fn bounds_of(links: [Link], trial: Trial, blank: Size) -> Bounds {
   require blank < links.size
-  proved require trial.links == links
-  claim result.are_local(links, blank)
-  claim result.are_shown(links, blank)
+  proved require trial.links == links and links[blank].typed is none
+  claim result.are_exact(links, blank, trial.amounts)
 
   link = links[blank]
   var bounds = Bounds {}
 
   // A blank shrinks as others take over its load, and grows as they bring more round to its start.
-  if trial.bottleneck(link.from, link.to, blank) is some(members) {
+  shrink = Step { flow: blank, from: link.to, to: link.from, way: :enters }
+  grow = Step { flow: blank, from: link.from, to: link.to, way: :leaves }
+  if trial.bottleneck(shrink) is some(members) {
     units = floor(links, members, blank) else panic("no other blank crosses a bottleneck")
-    if units > 0 { bounds.least = Limit { units, group: members } }
+    bounds.least = Limit { units, group: members }
   }
 
-  if trial.bottleneck(link.to, link.from, blank) is some(members) {
+  if trial.bottleneck(grow) is some(members) {
     units = ceiling(links, members, blank) else panic("no other blank crosses a bottleneck")
     bounds.most = Limit { units, group: members }
   }
@@ -35,12 +38,41 @@ pub fn Bounds.allow_only(self, units: Int) -> Bool {
   @least.units == units and @most?.units == units
 }
 
+pub spec fn Bounds.are_exact(self, links: [Link], blank: Size, example: [Int]) -> Bool {
+  require blank < links.size
+
+  links[blank].typed is none
+    and @are_shown(links, blank)
+    and @are_met(links, blank, example)
+    and @are_local(links, blank)
+}
+
 // Whether each limit is the one that its group gives.
 pub spec fn Bounds.are_shown(self, links: [Link], blank: Size) -> Bool {
   require blank < links.size
 
   (@least.units == 0 or floor(links, @least.group, blank) == @least.units)
     and if @most is some(most) { ceiling(links, most.group, blank) == most.units }
+}
+
+// Whether the blank can get to each limit without upsetting a balance that the example has.
+pub spec fn Bounds.are_met(self, links: [Link], blank: Size, example: [Int]) -> Bool {
+  require blank < links.size
+
+  @least.is_met(links, blank, example)
+    and if @most is some(most) {
+      most.is_met(links, blank, example)
+    } else {
+      is_on_a_loop(links, blank)
+    }
+}
+
+spec fn Limit.is_met(self, links: [Link], blank: Size, example: [Int]) -> Bool {
+  require blank < links.size
+
+  any other: List<Units> {
+    is_as_good(links, other, example) and if allows(links, @group, other) { other[blank] == @units }
+  }
 }
 
 // Whether each group is at an end of the blank, and is held together by blanks.

@@ -3,7 +3,7 @@
 import ./contradiction { Contradiction }
 import ./group { Group }
 import ./network { Link, Node, are_joined_by_blanks, node_count, outside }
-import ./pipes { Pipes, Step, blanks_join_what_they_reach }
+import ./pipes { Pipes, a_blank_is_a_step_each_way, blanks_join_what_they_reach }
 
 // Whether just the junctions that are in doubt are marked.
 pub spec fn marks_the_doubt(links: [Link], contradictions: [Contradiction], marks: [Bool]) -> Bool {
@@ -87,13 +87,7 @@ fn spread(edit marks: List<Bool>, links: [Link], blanks: Pipes, start: Node) {
   proof blanks_join_what_they_reach(links, reach)
   prove not reach.nodes.has(outside)
   prove every node in reach.nodes { are_joined(links, start, node) }
-  prove every flow, link in links {
-    if link.typed is none {
-      blanks.has(Step { flow, from: link.from, to: link.to, way: :leaves })
-        and blanks.has(Step { flow, from: link.to, to: link.from, way: :enters })
-    }
-  }
-
+  proof a_blank_is_a_step_each_way(links, blanks)
   for node in reach.nodes { marks[node] = true }
   prove every node in 0..node_count { marks[node] == ((old marks)[node] or reach.nodes.has(node)) }
 }

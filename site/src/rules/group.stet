@@ -45,6 +45,15 @@ pub fn falls_short(links: [Link], group: [Node], way: Crossing) -> Bool {
   shortfall(links, group, way) > 0 and not links.any(link => is_blank_across(group, link, way))
 }
 
+// Whether all the other blanks that cross the group's edge carry nothing.
+pub spec fn crosses_alone(links: [Link], group: [Node], blank: Size, amounts: [Int]) -> Bool {
+  amounts.size == links.size and every i, link in links {
+    if i != blank and link.typed is none and group.has(link.from) != group.has(link.to) {
+      amounts[i] == 0
+    }
+  }
+}
+
 // The most that a blank can be. The group only limits it if no blank crosses the opposite way.
 pub fn ceiling(links: [Link], group: [Node], blank: Size) -> Int? {
   require blank < links.size

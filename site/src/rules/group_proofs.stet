@@ -32,6 +32,27 @@ pub proof fn limits_hold(links: [Link], group: [Node], blank: Size, amounts: [In
   }
 }
 
+// And a blank that has the edge to itself is right at them.
+pub proof fn limits_are_met(links: [Link], group: [Node], blank: Size, amounts: [Int]) {
+  require blank < links.size and links[blank].typed is none and allows(links, group, amounts)
+  require crosses_alone(links, group, blank, amounts)
+
+  about crosses_alone(links, group, blank, amounts)
+  claim if ceiling(links, group, blank) is some(most) { amounts[blank] == most }
+  claim if floor(links, group, blank) is some(least) { amounts[blank] == least }
+
+  if crossing(group, links[blank]) is some(way) {
+    group_balances(links, group, amounts)
+    prove total(links, group, amounts, way.opposite()) == typed_total(links, group, way.opposite())
+    sum_differs_at(
+      range_list(0, links.size),
+      blank,
+      i => across(group, links[i], amounts[i], way),
+      i => typed_across(group, links[i], way),
+    )
+  }
+}
+
 spec fn across(group: [Node], link: Link, amount: Int, way: Crossing) -> Int {
   if crossing(group, link) == way { amount } else { 0 }
 }

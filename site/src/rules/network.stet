@@ -84,6 +84,13 @@ pub spec fn balances(links: [Link], amounts: [Int], junction: Node) -> Bool {
     == range_list(0, links.size).sum(i => if links[i].from == junction { amounts[i] } else { 0 })
 }
 
+// Whether a filling balances every junction that another one does.
+pub spec fn is_as_good(links: [Link], amounts: [Int], other: [Int]) -> Bool {
+  is_filling(links, amounts) and other.size == links.size and every node in 0..node_count {
+    if balances(links, other, node) { balances(links, amounts, node) }
+  }
+}
+
 // Whether the balances of these junctions allow this filling.
 pub spec fn allows(links: [Link], junctions: [Node], amounts: [Int]) -> Bool {
   is_filling(links, amounts) and every junction in junctions { balances(links, amounts, junction) }

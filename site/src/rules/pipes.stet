@@ -88,6 +88,16 @@ pub fn Pipes.explore(self, start: Node, may_take: fn(Step) -> Bool) -> Reach {
   Reach { start, nodes, arrivals }
 }
 
+pub proof fn a_blank_is_a_step_each_way(links: [Link], blanks: Pipes) {
+  require blanks.are_the_blanks_of(links)
+  claim every flow, link in links {
+    if link.typed is none {
+      blanks.has(Step { flow, from: link.from, to: link.to, way: :leaves })
+        and blanks.has(Step { flow, from: link.to, to: link.from, way: :enters })
+    }
+  }
+}
+
 pub proof fn blanks_join_what_they_reach(links: [Link], reach: Reach) {
   require every step: Step {
     if reach.took(step) { step.is_on_a_blank(links) }

@@ -1,13 +1,16 @@
 // The rules of SPEC.md, each proved for every solution.
-import ./bounds { bounds_hold }
+import ./bounds { Limit, bounds_hold }
 import ./diagram { Kind, PlaceId }
 import ./doubt { doubt_is_shared, is_disputed }
 import ./group { a_figure_crosses_if_short, no_filling_if_short }
 import ./network {
-  Node, allows, balances, is_filling, node_count, only_its_own_flows_count, outside,
+  Link, Node, Units, are_joined_by_blanks, allows, balances, is_filling, node_count,
+  only_its_own_flows_count, outside,
 }
-import ./solution { Solution }
-import ./study { Study }
+import ./pipes { Step }
+import ./rings { a_loop_takes_any_amount, is_loop_from, sent }
+import ./solution { Filling, Solution }
+import ./study { Finding, Study }
 
 part promises_proofs
 
@@ -59,6 +62,55 @@ pub proof fn bounds_apply_to_all_that_is_possible(solved: Solution, flow: Size, 
   }
 
   nothing_rests_on_a_junction_in_doubt(solved, flow)
+}
+
+// No range could be narrower. So a blank is only "0 or more" if it really can be zero.
+pub proof fn both_ends_of_a_range_are_possible(solved: Solution, flow: Size) {
+  require flow < solved.links.size
+  claim if solved.figures[flow] is :open(found) {
+    solved.allows_value(flow, found.least.units)
+      and if found.most is some(most) { solved.allows_value(flow, most.units) }
+  }
+
+  if solved.figures[flow] is :open(found) {
+    a_limit_is_possible(solved, flow, found.least)
+    if found.most is some(most) { a_limit_is_possible(solved, flow, most) }
+  }
+}
+
+pub proof fn a_range_with_no_top_has_none(solved: Solution, flow: Size, top: Units) {
+  require flow < solved.links.size and solved.figures[flow] is :open(found) and found.most is none
+  claim any it: Filling { solved.is_possible(it.amounts) and it.amounts[flow] > top }
+
+  some_filling_is_possible(solved)
+  prove every ring: List<Step> {
+    if is_loop_from(solved.links, ring, flow) {
+      any it: Filling { solved.is_possible(it.amounts) and it.amounts[flow] > top }
+    }
+  } by {
+    a_loop_takes_any_amount(solved.links, solved.example, ring, flow, top + 1)
+    spec raised = Filling { amounts: sent(solved.example, ring, :leaves, top + 1) }
+    prove solved.is_possible(raised.amounts) and raised.amounts[flow] > top
+  }
+}
+
+// Nobody is sent to measure a flow that the figures already settle.
+pub proof fn a_blank_with_only_one_value_is_filled(solved: Solution, flow: Size, units: Int) {
+  require flow < solved.links.size and solved.links[flow].typed is none
+  require solved.figures[flow] is not :on_hold
+  require every it: Filling {
+    if solved.is_possible(it.amounts) { it.amounts[flow] == units }
+  }
+
+  claim solved.figures[flow] is :deduced(shown, _) and shown == units
+
+  some_filling_is_possible(solved)
+  spec example = Filling { amounts: solved.example }
+  prove example.amounts[flow] == units
+  both_ends_of_a_range_are_possible(solved, flow)
+  if solved.figures[flow] is :open(found) and found.most is none {
+    a_range_with_no_top_has_none(solved, flow, solved.example[flow])
+  }
 }
 
 // Nobody is shown an amount or a range that was worked out from a figure that may be wrong.
@@ -140,5 +192,20 @@ pub proof fn a_drawn_junction_passes_on_all_that_enters(study: Study, id: PlaceI
   claim study.findings.sum(it => if it.route.to == id { it.figure.units() else 0 } else { 0 })
     == study.findings.sum(it => if it.route.from == id { it.figure.units() else 0 } else { 0 })
 
-  prove balances(study.solution.links, study.solution.example, id)
+  spec links = study.solution.links
+  spec example = study.solution.example
+  prove balances(links, example, id)
+  totals_agree(study.findings, links, example, id, links.size)
+}
+
+// A source or a destination is never blamed for not balancing.
+pub proof fn only_drawn_junctions_are_named(study: Study, index: Size) {
+  require index < study.solution.contradictions.size
+
+  spec found = study.solution.contradictions[index]
+  claim not found.group.is_empty()
+  claim every id in found.group { id != outside and study.diagram.kind_of(id) == Kind.junction }
+
+  a_figure_crosses_if_short(study.solution.links, found.group, found.short)
+  every_member_has_a_flow(study.solution.links, found.group)
 }

@@ -23,3 +23,57 @@ proof fn nothing_rests_on_a_junction_in_doubt(solved: Solution, flow: Size) {
     }
   }
 }
+
+proof fn a_limit_is_possible(solved: Solution, flow: Size, limit: Limit) {
+  require flow < solved.links.size
+    and solved.figures[flow] is :open(found)
+    and (limit == found.least or found.most == limit)
+  claim solved.allows_value(flow, limit.units)
+
+  some_filling_is_possible(solved)
+  nothing_rests_on_a_junction_in_doubt(solved, flow)
+  prove every member in limit.group { solved.figures[flow].rests_on(member) }
+  prove allows(solved.links, limit.group, solved.example)
+  prove every other: List<Units> {
+    if solved.is_possible(other) { solved.allows_value(flow, other[flow]) }
+  } by {
+    prove solved.is_possible(Filling { amounts: other }.amounts)
+  }
+}
+
+proof fn every_member_has_a_flow(links: [Link], group: [Node]) {
+  require are_joined_by_blanks(links, group)
+  require any link in links { group.has(link.from) or group.has(link.to) }
+  claim every member in group {
+    any link in links { link.from == member or link.to == member }
+  }
+
+  if group.size > 1 {
+    prove any link in links {
+      (link.to == group[1] and link.from == group[0])
+        or (link.from == group[1] and link.to == group[0])
+    }
+  }
+}
+
+proof fn totals_agree(
+  findings: [Finding],
+  links: [Link],
+  amounts: [Int],
+  id: PlaceId,
+  count: Size,
+) {
+  require count <= findings.size and links.size == findings.size and amounts.size == findings.size
+  require every i, it in findings {
+    (it.route.to == id) == (links[i].to == id)
+      and (it.route.from == id) == (links[i].from == id)
+      and if it.route.touches(id) { it.figure.units() == amounts[i] }
+  }
+
+  claim findings[..count].sum(it => if it.route.to == id { it.figure.units() else 0 } else { 0 })
+    == range_list(0, count).sum(i => if links[i].to == id { amounts[i] } else { 0 })
+  claim findings[..count].sum(it => if it.route.from == id { it.figure.units() else 0 } else { 0 })
+    == range_list(0, count).sum(i => if links[i].from == id { amounts[i] } else { 0 })
+
+  if count > 0 { totals_agree(findings, links, amounts, id, count - 1) }
+}

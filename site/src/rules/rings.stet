@@ -1,7 +1,7 @@
 // An amount that's sent round a ring of blanks upsets no balance. That's how the solver gets from
 // one filling to another. Nothing in this file runs.
 import ./group { Crossing }
-import ./network { Link, Node, balances, node_count }
+import ./network { Link, Node, balances, is_as_good, is_filling, node_count }
 import ./pipes { Step, leads }
 
 // The flows that run this way along the path gain the units, and the others on it lose them.
@@ -20,6 +20,17 @@ pub spec fn is_ring_of_blanks(links: [Link], ring: [Step]) -> Bool {
     and every step in ring { step.is_on_a_blank(links) }
 }
 
+// Whether the blank is on a ring of blanks that all run the same way round.
+pub spec fn is_on_a_loop(links: [Link], blank: Size) -> Bool {
+  any ring: List<Step> { is_loop_from(links, ring, blank) }
+}
+
+pub spec fn is_loop_from(links: [Link], ring: [Step], blank: Size) -> Bool {
+  is_ring_of_blanks(links, ring)
+    and ring.last()?.flow == blank
+    and every step in ring { step.way == :leaves }
+}
+
 pub proof fn a_ring_upsets_no_balance(links: [Link], amounts: [Int], ring: [Step], units: Int) {
   require amounts.size == links.size and is_ring_of_blanks(links, ring)
 
@@ -36,6 +47,34 @@ pub proof fn a_ring_upsets_no_balance(links: [Link], amounts: [Int], ring: [Step
       ring[ring.size - 1].from,
       node,
     )
+  }
+}
+
+pub proof fn a_loop_takes_any_amount(
+  links: [Link],
+  amounts: [Int],
+  ring: [Step],
+  blank: Size,
+  units: Int,
+) {
+  require is_filling(links, amounts) and is_loop_from(links, ring, blank) and units >= 0
+
+  spec after = sent(amounts, ring, :leaves, units)
+  claim is_as_good(links, after, amounts) and after[blank] >= units
+
+  a_ring_upsets_no_balance(links, amounts, ring, units)
+  sending_forward_leaves_a_filling(links, amounts, ring, units)
+}
+
+proof fn sending_forward_leaves_a_filling(links: [Link], amounts: [Int], path: [Step], units: Int) {
+  require is_filling(links, amounts) and units >= 0
+  require every step in path { step.is_on_a_blank(links) and step.way == :leaves }
+
+  spec after = sent(amounts, path, :leaves, units)
+  claim is_filling(links, after) and if path.last() is some(step) { after[step.flow] >= units }
+
+  if not path.is_empty() {
+    sending_forward_leaves_a_filling(links, amounts, path[..path.size - 1], units)
   }
 }
 

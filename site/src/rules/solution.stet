@@ -23,7 +23,7 @@ pub type Solution {
   pub readonly example: List<Units>,
 }
   claim @figures.size == @links.size and is_filling(@links, @example)
-  claim every flow, figure in @figures { figure.is_sound(@links, flow, @example[flow]) }
+  claim every flow, figure in @figures { figure.is_sound(@links, flow, @example) }
   claim every found in @contradictions { are_joined_by_blanks(@links, found.group) }
   claim every found in @contradictions { falls_short(@links, found.group, found.short) }
   claim every junction in 1..node_count {
@@ -41,6 +41,15 @@ pub spec fn Solution.is_possible(self, amounts: [Int]) -> Bool {
   is_filling(@links, amounts) and every junction in 1..node_count {
     @is_doubtful[junction] or balances(@links, amounts, junction)
   }
+}
+
+// Unlike a List's amounts, these needn't fit in 64 bits.
+pub spec data Filling { amounts: [Int] }
+
+pub spec fn Solution.allows_value(self, flow: Size, units: Int) -> Bool {
+  require flow < @links.size
+
+  any it: Filling { @is_possible(it.amounts) and it.amounts[flow] == units }
 }
 
 pub spec fn Figure.rests_on(self, junction: Node) -> Bool {
@@ -70,34 +79,31 @@ pub fn solve(links: [Link]) -> Solution {
     figures.push(match link.typed {
       some(units) => :typed(units)
       none if is_held => :on_hold
-      none => deduce(links, trial, flow, trial.amounts[flow])
+      none => deduce(links, trial, flow)
     })
   }
 
   Solution { links, figures, contradictions, is_doubtful, example: trial.amounts }
 }
 
-fn deduce(links: [Link], trial: Trial, blank: Size, guess: Int) -> Figure {
+fn deduce(links: [Link], trial: Trial, blank: Size) -> Figure {
   require blank < links.size and links[blank].typed is none
   proved require trial.links == links
-  claim result.is_sound(links, blank, guess)
+  claim result.is_sound(links, blank, trial.amounts)
 
   found = bounds_of(links, trial, blank)
+  guess = trial.amounts[blank]
   if found.allow_only(guess) { :deduced(guess, found) } else { :open(found) }
 }
 
-pub spec fn Figure.is_sound(self, links: [Link], flow: Size, guess: Int) -> Bool {
-  require flow < links.size
+pub spec fn Figure.is_sound(self, links: [Link], flow: Size, example: [Units]) -> Bool {
+  require flow < links.size and example.size == links.size
 
-  is_blank = links[flow].typed is none
   match self {
-    :typed(units) => links[flow].typed == units and units == guess
-    :deduced(units, found) => is_blank
-      and found.are_shown(links, flow)
-      and found.are_local(links, flow)
-      and found.allow_only(units)
-      and units == guess
-    :open(found) => is_blank and found.are_shown(links, flow) and found.are_local(links, flow)
-    :on_hold => is_blank
+    :typed(units) => links[flow].typed == units and units == example[flow]
+    :deduced(units, found) =>
+      found.are_exact(links, flow, example) and found.allow_only(units) and units == example[flow]
+    :open(found) => found.are_exact(links, flow, example) and not found.allow_only(example[flow])
+    :on_hold => links[flow].typed is none
   }
 }

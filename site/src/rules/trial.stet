@@ -1,11 +1,11 @@
 // A trial is one guess at all the blanks, which balances as many junctions as it can. It's never
 // shown. Where it gets stuck, it has found a group of junctions that's worth adding up.
-import ./group { Crossing, Group }
+import ./group { Crossing, Group, crosses_alone }
 import ./network {
-  Link, Node, Units, are_joined_by_blanks, is_filling, node_count, outside, surplus,
+  Link, Node, Units, are_joined_by_blanks, is_as_good, is_filling, node_count, outside, surplus,
 }
-import ./pipes { Pipes, Reach, Step, blanks_join_what_they_reach }
-import ./rings { sent }
+import ./pipes { Pipes, Reach, Step, a_blank_is_a_step_each_way, blanks_join_what_they_reach }
+import ./rings { a_ring_upsets_no_balance, is_on_a_loop, is_ring_of_blanks, sent }
 
 pub type Trial {
   pub readonly links: ProofOnly<List<Link>>,
@@ -57,23 +57,29 @@ fn Trial.even_out(edit self, junction: Node) {
 }
 
 // A blank can always carry more, and can carry less until it's down to nothing.
+fn Trial.can_take(self, step: Step, way: Crossing) -> Bool {
+  step.way == way or @amounts[step.flow] > 0
+}
+
 fn Trial.reach(self, start: Node, way: Crossing, avoided: Size? = none) -> Reach {
   claim result.start == start and are_joined_by_blanks(@links, result.nodes)
   claim every step: Step {
     if result.took(step) { step.is_on_a_blank(@links) }
   }
 
-  reach = @blanks.explore(
-    start,
-    step => avoided != step.flow and (step.way == way or @amounts[step.flow] > 0),
-  )
+  claim if avoided is some(blank) { crosses_alone(@links, result.nodes, blank, @amounts) }
+
+  reach = @blanks.explore(start, step => avoided != step.flow and @can_take(step, way))
 
   proof blanks_join_what_they_reach(@links, reach)
+  proof a_blank_is_a_step_each_way(@links, @blanks)
   reach
 }
 
 // The most that can be sent along a path, or none if there's no limit.
 fn Trial.room(self, path: [Step], way: Crossing) -> Units? {
+  claim (result is none) == every step in path { step.way == way }
+
   path.filter(step => step.way != way).map(step => @amounts[step.flow]).min()
 }
 
@@ -104,16 +110,47 @@ pub fn Trial.stuck_group(self, junction: Node, way: Crossing) -> Group {
   stuck.nodes
 }
 
-// Sends all that it can from `start` to `end` without using one blank, and returns the smaller
-// group of junctions on either side of what stops it. It's none if nothing ever does.
-pub fn Trial.bottleneck(self, start: Node, end: Node, avoided: Size) -> Group? {
+// Sends all that it can round the rings that pass through one step. The step's blank grows if the
+// step goes with its arrow, and otherwise shrinks. Returns the smaller group of junctions on either
+// side of what stops it, or none if the blank shrinks to nothing or can grow without end.
+pub fn Trial.bottleneck(self, step: Step) -> Group? {
+  proved require step.is_on_a_blank(@links)
   claim if result is some(members) { are_joined_by_blanks(@links, members) }
-
-  var pushed = copy self
-  while pushed.reach(start, :leaves, avoided).path_to(end) is some(path) {
-    pushed.send(path, :leaves, try pushed.room(path, :leaves))
+  claim if result is some(members) {
+    any other: List<Units> {
+      is_as_good(@links, other, @amounts) and crosses_alone(@links, members, step.flow, other)
+    }
   }
 
-  sides = [pushed.reach(start, :leaves, avoided), pushed.reach(end, :enters, avoided)]
+  claim if result is none and step.way == :enters {
+    any other: List<Units> {
+      is_as_good(@links, other, @amounts) and other[step.flow] == 0
+    }
+  }
+
+  claim if result is none and step.way == :leaves { is_on_a_loop(@links, step.flow) }
+
+  var pushed = copy self
+  while pushed.can_take(step, :leaves) {
+    invariant pushed.links == @links and is_as_good(@links, pushed.amounts, @amounts)
+
+    path = pushed.reach(step.to, :leaves, step.flow).path_to(step.from)
+      else return pushed.smaller_side(step)
+    ring = path + [step]
+    prove is_ring_of_blanks(@links, ring)
+    units = try pushed.room(ring, :leaves)
+    proof a_ring_upsets_no_balance(@links, pushed.amounts, ring, units)
+    pushed.send(ring, :leaves, units)
+  }
+
+  none
+}
+
+fn Trial.smaller_side(self, blocked: Step) -> Group {
+  claim are_joined_by_blanks(@links, result)
+    and crosses_alone(@links, result, blocked.flow, @amounts)
+
+  sides = [@reach(blocked.to, :leaves, blocked.flow), @reach(blocked.from, :enters, blocked.flow)]
   sides.filter_map(side => Group.of(side.nodes)).min_by(members => members.size)
+    else panic("the outside is on one side at most")
 }
