@@ -131,7 +131,10 @@ pub fn Diagram.nudge(edit self, id: PlaceId, dx: F64, dy: F64) {
 pub fn Diagram.set_kind(edit self, id: PlaceId, kind: Kind) {
   claim identical(@flows, old @flows)
   claim if fails { identical(self, old self) }
-  claim if succeeds { @kind_of(id) == (old @kind_of(id)).map(_ => kind) }
+  claim if succeeds {
+    @places.get(id) == (old @places).get(id).map(place => Place { ..place, kind })
+  }
+
   claim every other: PlaceId {
     other == id or @places.get(other) == (old @places).get(other)
   }
@@ -184,6 +187,8 @@ pub fn Diagram.join(edit self, route: Route) {
   claim if succeeds {
     @flows.get(route) == Flow { typed: none, is_hard_to_measure: false }
   }
+
+  claim if succeeds { @flows.keys() == (old @flows).keys() + [route] }
 
   claim every other: Route {
     other == route or @flows.get(other) == (old @flows).get(other)

@@ -1,81 +1,92 @@
 // Reads and writes a diagram as a spreadsheet's rows: from, to and amount.
 import csv
 import unicode
-import ./amount { read_amount, units_text }
+import ./amount { units_text }
 import ./diagram { Diagram, Place, PlaceId, Route }
+import ./rows { BadRow, Entry, read_entries }
 import ./study { Finding, Study }
-
-pub data BadRow { number: Int, reason: Text }
 
 const headings: List<Text> = ["From", "To", "Typed", "Deduced", "At least", "At most", "Status"]
 
 // A place that nothing enters becomes a source, and one that nothing leaves becomes a destination.
 pub fn read_sheet(text: Str) -> Diagram {
-  separator: csv.Separator = if text.has('\t') { '\t' } else { csv.guess_separator(text) }
-  rows = csv.rows(text, separator) catch problem {
-    fail BadRow { number: problem.line, reason: "Its quotation marks don't pair up." }
+  claim if succeeds {
+    read_entries(text) returns entries and draws_just(result, entries)
   }
 
+  diagram_of(read_entries(text))
+}
+
+fn diagram_of(entries: [Entry]) -> Diagram {
+  claim if succeeds { draws_just(result, entries) }
+
   var diagram = Diagram()
-  has_headings = rows.first() is some(first) and is_headings(first)
-  width = if has_headings { rows[0].size } else { 3 }
-  for index, cells in rows {
-    if (index == 0 and has_headings) or cells.all(cell => cell.is_blank()) { continue }
+  for done, entry in entries {
+    invariant draws_just(diagram, entries[..done])
 
-    if has_stray_comma(cells, width, separator) {
-      fail BadRow { number: index + 1, reason: "It has a comma in its amount, or too many cells." }
+    add_entry(edit diagram, entry) catch refusal {
+      fail BadRow { number: entry.number, reason: refusal.message }
     }
-
-    add_row(edit diagram, cells, index + 1)
   }
 
   mark_ends(edit diagram)
   diagram
 }
 
-// In "Well, Tank, 1,200" the comma cuts the amount short, and in "Well;Tank;1,200" it's likely to
-// be a decimal mark. Either would be read as a different amount from the one that was meant.
-fn has_stray_comma(cells: [Text], width: Size, separator: csv.Separator) -> Bool {
-  if separator == ';' and cells.get(2) is some(amount) and amount.has(',') { return true }
-  cells.size > width and cells[width..].any(cell => not cell.is_blank())
+// Whether there's one flow for each entry, with its amount, between the places that it names.
+pub spec fn draws_just(diagram: Diagram, entries: [Entry]) -> Bool {
+  diagram.flows.size == entries.size
+    and every i, route in diagram.flows.keys() { draws(diagram, route, entries[i]) }
 }
 
-fn is_headings(cells: [Text]) -> Bool {
-  cells.map(cell => cell.trim().lower_ascii()) is ["from", "to", ..] | ["source", "target", ..]
+spec fn draws(diagram: Diagram, route: Route, entry: Entry) -> Bool {
+  diagram.flows.get(route) is some(flow)
+    and flow.typed == entry.typed
+    and is_named(diagram, route.from, entry.from)
+    and is_named(diagram, route.to, entry.to)
 }
 
-fn add_row(edit diagram: Diagram, cells: [Text], number: Int) {
-  if cells.size < 2 or cells[0].is_blank() or cells[1].is_blank() {
-    fail BadRow { number, reason: "It needs the names of two places." }
+spec fn keeps_the_places(now: Diagram, before: Diagram) -> Bool {
+  every id, place in before.places { now.places.get(id)?.name == place.name }
+}
+
+spec fn is_named(diagram: Diagram, id: PlaceId, name: Str) -> Bool {
+  diagram.places.get(id) is some(place) and unicode.name_key(place.name) == unicode.name_key(name)
+}
+
+fn add_entry(edit diagram: Diagram, entry: Entry) {
+  claim keeps_the_places(diagram, old diagram)
+  claim if succeeds {
+    diagram.flows.keys().last() is some(route)
+      and diagram.flows.keys() == (old diagram).flows.keys() + [route]
+      and draws(diagram, route, entry)
+      and every other, flow in (old diagram).flows { diagram.flows.get(other) == flow }
   }
 
-  typed = read_amount(cells.get(2) else "") catch mistake {
-    fail BadRow { number, reason: mistake.message }
+  route = Route {
+    from: place_named(edit diagram, entry.from),
+    to: place_named(edit diagram, entry.to),
   }
 
-  {
-    route = Route {
-      from: place_named(edit diagram, cells[0]),
-      to: place_named(edit diagram, cells[1]),
-    }
-
-    diagram.join(route)
-    diagram.type_amount(route, typed)
-  } catch refusal {
-    fail BadRow { number, reason: refusal.message }
-  }
+  diagram.join(route)
+  diagram.type_amount(route, entry.typed)
 }
 
 fn place_named(edit diagram: Diagram, name: Str) -> PlaceId {
-  wanted = unicode.lower(name.trim())
+  claim identical(diagram.flows, old diagram.flows) and keeps_the_places(diagram, old diagram)
+  claim if succeeds { is_named(diagram, result, name) }
+
+  wanted = unicode.name_key(name)
   for id, place in diagram.places {
-    if unicode.lower(place.name) == wanted { return id }
+    if unicode.name_key(place.name) == wanted { return id }
   }
 
-  diagram.add_place(Place { kind: :junction, name: name.trim() })
+  diagram.add_place(Place { kind: :junction, name })
 }
 
 fn mark_ends(edit diagram: Diagram) {
+  claim identical(diagram.flows, old diagram.flows) and keeps_the_places(diagram, old diagram)
+
   for id in diagram.places.keys() {
     is_entered = diagram.flows.any((route, _) => route.to == id)
     is_left = diagram.flows.any((route, _) => route.from == id)

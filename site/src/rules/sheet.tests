@@ -41,3 +41,24 @@ test "a written sheet keeps typed and deduced amounts apart, and reads back" {
   ]
   expect read_sheet("\u{feff}{written}") == original
 }
+
+test "a refused row's number counts the blank lines above it" {
+  expect read_sheet("\nWell,Tank,5\n\n{each("Tank,Drain,lots", "Well,Tank")}") fails BadRow {
+    number: 4,
+    ..,
+  }
+}
+
+test "headings may come after empty rows" {
+  expect kinds(",,\nFrom,To\nWell,Tank") == ["Well source", "Tank destination"]
+}
+
+test "a junction isn't split in two by a difference that can't be seen" {
+  expect kinds("Well,Café,5\n{each("Café\u{a0}", "Cafe\u{301}")},Drain")
+    == ["Well source", "Café junction", "Drain destination"]
+}
+
+test "a name that looks like a formula reads back as it was" {
+  original = read_sheet("=Well,-20 store,5")
+  expect read_sheet(write_sheet(Study(original))) == original
+}
