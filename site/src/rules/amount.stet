@@ -34,7 +34,7 @@ pub fn read_amount(typed: Str) -> Amount? {
   some(Amount.of(exact) else fail Mistake.too_large)
 }
 
-fn is_digits(text: Str) -> Bool {
+pub fn is_digits(text: Str) -> Bool {
   not text.is_empty() and text.bytes.all(byte => byte.is_digit())
 }
 

@@ -2,7 +2,7 @@
 // in two ways, since a typed amount is never altered.
 import csv
 import unicode
-import ./amount { Amount, read_amount }
+import ./amount { Amount, is_digits, read_amount }
 
 pub data BadRow { number: Int, reason: Text }
 
@@ -10,7 +10,10 @@ pub data BadRow { number: Int, reason: Text }
 pub data Entry { number: Int, from: Text, to: Text, typed: Amount? }
 
 data Row { number: Int, cells: List<Text> }
+data Reading { separator: csv.Separator, rows: List<Row> }
 data Columns { separator: csv.Separator, count: Size = 3, amount: Size = 2 }
+
+const separators: List<csv.Separator> = [',', ';', '|']
 
 pub fn read_entries(text: Str) -> List<Entry> {
   separator = separator_of(text)
@@ -19,9 +22,9 @@ pub fn read_entries(text: Str) -> List<Entry> {
     fail BadRow { number, reason: "Its quotation marks don't pair up." }
   }
 
-  has_headings = starts_with_headings(rows)
-  columns = Columns { separator, count: if has_headings { rows[0].cells.size } else { 3 } }
-  rows[if has_headings { 1 } else { 0 }..].map(row => row.entry(columns))
+  if not starts_with_headings(rows) { return rows.map(row => row.entry(Columns { separator })) }
+  columns = columns_under(rows[0], rows[1..], separator)
+  rows[1..].map(row => row.entry(columns))
 }
 
 // Returns the rows that aren't blank, as far as any line that can't be split.
@@ -36,9 +39,71 @@ fn split(text: Str, separator: csv.Separator) -> (List<Row>, Int?) {
   }
 }
 
+// Under the wrong separator, an amount could pass for the end of a name. So this looks for the one
+// that gives headings or amounts, and failing that, for one that isn't just punctuation.
 fn separator_of(text: Str) -> csv.Separator {
-  if text.has('\t') { '\t' } else { csv.guess_separator(text) }
+  readings = separators.map(separator => Reading { separator, rows: split(text, separator).0 })
+  if readings.first_where(it => starts_with_headings(it.rows)) is some(headed) {
+    return headed.separator
+  }
+
+  if text.has('\t') { return '\t' }
+
+  match readings.filter(it => it.first_row_with_amount() is not none) {
+    [] => readings.min_by(it => it.oddness())?.separator else panic("there are separators")
+    [only] => only.separator
+    [_, rival, ..] => fail BadRow {
+      number: rival.first_row_with_amount() else panic("it was chosen for having one"),
+      reason: "It isn't clear whether commas, semicolons or bars separate its cells.",
+    }
+  }
 }
+
+fn Reading.first_row_with_amount(self) -> Int? {
+  @rows.first_where(row => starts_with_number(row.cell(2)))?.number
+}
+
+// Fewer rows that split count against a separator, and then more spaces that follow it.
+fn Reading.oddness(self) -> (Int, Int) {
+  (
+    -@rows.count(row => row.cells.size > 1),
+    @rows.sum(row => row.cells.count(cell => cell.starts_with(" "))),
+  )
+}
+
+// This takes in numbers that aren't valid amounts, such as "1.200,5" and "-3 kg".
+fn starts_with_number(cell: Str) -> Bool {
+  word = cell.cut(' ').0.bytes
+  word.any(byte => byte.is_digit())
+    and (word.strip_prefix("-") else word).all(byte => byte is '0'..='9' | '.' | ',')
+}
+
+fn columns_under(first: Row, rest: [Row], separator: csv.Separator) -> Columns {
+  headings = first.headings()
+  if headings[0] == "source" and starts_with_number(first.cell(2)) {
+    fail first.refusal(
+      "It could be a flow or the headings. Begin with the headings From, To and Amount."
+    )
+  }
+
+  columns = Columns { separator, count: headings.size }
+  amount = headings.find_where(is_amount_heading)
+  is_unclear = if amount is none {
+    rest.any(row => row.has_number_after(columns.amount))
+  } else {
+    headings.count(is_amount_heading) > 1
+  }
+
+  if is_unclear and headings.size > 3 {
+    fail first.refusal(
+      "It isn't clear which column has the amounts. Give just that one the heading Amount."
+    )
+  }
+
+  Columns { ..columns, amount: amount else columns.amount }
+}
+
+fn is_amount_heading(heading: Text) -> Bool { heading is "amount" | "typed" }
 
 fn starts_with_headings(rows: [Row]) -> Bool {
   rows.first() is some(first) and first.headings() is ["from", "to", ..] | ["source", "target", ..]
@@ -51,12 +116,14 @@ fn Row.cell(self, column: Size) -> Str {
   if column < @cells.size { unicode.trim(@cells[column]) } else { "" }
 }
 
+fn Row.has_number_after(self, column: Size) -> Bool {
+  @cells.size > column and @cells[column + 1..].any(cell => starts_with_number(unicode.trim(cell)))
+}
+
 fn Row.refusal(self, reason: Str) -> BadRow { BadRow { number: @number, reason } }
 
 fn Row.entry(self, columns: Columns) -> Entry {
-  if @has_stray_comma(columns) {
-    fail @refusal("It has a comma in its amount, or too many cells.")
-  }
+  if @doubt_about_amount(columns) is some(reason) { fail @refusal(reason) }
 
   if @cell(0).is_empty() or @cell(1).is_empty() {
     fail @refusal("It needs the names of two places.")
@@ -71,9 +138,26 @@ fn Row.entry(self, columns: Columns) -> Entry {
   }
 }
 
-// In "Well, Tank, 1,200" the comma cuts the amount short, and in "Well;Tank;1,200" it's likely to
-// be a decimal mark. Either would be read as a different amount from the one that was meant.
-fn Row.has_stray_comma(self, columns: Columns) -> Bool {
-  if columns.separator == ';' and @cell(columns.amount).has(',') { return true }
-  @cells.size > columns.count and @cells[columns.count..].any(cell => not cell.is_blank())
+fn Row.doubt_about_amount(self, columns: Columns) -> Text? {
+  if @cells.size > columns.count and @cells[columns.count..].any(cell => not cell.is_blank()) {
+    return "It has a comma in its amount, or too many cells."
+  }
+
+  amount = @cell(columns.amount)
+  next = @cells.get(columns.amount + 1) else ""
+  if columns.separator == ',' and is_digits(amount) and starts_with_number(next) {
+    return "“{amount},{next}” could be one amount or two cells. Write an amount with no comma, or put a space between two cells."
+  }
+
+  // Semicolons are used where "1,200" is a little over one, and "1.200" is over a thousand.
+  if columns.separator == ';' and (amount.has(',') or may_have_thousands_point(amount)) {
+    return "Between semicolons, “{amount}” could be read in two ways. Write it like 1200 or 1.2000."
+  }
+
+  none
+}
+
+fn may_have_thousands_point(amount: Str) -> Bool {
+  (whole, some(rest)) = amount.cut('.') else return false
+  1 <= whole.size <= 3 and whole[0] != '0' and rest.size == 3
 }

@@ -1,0 +1,174 @@
+// These sheets are written from known amounts, without the help of the code that reads them.
+
+table Mark  | text: Str {
+  comma     | ","
+  semicolon | ";"
+  tab       | "\t"
+  bar       | "|"
+}
+
+table Name       | text: Str {
+  plain          | "Well"
+  numbered       | "Tank 2"
+  number         | "300"
+  with_comma     | "Hall, north"
+  with_semicolon | "Yard; east"
+  with_quote     | `6" main`
+}
+
+table Extra | heading: Str | cell: Str {
+  unnamed   | ""           | ""
+  unused    | "Remarks"    | ""
+  note      | "Note"       | "read by eye; twice, on 2 days"
+  date      | "Date"       | "2027-01-08"
+  year      | "Year"       | "2026"
+}
+
+// How 1200.5 is written: 1200.5, 1,200.5, 1200,5 or 1.200,5.
+type Notation = plain | grouped | decimal_comma | grouped_by_points
+
+type Thousands = Int where 0 <= it < 100_000_000
+type ThreeDigits = Int where 0 <= it <= 999
+type Digit = Int where 0 <= it <= 9
+type Extras = List<Extra> where it.size <= 2
+
+data Figure { thousands: Thousands, ones: ThreeDigits, tenths: Digit }
+data Line { from: Name, to: Name, figure: Figure?, fills_extras: Bool, is_cut_short: Bool }
+type Lines = List<Line> where 1 <= it.size <= 4
+
+// The extra columns come before and after the amounts.
+data Headings { before: Extras, after: Extras, is_shouted: Bool }
+
+data Sheet { mark: Mark, headings: Headings?, lines: Lines, is_from_excel: Bool }
+
+fn Figure.written(self, notation: Notation) -> Text {
+  whole = @thousands * 1000 + @ones
+  (digits, point) = match notation {
+    :plain => ("{whole}", ".")
+    :grouped => (whole.with_commas(), ".")
+    :decimal_comma => ("{whole}", ",")
+    :grouped_by_points => (whole.with_commas().replace(",", "."), ",")
+  }
+
+  if @tenths == 0 { digits } else { "{digits}{point}{@tenths}" }
+}
+
+fn Headings.cells(self) -> List<Text> {
+  var cells: List<Text> = if @is_shouted { ["SOURCE", " TARGET"] } else { ["From", "To"] }
+  for extra in @before { cells.push(extra.heading) }
+  cells.push(if @is_shouted { " AMOUNT " } else { "Amount" })
+  for extra in @after { cells.push(extra.heading) }
+  cells
+}
+
+fn Line.cells(self, headings: Headings, notation: Notation) -> List<Text> {
+  var cells: List<Text> = [@from.text, @to.text]
+  for extra in headings.before {
+    cells.push(if @fills_extras { extra.cell } else { "" })
+  }
+
+  cells.push(@figure.map(it => it.written(notation)) else "")
+  for extra in headings.after {
+    cells.push(if @fills_extras { extra.cell } else { "" })
+  }
+
+  while @is_cut_short and cells.last() == "" { _ = cells.pop() }
+  cells
+}
+
+fn Sheet.text(self, notation: Notation, quotes_amounts: Bool = true) -> Text {
+  layout = @headings else Headings { before: [], after: [], is_shouted: false }
+  var rows = @lines.map(line => line.cells(layout, notation))
+  if @headings is some(headings) { rows.insert(0, headings.cells()) }
+  for edit cells in rows {
+    for column, edit cell in cells {
+      if column == 2 + layout.before.size and not quotes_amounts { continue }
+      if cell.contains(@mark.text) or cell.has('"') { cell = `"` + cell.replace(`"`, `""`) + `"` }
+    }
+  }
+
+  lines = rows.map(cells => cells.join(@mark.text))
+  if @is_from_excel { "\u{feff}{lines.join("\r\n")}\r\n" } else { lines.join("\n") }
+}
+
+fn Sheet.meaning(self) -> List<(Text, Text, Int?)> {
+  @lines.map(
+    line => (
+      "{line.from.text}",
+      "{line.to.text}",
+      line.figure.map(it => it.thousands * 10_000_000 + it.ones * 10_000 + it.tenths * 1000),
+    )
+  )
+}
+
+fn reading(text: Str) -> List<(Text, Text, Int?)> {
+  read_entries(text).map(entry => (copy entry.from, copy entry.to, entry.typed?.units))
+}
+
+test "a plainly written sheet is read exactly, whatever its columns and separator" (sheet: Sheet) {
+  // "120,2026" is the one thing here that could be a single number.
+  is_unclear = sheet.mark == :comma
+    and sheet.headings is some(headings)
+    and headings.after.first() == Extra.year
+    and sheet.lines.any(line => line.fills_extras and line.figure?.tenths == 0)
+  if is_unclear {
+    expect reading(sheet.text(:plain)) fails BadRow { .. }
+  } else {
+    expect reading(sheet.text(:plain)) == sheet.meaning()
+  }
+}
+
+test "a carelessly written sheet is read as it was meant, or else refused" (
+  sheet: Sheet,
+  quotes_amounts: Bool,
+) {
+  for notation in Notation.all {
+    // Only semicolons hint that 1.200 may not be what it says.
+    if notation == :grouped_by_points and sheet.mark != :semicolon { continue }
+    entries = reading(sheet.text(notation, quotes_amounts)) catch _ { continue }
+    expect entries == sheet.meaning()
+  }
+}
+
+// ## Particular sheets
+
+fn amounts(text: Str) -> List<Int?> {
+  read_entries(text).map(it => it.typed.map(typed => typed.units / 10_000))
+}
+
+test "an extra column can't swallow the end of an amount" {
+  headings = each("From,To,Amount,Note", "From,To,Amount,,")
+  amount = each("1,200", "1,5", "1,200.5", "1,200,", "1,200 kg")
+  expect amounts("{headings}\nWell,Tank,{amount}") fails BadRow { number: 2, .. }
+}
+
+test "a number may follow an amount that it can't be part of" {
+  row = each("Well, Tank, 120, 2026", "Well,Tank,120.0,2026")
+  expect amounts("From,To,Amount,Year\n{row}") == [some(120)]
+}
+
+test "the amounts are under their heading, or else in the third column" {
+  expect amounts("From,To,Year,{each("Amount", "typed")}\nWell,Tank,2026,5") == [some(5)]
+  expect amounts("From,To,{each("m³/day", "2026")},Note\nWell,Tank,5,meter 7") == [some(5)]
+}
+
+test "it's never guessed which of two columns has the amounts" {
+  expect amounts("From\tTo\tYear\tTonnes\nWell\tTank\t2026\t5") fails BadRow { number: 1, .. }
+  expect amounts("From\tTo\tAmount\tAmount\nWell\tTank\t4\t5") fails BadRow { number: 1, .. }
+}
+
+test "a first row with an amount isn't dropped as headings" {
+  expect amounts("Source,Target,5\nTarget,Drain") fails BadRow { number: 1, .. }
+  expect amounts("From,To,Amount\nSource,Target,5") == [some(5)]
+}
+
+test "between semicolons, a point that may mark thousands is refused" {
+  expect amounts("Well;Tank;{each("1.200", "999.000")}") fails BadRow { number: 1, .. }
+  expect amounts("Well;Tank;{each("0.125", "1.2000", "1200.125")}") succeeds
+}
+
+test "an amount isn't lost in a name because of another separator" {
+  expect amounts("Well, north;Tank\nWell, north;Drain;5") == [none, some(5)]
+  expect amounts("Well,Tank,5\nTank, big;Drain;5") fails BadRow { number: 2, .. }
+  expect amounts("From,To,Amount\n\"Well\tnorth\",Tank,5") == [some(5)]
+}
