@@ -3,9 +3,10 @@
 
 const decimal_places = 4
 const units_in_one = 10_000
+const amount_limit = 100_000_000_000
 
 pub type Exact = Decimal(4)
-pub type Amount = Exact where 0 <= it < 100_000_000_000
+pub type Amount = Exact where 0 <= it < amount_limit
 
 pub table Mistake | message: Str {
   not_a_number    | "Type a number, such as 1,250 or 0.75."
@@ -18,6 +19,9 @@ pub table Mistake | message: Str {
 // Reads what someone typed, where nothing at all means a blank. Text that would have to be rounded
 // or guessed at is refused, since a typed amount is never altered.
 pub fn read_amount(typed: Str) -> Amount? {
+  claim if succeeds { (result is none) == typed.trim().is_empty() }
+  claim if succeeds and result is some(amount) { spells(typed.trim(), amount.units) }
+
   text = typed.trim()
   if text.is_empty() { return none }
   if text.starts_with("-") or text.starts_with("−") { fail Mistake.negative }
@@ -28,10 +32,37 @@ pub fn read_amount(typed: Str) -> Amount? {
   if not is_digits(whole + fraction) { fail Mistake.not_a_number }
   if not has_clear_commas(grouped) { fail Mistake.unclear_comma }
 
+  parts = units_after_point(fraction) else fail Mistake.too_precise
+  ones = number_in(whole) else fail Mistake.too_large
+  if ones >= amount_limit { fail Mistake.too_large }
+  some(Exact.units(ones * units_in_one + parts))
+}
+
+// It's none if the digits after the point don't come to a whole number of units.
+fn units_after_point(fraction: Str) -> Int? {
+  claim if result is some(units) {
+    0 <= units < 10_000 and units * pow10(fraction.size) == value_of_digits(fraction, 10) * 10_000
+  }
+
   decimals = without_trailing_zeros(fraction)
-  if decimals.size > decimal_places { fail Mistake.too_precise }
-  exact = Exact.read("0{whole}.{decimals.pad_end(decimal_places, '0')}") else fail Mistake.too_large
-  some(Amount.of(exact) else fail Mistake.too_large)
+  if decimals.size > decimal_places { return none }
+  (try number_in(decimals)) * [10_000, 1000, 100, 10, 1][decimals.size]
+}
+
+fn number_in(digits: Str) -> Int? {
+  claim if result is some(number) {
+    number == value_of_digits(digits, 10) and 0 <= number < pow10(digits.size)
+  }
+
+  if digits.is_empty() { some(0) } else { digits.parse_digits(10) }
+}
+
+// Whether the digits, without their commas, stand for exactly this many ten-thousandths.
+pub spec fn spells(text: Str, units: Int) -> Bool {
+  (whole, after_point) = text.cut('.')
+  fraction = after_point else ""
+  units / 10_000 == value_of_digits(whole.replace(",", ""), 10)
+    and units % 10_000 * pow10(fraction.size) == value_of_digits(fraction, 10) * 10_000
 }
 
 pub fn is_digits(text: Str) -> Bool {
@@ -44,9 +75,21 @@ fn has_clear_commas(whole: Str) -> Bool {
   1 <= first.size <= 3 and first[0] != '0' and rest.split(',').list().all(group => group.size == 3)
 }
 
+spec fn is_same_fraction(short: [u8], long: [u8]) -> Bool {
+  short.size <= long.size
+    and value_of_digits(long, 10) == value_of_digits(short, 10) * pow10(long.size - short.size)
+}
+
 fn without_trailing_zeros(digits: Str) -> Str {
+  claim is_same_fraction(result, digits)
+
   var kept = digits
-  while kept.strip_suffix("0") is some(shorter) { kept = shorter }
+  while kept.strip_suffix("0") is some(shorter) {
+    invariant is_same_fraction(kept, digits)
+
+    kept = shorter
+  }
+
   kept
 }
 

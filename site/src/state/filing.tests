@@ -62,7 +62,11 @@ test "a CSV file's amounts reach the page as written, or the diagram stays as it
   pick(tab, "File", "Open")
   open_file(tab, "cut.csv", "From,To,Amount,Note\r\nWell,Tank,1,200\r\n")
   expect tab.has_text(role(:alert), "Row 2 can't be used. “1,200” could be one amount or two")
-  open_file(tab, "site.csv", "\u{feff}From;To;Year;Amount\r\nWell;Tank;2026;1200.5\r\nTank;Drain;2026;")
+  open_file(
+    tab,
+    "site.csv",
+    "\u{feff}From;To;Year;Amount\r\nWell;Tank;2026;1200.5\r\nTank;Drain;2026;",
+  )
   expect amount(tab, "Well → Tank") == "1,200.5" and amount(tab, "Tank → Drain") == "= 1,200.5"
   tab.click("Undo")
   expect amount(tab, "Well → Tank") == "30" and tab.is_disabled("Undo")
