@@ -1,4 +1,6 @@
 import ./rules/sheet { read_sheet }
+import ./rules/sketch { Sketch }
+import ./rules/amount { Exact }
 
 fn explanation(rows: Str, flow: Size) -> List<Text> {
   study = Study(read_sheet(rows))
@@ -33,4 +35,27 @@ test "a typed figure gets a second opinion from the others" {
   slip = "In,A,10\nA,B,100\nB,Out,10"
   expect explanation(slip, 1) == ["You typed 100. The other figures would make it 10."]
   expect explanation(slip, 0)[0].ends_with("alone wouldn't settle the figures around it.")
+}
+
+test "every flow can be explained, by sums that are right and use no disputed figure" (
+  sketch: Sketch,
+) {
+  study = Study(sketch.diagram())
+  for flow, finding in study.findings {
+    expect verdict(study, flow).starts_with("You typed") == (finding.figure is :typed(_))
+    reasons = reasons_for(study, flow)
+    expect finding.status != :deduced or not reasons.is_empty()
+    for given in reasons {
+      sum = given.text.words().list().reversed()
+      [answer, "=", taken, "−", whole, ..] = sum else panic("a reason ends with a sum")
+      expect units_in(whole) - units_in(taken) == units_in(answer[..answer.size - 1])
+      cited = study.flows_across(given.group, :enters) + study.flows_across(given.group, :leaves)
+      expect cited.all(it => it.status != :disputed and it.status != :on_hold)
+    }
+  }
+}
+
+// A total may be larger than any amount that can be typed.
+fn units_in(text: Str) -> Int {
+  Exact.read(text.replace(",", ""))?.units else panic("it's a number")
 }

@@ -1,5 +1,5 @@
-// The proofs say that whatever the solver says is true. These tests are for the other half, that it
-// says all that can be said.
+// The proofs only cover a solver that returns, and they trust their own definitions. These tests
+// check it against models that share none of those.
 import random
 import ./network { Link }
 import ./sketch { Round, site_of }
@@ -10,22 +10,22 @@ type FewUnits = Int where 0 <= it <= 3
 data SmallLink { from: FewNodes, to: FewNodes, typed: FewUnits? }
 type SmallNetwork = List<SmallLink> where it.size <= 7
 
-fn is_balanced(links: [Link], amounts: [Int]) -> Bool {
+fn is_balanced(links: [Link], junctions: [Int], amounts: [Int]) -> Bool {
   var gains = [0; 4]
   for flow, link in links {
     gains[link.to] += amounts[flow]
     gains[link.from] -= amounts[flow]
   }
 
-  gains[1..].all(gain => gain == 0)
+  junctions.all(junction => gains[junction] == 0)
 }
 
 // Tries every amount up to `top` in every blank, counting as an odometer does.
-fn balanced_fillings(links: [Link], top: Int) -> List<List<Int>> {
+fn balanced_fillings(links: [Link], junctions: [Int], top: Int) -> List<List<Int>> {
   var amounts: List<Int> = links.map(link => link.typed else 0)
   var found = List<List<Int>>()
   loop {
-    if is_balanced(links, amounts) { found.push(amounts) }
+    if is_balanced(links, junctions, amounts) { found.push(amounts) }
     var flow = 0
     while flow < links.size and (links[flow].typed is not none or amounts[flow] == top) {
       amounts[flow] = links[flow].typed else 0
@@ -37,17 +37,45 @@ fn balanced_fillings(links: [Link], top: Int) -> List<List<Int>> {
   }
 }
 
+fn junctions_in_doubt(solved: Solution) -> Set<Int> {
+  var doubted = Set<Int>()
+  for _ in solved.links {
+    for link in solved.links {
+      casts_doubt = if link.typed is none {
+        doubted.has(link.from) or doubted.has(link.to)
+      } else {
+        solved.contradictions.any(it => it.group.has(link.from) != it.group.has(link.to))
+      }
+
+      for end in [link.from, link.to] {
+        if casts_doubt and end != 0 { doubted.add(end) }
+      }
+    }
+  }
+
+  doubted
+}
+
 test "a small network gets the answers that trying everything gives" (small: SmallNetwork) {
   set_time_limit(2m)
   links = small.map(link => Link { from: link.from, to: link.to, typed: link.typed })
-  fillings = balanced_fillings(links, links.sum(link => link.typed else 0))
+  top = links.sum(link => link.typed else 0)
   solved = solve(links)
-  expect solved.contradictions.is_empty() == not fillings.is_empty()
-  if fillings.is_empty() { return }
+  expect solved.contradictions.is_empty() == not balanced_fillings(links, [1, 2, 3], top).is_empty()
+
+  doubted = junctions_in_doubt(solved)
+  trusted = [1, 2, 3].filter(junction => not doubted.has(junction))
+  fillings = balanced_fillings(links, trusted, top)
+  expect not fillings.is_empty()
 
   // A blank has no limit if something can go through it while nothing goes through the typed flows.
-  idle = balanced_fillings(links.map(link => Link { ..link, typed: link.typed.map(_ => 0) }), 1)
+  idle =
+    balanced_fillings(links.map(link => Link { ..link, typed: link.typed.map(_ => 0) }), trusted, 1)
   for flow, figure in solved.figures {
+    is_held =
+      links[flow].typed is none and (doubted.has(links[flow].from) or doubted.has(links[flow].to))
+    expect (figure is :on_hold) == is_held
+
     values = fillings.map(amounts => amounts[flow])
     least = values.min()
     most = if idle.any(amounts => amounts[flow] > 0) { none } else { values.max() }
@@ -55,7 +83,7 @@ test "a small network gets the answers that trying everything gives" (small: Sma
       :typed(units) | :deduced(units, _) => expect least == units and most == units
       :open(found) =>
         expect least != most and least == found.least.units and most == found.most?.units
-      :on_hold => panic("nothing is in dispute")
+      :on_hold => expect not solved.contradictions.is_empty()
     }
   }
 }

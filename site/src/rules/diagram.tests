@@ -1,3 +1,5 @@
+import ./sketch { Sketch }
+
 const supply = Route { from: 1, to: 2 }
 const waste = Route { from: 2, to: 3 }
 
@@ -58,5 +60,12 @@ test "a saved diagram reads back, unless it breaks a rule" {
   expect json.try_decode<Diagram>(saved.replace("junction", "source")) is none
   expect json.try_decode<Diagram>(saved.replace("12.5", "-12.5")) is none
   expect json.try_decode<Diagram>(saved.replace("12.5", "12.50001")) is none
+  expect json.try_decode<Diagram>(saved.replace(`"from":2,"to":3`, `"from":1,"to":2`)) is none
   expect json.try_decode<Diagram>(`{}`) is none
+}
+
+test "any saved diagram reads back, with its flows in order" (sketch: Sketch) {
+  original = sketch.diagram()
+  opened = json.decode<Diagram>(json.encode(original))
+  expect opened == original and opened.flows.keys() == original.flows.keys()
 }

@@ -1,3 +1,5 @@
+import ./sketch { Sketch }
+
 fn kinds(text: Str) -> List<Text> {
   read_sheet(text).places.map((_, place) => "{place.name} {place.kind.name}")
 }
@@ -61,4 +63,13 @@ test "a junction isn't split in two by a difference that can't be seen" {
 test "a name that looks like a formula reads back as it was" {
   original = read_sheet("=Well,-20 store,5")
   expect read_sheet(write_sheet(Study(original))) == original
+}
+
+fn typed_flows(diagram: Diagram) -> List<(Text, Int?)> {
+  diagram.flows.map((route, flow) => (diagram.label(route), flow.typed?.units))
+}
+
+test "any written sheet reads back with just the amounts that were typed" (sketch: Sketch) {
+  original = sketch.diagram()
+  expect typed_flows(read_sheet(write_sheet(Study(original)))) == typed_flows(original)
 }

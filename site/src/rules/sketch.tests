@@ -1,4 +1,6 @@
 // Short ways to write a network in a test. Node 0 is the outside.
+import ./amount { Amount }
+import ./diagram { Diagram, Kind, Place, Route }
 import ./network { Link, Node, Units }
 
 pub fn typed(from: Node, to: Node, units: Units) -> Link { Link { from, to, typed: units } }
@@ -30,4 +32,32 @@ pub fn site_of(rounds: [Round], typed_bits: u64) -> Site {
   }
 
   Site { links, truth: loads.values() }
+}
+
+// ## Generated diagrams
+
+pub type SketchPlace = Int where 1 <= it <= 6
+
+// With so few small amounts to choose from, they often balance.
+pub type SketchAmount = blank | one | two | other(Amount)
+
+pub data Sketch { kinds: List<Kind>, flows: List<(SketchPlace, SketchPlace, SketchAmount)> }
+
+pub fn Sketch.diagram(self) -> Diagram {
+  var diagram = Diagram()
+  for i, name in ["Well", "Hall, north", `6" main`, "-20 store", "Café; bar", "300"] {
+    _ = diagram.add_place(Place { kind: @kinds.get(i) else :junction, name })
+  }
+
+  for (from, to, amount) in @flows {
+    diagram.join(Route { from, to }) catch _ { continue }
+    diagram.type_amount(Route { from, to }, match amount {
+      :blank => none
+      :one => some(1)
+      :two => some(2)
+      :other(typed) => some(typed)
+    })
+  }
+
+  diagram
 }

@@ -1,5 +1,6 @@
 import ./amount { units_text }
 import ./sheet { read_sheet }
+import ./sketch { Sketch }
 
 fn throughputs(rows: Str) -> List<Text> {
   study = Study(read_sheet(rows))
@@ -16,4 +17,25 @@ test "each flow has a status, and only the figures round a contradiction are dis
 test "a place's total is only given when a whole side of it is known" {
   expect throughputs("A,B,0.1\nC,B,0.2\nB,D\nB,E\nA,E,1") == ["1.1", "0.3", "0.2", "?", "?"]
   expect throughputs("A,B,5\nB,C,4") == ["5", "?", "4"]
+}
+
+test "a total is only given if it's the true one, and what comes in goes out" (sketch: Sketch) {
+  study = Study(sketch.diagram())
+  for id, place in study.diagram.places {
+    total = study.throughput(id) else continue
+    var expected = 0
+    for flow, route in study.diagram.flows.keys() {
+      end = if place.kind == :source { route.from } else { route.to }
+      if end == id { expected += study.solution.example[flow] }
+    }
+
+    expect total == expected
+  }
+
+  (supplied, received) = (study.shares(:source), study.shares(:destination))
+  if not study.solution.contradictions.is_empty() {
+    expect supplied.is_empty() and received.is_empty()
+  } else if study.count(:unknown) == 0 or not (supplied.is_empty() or received.is_empty()) {
+    expect supplied.sum(it => it.units) == received.sum(it => it.units)
+  }
 }

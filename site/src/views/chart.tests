@@ -34,6 +34,14 @@ test "the chart says where the figures disagree" {
   expect tab.count(css(".ribbon.disputed")) == 2
 }
 
+test "beside a contradiction nothing is deduced, and away from it the hatching is as usual" {
+  tab = open_rows("A,B,5\nB,C,4\nC,D\nA,E,3\nE,F\nF,D\nF,G")
+  tab.click("Chart")
+  expect tab.texts(css(".ribbon-label")) == ["5", "4", "?", "3", "= 3", "?", "?"]
+  expect tab.count(css(".outline")) == 4 and tab.count(css(".ribbon.on_hold:nth-child(3)")) == 1
+  expect tab.count(css(".hatched")) == 1 and tab.count(css(".ribbon:nth-child(5) .hatched")) == 1
+}
+
 test "clicking a ribbon explains it" {
   tab = open_rows("Well,Tank,30\nTank,Hall")
   tab.click("Chart")
