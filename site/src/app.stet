@@ -5,14 +5,20 @@ import widgets/tabs
 import widgets/toasts
 import widgets/tooltips
 import ./commands { commands, run }
+import ./rules/diagram { Diagram }
+import ./rules/sheet { read_sheet }
 import ./state/stage { Tab }
 import ./state/work
+import ./views/amount_field { AmountField }
 import ./views/board { Board }
 import ./views/findings { Findings }
 import ./views/flow_table { FlowTable }
 import ./views/help { Help }
 import ./views/poster { Poster }
 import ./views/top_bar { TopBar }
+
+// Nothing else on the page may write an amount, such as by making a deduced one typed.
+claim never uses Diagram.type_amount except [AmountField, read_sheet]
 
 const pane_layout = [
   Pane { label: "Diagram", least: 460 },

@@ -59,7 +59,11 @@ pub fn Spot.near(x: F64, y: F64) -> Spot {
   }
 }
 
-pub fn Route.touches(self, id: PlaceId) -> Bool { @from == id or @to == id }
+pub fn Route.touches(self, id: PlaceId) -> Bool {
+  claim result == [@from, @to].has(id)
+
+  @from == id or @to == id
+}
 
 pub fn Diagram.place(self, id: PlaceId) -> read Place {
   @places.get(id) else panic("no place has this id")

@@ -4,7 +4,7 @@ import ./diagram { Kind, PlaceId }
 import ./doubt { doubt_is_shared, is_disputed }
 import ./group { a_figure_crosses_if_short, no_filling_if_short }
 import ./network {
-  Link, Node, Units, are_joined_by_blanks, allows, balances, is_filling, node_count,
+  Link, Node, Units, allows, are_joined_by_blanks, balances, is_filling, node_count,
   only_its_own_flows_count, outside,
 }
 import ./pipes { Step }

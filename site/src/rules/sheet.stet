@@ -2,7 +2,7 @@
 import csv
 import unicode
 import ./amount { units_text }
-import ./diagram { Diagram, Place, PlaceId, Route }
+import ./diagram { Diagram, Kind, Place, PlaceId, Route }
 import ./rows { BadRow, Entry, read_entries }
 import ./study { Finding, Study }
 
@@ -14,11 +14,15 @@ pub fn read_sheet(text: Str) -> Diagram {
     read_entries(text) returns entries and draws_just(result, entries)
   }
 
+  claim if succeeds { has_junctions_just_between_flows(result) }
+
   diagram_of(read_entries(text))
 }
 
 fn diagram_of(entries: [Entry]) -> Diagram {
-  claim if succeeds { draws_just(result, entries) }
+  claim if succeeds {
+    draws_just(result, entries) and has_junctions_just_between_flows(result)
+  }
 
   var diagram = Diagram()
   for done, entry in entries {
@@ -44,6 +48,16 @@ spec fn draws(diagram: Diagram, route: Route, entry: Entry) -> Bool {
     and flow.typed == entry.typed
     and is_named(diagram, route.from, entry.from)
     and is_named(diagram, route.to, entry.to)
+}
+
+pub spec fn has_junctions_just_between_flows(diagram: Diagram) -> Bool {
+  every id, place in diagram.places {
+    (place.kind == :junction) == is_between_flows(diagram.flows.keys(), id)
+  }
+}
+
+spec fn is_between_flows(routes: [Route], id: PlaceId) -> Bool {
+  (any route in routes { route.to == id }) and any route in routes { route.from == id }
 }
 
 spec fn keeps_the_places(now: Diagram, before: Diagram) -> Bool {
@@ -86,14 +100,19 @@ fn place_named(edit diagram: Diagram, name: Str) -> PlaceId {
 
 fn mark_ends(edit diagram: Diagram) {
   claim identical(diagram.flows, old diagram.flows) and keeps_the_places(diagram, old diagram)
+  claim has_junctions_just_between_flows(diagram)
 
-  for id in diagram.places.keys() {
+  ids = diagram.places.keys()
+  for done, id in ids {
+    invariant every other, place in diagram.places {
+      ids[done..].has(other)
+        or (place.kind == :junction) == is_between_flows(diagram.flows.keys(), other)
+    }
+
     is_entered = diagram.flows.any((route, _) => route.to == id)
     is_left = diagram.flows.any((route, _) => route.from == id)
-    if is_entered and is_left { continue }
-    diagram.set_kind(id, if is_left { :source } else { :destination }) catch _ {
-      panic("the kind was chosen to suit the flows")
-    }
+    kind: Kind = if not is_left { :destination } else if is_entered { :junction } else { :source }
+    diagram.set_kind(id, kind) catch _ { panic("the kind was chosen to suit the flows") }
   }
 }
 

@@ -60,6 +60,8 @@ pub spec fn Figure.rests_on(self, junction: Node) -> Bool {
 }
 
 pub fn Figure.units(self) -> Int? {
+  claim if self is :typed(units) | :deduced(units, _) { result == units } else { result is none }
+
   match self {
     :typed(units) | :deduced(units, _) => some(units)
     :open(_) | :on_hold => none

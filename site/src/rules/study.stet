@@ -84,6 +84,8 @@ fn status_of(solved: Solution, flow: Size) -> Status {
 pub fn Study.count(self, status: Status) -> Int { @findings.count(it => it.status == status) }
 
 pub fn Study.is_contradicted(self, id: PlaceId) -> Bool {
+  claim result == any found in @solution.contradictions { found.group.has(id) }
+
   @solution.contradictions.any(it => it.group.has(id))
 }
 
