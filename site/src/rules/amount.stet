@@ -84,11 +84,7 @@ fn without_trailing_zeros(digits: Str) -> Str {
   claim is_same_fraction(result, digits)
 
   var kept = digits
-  while kept.strip_suffix("0") is some(shorter) {
-    invariant is_same_fraction(kept, digits)
-
-    kept = shorter
-  }
+  while kept.strip_suffix("0") is some(shorter) { kept = shorter }
 
   kept
 }

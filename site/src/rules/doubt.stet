@@ -64,7 +64,6 @@ pub fn doubtful_junctions(links: [Link], contradictions: [Contradiction]) -> Lis
       if is_disputed(contradictions, earlier) { has_both_ends_marked(earlier, is_doubtful) }
     }
 
-    invariant spreads_along_blanks(links, is_doubtful)
     invariant all_have_cause(links, contradictions, is_doubtful)
 
     if not contradictions.any(it => it.disputes(link)) { continue }
@@ -86,7 +85,6 @@ fn spread(edit marks: List<Bool>, links: [Link], blanks: Pipes, start: Node) {
   reach = blanks.explore(start, step => step.to != outside)
   proof blanks_join_what_they_reach(links, reach)
   prove not reach.nodes.has(outside)
-  prove every node in reach.nodes { are_joined(links, start, node) }
   proof a_blank_is_a_step_each_way(links, blanks)
   for node in reach.nodes { marks[node] = true }
   prove every node in 0..node_count { marks[node] == ((old marks)[node] or reach.nodes.has(node)) }

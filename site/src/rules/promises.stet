@@ -8,7 +8,7 @@ import ./network {
   only_its_own_flows_count, outside,
 }
 import ./pipes { Step }
-import ./rings { a_loop_takes_any_amount, is_loop_from, sent }
+import ./rings { a_loop_takes_any_amount, is_loop_from }
 import ./solution { Filling, Solution }
 import ./study { Finding, Study }
 
@@ -74,6 +74,8 @@ pub proof fn both_ends_of_a_range_are_possible(solved: Solution, flow: Size) {
 
   if solved.figures[flow] is :open(found) {
     a_limit_is_possible(solved, flow, found.least)
+
+    // The top is met in the same way as the bottom.
     if found.most is some(most) { a_limit_is_possible(solved, flow, most) }
   }
 }
@@ -89,8 +91,6 @@ pub proof fn a_range_with_no_top_has_none(solved: Solution, flow: Size, top: Uni
     }
   } by {
     a_loop_takes_any_amount(solved.links, solved.example, ring, flow, top + 1)
-    spec raised = Filling { amounts: sent(solved.example, ring, :leaves, top + 1) }
-    prove solved.is_possible(raised.amounts) and raised.amounts[flow] > top
   }
 }
 
@@ -105,8 +105,6 @@ pub proof fn a_blank_with_only_one_value_is_filled(solved: Solution, flow: Size,
   claim solved.figures[flow] is :deduced(shown, _) and shown == units
 
   some_filling_is_possible(solved)
-  spec example = Filling { amounts: solved.example }
-  prove example.amounts[flow] == units
   both_ends_of_a_range_are_possible(solved, flow)
   if solved.figures[flow] is :open(found) and found.most is none {
     a_range_with_no_top_has_none(solved, flow, solved.example[flow])
@@ -206,6 +204,5 @@ pub proof fn only_drawn_junctions_are_named(study: Study, index: Size) {
   claim not found.group.is_empty()
   claim every id in found.group { id != outside and study.diagram.kind_of(id) == Kind.junction }
 
-  a_figure_crosses_if_short(study.solution.links, found.group, found.short)
   every_member_has_a_flow(study.solution.links, found.group)
 }

@@ -32,13 +32,7 @@ proof fn a_limit_is_possible(solved: Solution, flow: Size, limit: Limit) {
 
   some_filling_is_possible(solved)
   nothing_rests_on_a_junction_in_doubt(solved, flow)
-  prove every member in limit.group { solved.figures[flow].rests_on(member) }
   prove allows(solved.links, limit.group, solved.example)
-  prove every other: List<Units> {
-    if solved.is_possible(other) { solved.allows_value(flow, other[flow]) }
-  } by {
-    prove solved.is_possible(Filling { amounts: other }.amounts)
-  }
 }
 
 proof fn every_member_has_a_flow(links: [Link], group: [Node]) {
@@ -46,13 +40,6 @@ proof fn every_member_has_a_flow(links: [Link], group: [Node]) {
   require any link in links { group.has(link.from) or group.has(link.to) }
   claim every member in group {
     any link in links { link.from == member or link.to == member }
-  }
-
-  if group.size > 1 {
-    prove any link in links {
-      (link.to == group[1] and link.from == group[0])
-        or (link.from == group[1] and link.to == group[0])
-    }
   }
 }
 

@@ -124,12 +124,16 @@ proof fn one_flow_changes(links: [Link], amounts: [Int], flow: Size, units: Int,
 
   spec after = amounts.with_item_at(flow, amounts[flow] + units)
   spec flows = range_list(0, links.size)
+
+  // One term changes in the sum of what enters.
   sum_differs_at(
     flows,
     flow,
     i => if links[i].to == node { amounts[i] } else { 0 },
     i => if links[i].to == node { after[i] } else { 0 },
   )
+
+  // And one in the sum of what leaves.
   sum_differs_at(
     flows,
     flow,

@@ -4,7 +4,7 @@ import ./group { Crossing, Group, crosses_alone }
 import ./network {
   Link, Node, Units, are_joined_by_blanks, is_as_good, is_filling, node_count, outside, surplus,
 }
-import ./pipes { Pipes, Reach, Step, a_blank_is_a_step_each_way, blanks_join_what_they_reach }
+import ./pipes { Pipes, Reach, Step, a_blank_is_a_step_each_way }
 import ./rings { a_ring_upsets_no_balance, is_on_a_loop, is_ring_of_blanks, sent }
 
 pub type Trial {
@@ -69,11 +69,8 @@ fn Trial.reach(self, start: Node, way: Crossing, avoided: Size? = none) -> Reach
 
   claim if avoided is some(blank) { crosses_alone(@links, result.nodes, blank, @amounts) }
 
-  reach = @blanks.explore(start, step => avoided != step.flow and @can_take(step, way))
-
-  proof blanks_join_what_they_reach(@links, reach)
   proof a_blank_is_a_step_each_way(@links, @blanks)
-  reach
+  @blanks.explore(start, step => avoided != step.flow and @can_take(step, way))
 }
 
 // The most that can be sent along a path, or none if there's no limit.
@@ -87,9 +84,7 @@ fn Trial.send(edit self, path: [Step], way: Crossing, units: Units) {
   proved require every step in path { step.is_on_a_blank(@links) }
   claim @amounts == sent(old @amounts, path, way, units) and @links == old @links
 
-  for done, step in path {
-    invariant @amounts == sent(old @amounts, path[..done], way, units)
-
+  for step in path {
     @amounts[step.flow] += if step.way == way { units } else { -units }
   }
 }
@@ -105,9 +100,7 @@ pub fn Trial.stuck_group(self, junction: Node, way: Crossing) -> Group {
     for node in @reach(other, way).nodes { is_stuck[node] = true }
   }
 
-  stuck = @blanks.explore(junction, step => is_stuck[step.to])
-  proof blanks_join_what_they_reach(@links, stuck)
-  stuck.nodes
+  @blanks.explore(junction, step => is_stuck[step.to]).nodes
 }
 
 // Sends all that it can round the rings that pass through one step. The step's blank grows if the
@@ -137,6 +130,8 @@ pub fn Trial.bottleneck(self, step: Step) -> Group? {
     path = pushed.reach(step.to, :leaves, step.flow).path_to(step.from)
       else return pushed.smaller_side(step)
     ring = path + [step]
+
+    // The blank moves with the rest of its ring, so each pass ends at another filling.
     prove is_ring_of_blanks(@links, ring)
     units = try pushed.room(ring, :leaves)
     proof a_ring_upsets_no_balance(@links, pushed.amounts, ring, units)
