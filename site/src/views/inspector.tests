@@ -61,3 +61,9 @@ test "a half-typed name goes to the place that it was typed for" {
   tab.click(card("Hall"))
   expect tab.value("Name") == "Hall" and amount(tab, "Cistern → Hall") == "= 26"
 }
+
+test "a junction isn't said to pass on a disputed figure" {
+  tab = open_rows("Well,Tank,5\nTank,Hall,400\nHall,Drain")
+  tab.click(card("Hall"))
+  expect tab.texts(css(".inspector p")) == ["Its total isn't known yet."]
+}
