@@ -196,6 +196,19 @@ pub proof fn a_drawn_junction_passes_on_all_that_enters(study: Study, id: PlaceI
   totals_agree(study.findings, links, example, id, links.size)
 }
 
+// A place's total is only given if that much enters it and leaves it in every possible filling.
+pub proof fn a_total_is_the_only_possible_one(study: Study, id: PlaceId, amounts: [Int]) {
+  require study.solution.is_possible(amounts)
+
+  spec flows = range_list(0, amounts.size)
+  spec entering = flows.sum(i => if study.findings[i].route.to == id { amounts[i] } else { 0 })
+  spec leaving = flows.sum(i => if study.findings[i].route.from == id { amounts[i] } else { 0 })
+  claim if study.throughput(id) is some(total) {
+    (study.diagram.kind_of(id) == Kind.source or entering == total)
+      and (study.diagram.kind_of(id) == Kind.destination or leaving == total)
+  }
+}
+
 // A source or a destination is never blamed for not balancing.
 pub proof fn only_drawn_junctions_are_named(study: Study, index: Size) {
   require index < study.solution.contradictions.size
