@@ -2,7 +2,7 @@
 import ./bounds { Limit, bounds_hold }
 import ./diagram { Kind, PlaceId }
 import ./doubt { doubt_is_shared, is_disputed }
-import ./group { a_figure_crosses_if_short, no_filling_if_short }
+import ./group { Crossing, a_figure_crosses_if_short, no_filling_if_short }
 import ./network {
   Link, Node, Units, allows, are_joined_by_blanks, balances, is_filling, node_count,
   only_its_own_flows_count, outside,
@@ -206,6 +206,15 @@ pub proof fn a_total_is_the_only_possible_one(study: Study, id: PlaceId, amounts
   claim if study.throughput(id) is some(total) {
     (study.diagram.kind_of(id) == Kind.source or entering == total)
       and (study.diagram.kind_of(id) == Kind.destination or leaving == total)
+  }
+
+  spec links = study.solution.links
+  a_known_side_adds_up(study, id, :enters, amounts)
+  a_known_side_adds_up(study, id, :leaves, amounts)
+  if study.diagram.kind_of(id) == Kind.junction {
+    prove entering == flows.sum(i => if links[i].to == id { amounts[i] } else { 0 })
+    prove leaving == flows.sum(i => if links[i].from == id { amounts[i] } else { 0 })
+    prove study.solution.is_doubtful[id] or balances(links, amounts, id)
   }
 }
 

@@ -64,3 +64,19 @@ proof fn totals_agree(
 
   if count > 0 { totals_agree(findings, links, amounts, id, count - 1) }
 }
+
+proof fn a_known_side_adds_up(study: Study, id: PlaceId, way: Crossing, amounts: [Int]) {
+  require study.solution.is_possible(amounts)
+
+  spec flows = range_list(0, amounts.size)
+  claim if study.total(id, way) is some(total) {
+    total == flows.sum(i => if study.findings[i].end(way) == id { amounts[i] } else { 0 })
+  }
+
+  prove every flow, finding in study.findings {
+    if finding.figure.units() is some(units) { amounts[flow] == units }
+  } by {
+    bounds_apply_to_all_that_is_possible(study.solution, flow, amounts)
+    a_blank_is_filled_with_its_only_value(study.solution, flow, amounts)
+  }
+}

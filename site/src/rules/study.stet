@@ -108,21 +108,41 @@ pub fn Study.dead_ends(self) -> List<DeadEnd> {
   found
 }
 
-// How much passes through a place, if all its flows on one side are known and nothing disagrees.
+// How much passes through a place, if all its flows on one side are known. A junction that's in
+// doubt may not balance, so there both sides have to be known and agree.
 pub fn Study.throughput(self, id: PlaceId) -> Int? {
-  if @is_contradicted(id) { return none }
-  if @total(route => route.to == id) is some(entering) { return entering }
-  @total(route => route.from == id)
+  (entering, leaving) = (@total(id, :enters), @total(id, :leaves))
+  if @solution.is_doubtful[id] and entering != leaving { return none }
+  if entering is none { leaving } else { entering }
 }
 
-// It's none if there are no such flows, or if one of them has no amount.
-fn Study.total(self, includes: fn(Route) -> Bool) -> Int? {
+// It's none if no flow crosses the place this way, or if one that does has no amount.
+pub fn Study.total(self, id: PlaceId, way: Crossing) -> Int? {
+  claim (result is none)
+    == (@findings.all(it => it.end(way) != id)
+      or @findings.any(it => it.end(way) == id and it.figure.units() is none))
+  claim if result is some(units) {
+    units == range_list(0, @findings.size).sum(i => @findings[i].share_of(id, way))
+  }
+
   var sum: Int? = none
-  for finding in @findings {
-    if includes(finding.route) { sum = (sum else 0) + try finding.figure.units() }
+  for flow, finding in @findings {
+    invariant (sum else 0) == range_list(0, flow).sum(i => @findings[i].share_of(id, way))
+    invariant (sum is none) == every i in 0..flow { @findings[i].end(way) != id }
+
+    if finding.end(way) == id { sum = (sum else 0) + try finding.figure.units() }
   }
 
   sum
+}
+
+// The place that a flow enters, or the one that it leaves.
+pub fn Finding.end(self, way: Crossing) -> PlaceId {
+  if way == :enters { @route.to } else { @route.from }
+}
+
+pub spec fn Finding.share_of(self, id: PlaceId, way: Crossing) -> Int {
+  if @end(way) == id { @figure.units() else 0 } else { 0 }
 }
 
 pub data Share { key id: PlaceId, units: Int }

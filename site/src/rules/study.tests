@@ -39,3 +39,8 @@ test "a total is only given if it's the true one, and what comes in goes out" (s
     expect supplied.sum(it => it.units) == received.sum(it => it.units)
   }
 }
+
+test "beside a contradiction, a junction has a total only if both its sides give it" {
+  expect throughputs("A,B,5\nB,C,4\nC,D") == ["5", "?", "?", "?"]
+  expect throughputs("A,B,5\nB,C,4\nC,D,4") == ["5", "?", "4", "4"]
+}
