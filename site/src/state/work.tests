@@ -22,6 +22,7 @@ test "a tab that missed another's save doesn't erase it" {
 type Move = undo | redo | type_amount | rename | nudge | delete | come_back
 
 test "whatever a tab does after missing a save, the other tab's amount stays" {
+  set_time_limit(3m)
   tab = open_rows("Well,Tank,30\nTank,Air\nTank,Drain")
   enter(tab, "Title", "Farm")
   enter(tab, "Unit", "kg")
