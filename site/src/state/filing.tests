@@ -98,3 +98,12 @@ test "the chart and the table can be downloaded" {
   expect svg.contains("R&amp;D &lt;1&gt;") and svg.contains(">= 30<")
   expect sheet.contains("Tank,Drain,,30,,,Deduced")
 }
+
+test "a diagram that an example replaced can be had back after a reload" {
+  tab = open_rows("Well,Tank,30\nTank,Drain")
+  enter(tab, "Title", "Farm")
+  pick(tab, "Examples", "Foundry metal")
+  tab.reload()
+  pick(tab, "File", "Reopen Farm")
+  expect amount(tab, "Well → Tank") == "30"
+}
