@@ -107,3 +107,39 @@ test "a diagram that an example replaced can be had back after a reload" {
   pick(tab, "File", "Reopen Farm")
   expect amount(tab, "Well → Tank") == "30"
 }
+
+type Replacement = example | new_diagram | pasted_rows | saved_file
+
+fn replace_diagram(tab: BrowserTab, how: Replacement) {
+  match how {
+    :example => pick(tab, "Examples", "Foundry metal")
+    :new_diagram => pick(tab, "File", "New diagram")
+    :pasted_rows => {
+      pick(tab, "File", "Open a file")
+      tab.type("Or paste rows", "Rain,Pond,5")
+      tab.click("Draw these rows")
+    }
+    :saved_file => {
+      pick(tab, "File", "Open a file")
+      open_file(tab, "pond.json", json.encode(read_sheet("Rain,Pond,5")))
+    }
+  }
+}
+
+test "however diagrams are replaced, each can be reopened just as it was, in any tab" {
+  set_time_limit(2m)
+  tab = open_rows("Well,Tank,30\nTank,Drain")
+  var saves = Map<Text, Text?>()
+  for how in Replacement.all {
+    enter(tab, "Title", how.name)
+    saves[how.name] = tab.stored(:unsent, "diagram")
+    replace_diagram(tab, how)
+  }
+
+  tab.close()
+  later = open_tab("/")
+  for title, save in saves {
+    pick(later, "File", "Reopen {title}")
+    expect later.stored(:unsent, "diagram") == save
+  }
+}
