@@ -7,6 +7,7 @@ import ../rules/diagram { Diagram }
 import ../rules/sheet { read_sheet, write_sheet }
 import ./camera
 import ./selection
+import ./shelf
 import ./stage
 import ./work
 
@@ -17,7 +18,7 @@ pub fn open(diagram: Diagram) {
     toasts.show("Undo brings back the diagram that you had.")
   }
 
-  work.change(current => current = diagram)
+  shelf.keep(work.change(current => replace(edit current, diagram)))
   selection.clear()
   if diagram.flows.is_empty() { stage.show(:drawing) }
   camera.fit()

@@ -143,3 +143,22 @@ test "however diagrams are replaced, each can be reopened just as it was, in any
     expect later.stored(:unsent, "diagram") == save
   }
 }
+
+test "the last twenty diagrams are kept, each once, but no example or empty one" {
+  tab = open_rows("Well,Tank,30")
+  var earlier = List<shelf.Shelved>()
+  for number in 1..=20 {
+    var diagram = read_sheet("Rain,Pond")
+    diagram.title = "Site {number}"
+    earlier.push(shelf.Shelved { diagram, at: Clock.now() })
+  }
+
+  tab.store(:unsent, "shelf", json.encode(earlier))
+  pick(tab, "File", "Reopen Site 7")
+  pick(tab, "Examples", "Foundry metal")
+  pick(tab, "File", "New diagram")
+  pick(tab, "File", "Reopen Site 19")
+  kept = json.decode<List<shelf.Shelved>>(tab.stored(:unsent, "shelf") else panic("it was saved"))
+  expect kept.map(it => it.diagram.title.replace("Site ", "")).join(",")
+    == "7,,1,2,3,4,5,6,8,9,10,11,12,13,14,15,16,17,18,19"
+}

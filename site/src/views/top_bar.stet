@@ -1,9 +1,11 @@
 import icons { Icon }
+import locale
 import widgets/menus
 import ../commands { run }
 import ../examples { Example }
 import ../rules/diagram { Diagram }
 import ../state/filing
+import ../state/shelf
 import ../state/work
 import ./icon_button { IconButton }
 import ./open_dialog { OpenDialog }
@@ -57,6 +59,13 @@ view FileMenu() {
     <menus.MenuItem on.click={filing.open(Diagram())}>"New diagram"</menus.MenuItem>
     <menus.MenuItem on.click={@is_opening = true}>"Open a file or paste rows…"</menus.MenuItem>
     <menus.MenuItem on.click={filing.save_diagram()}>"Save as a file"</menus.MenuItem>
+    for i, earlier in shelf.kept key i {
+      title = if earlier.diagram.title.is_empty() { "an untitled diagram" } else { earlier.diagram.title }
+      <menus.MenuItem on.click={filing.open(earlier.diagram)}>
+        "Reopen {title}"
+        <small class="muted">{locale.date_time(earlier.at)}</small>
+      </menus.MenuItem>
+    }
   </menus.Menu>
   if @is_opening { <OpenDialog on.close={@is_opening = false}/> }
 }
