@@ -19,6 +19,11 @@ pub fn enter(tab: BrowserTab, field: Str, text: Str) {
   tab.press("enter")
 }
 
+pub fn pick(tab: BrowserTab, menu: Str, item: Str) {
+  tab.click(menu)
+  tab.click(css("[role=menuitem]", showing: item))
+}
+
 // What a flow's field shows, whether it was typed or not.
 pub fn amount(tab: BrowserTab, flow: Str) -> Text {
   field = "Amount of {flow}"

@@ -1,12 +1,7 @@
 import test_tabs { BrowserTab, css, open_tab, role }
-import ../helpers { amount, enter, open_rows }
+import ../helpers { amount, enter, open_rows, pick }
 
 with test_tabs
-
-fn pick(tab: BrowserTab, menu: Str, item: Str) {
-  tab.click(menu)
-  tab.click(css("[role=menuitem]", showing: item))
-}
 
 fn open_file(tab: BrowserTab, name: Str, bytes: [u8]) {
   tab.add_file(name, "", bytes)
