@@ -9,8 +9,8 @@ import ./rules/diagram { Diagram }
 import ./rules/sheet { read_sheet }
 import ./state/stage { Tab }
 import ./state/work
-import ./views/amount_field { AmountField }
 import ./views/board { Board }
+import ./views/entry_field { EntryField }
 import ./views/findings { Findings }
 import ./views/flow_table { FlowTable }
 import ./views/help { Help }
@@ -18,7 +18,7 @@ import ./views/poster { Poster }
 import ./views/top_bar { TopBar }
 
 // Nothing else on the page may write an amount, such as by making a deduced one typed.
-claim never uses Diagram.type_amount except [AmountField, read_sheet]
+claim never uses Diagram.type_amount except [EntryField, read_sheet]
 
 const pane_layout = [
   Pane { label: "Diagram", least: 460 },

@@ -65,7 +65,10 @@ test "however an entry ends, just what was typed is saved, unless it's by Escape
     match ending {
       :enter => tab.press("enter")
       :tap_elsewhere => tap_the_desk(tab)
-      :turn_the_screen => tab.resize(700, 1280)
+      :turn_the_screen => {
+        tab.resize(700, 1280)
+        tab.click("Drawing")
+      }
       :reload => tab.reload()
       :switch_apps => tab.hide()
       :escape => {

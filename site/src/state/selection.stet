@@ -49,8 +49,3 @@ pub fn start_renaming(id: PlaceId) {
 }
 
 pub fn stop_renaming() { @renaming = none }
-
-// A place keeps its name if the new one is blank.
-pub fn rename(id: PlaceId, name: Str) {
-  if not name.is_blank() { work.change(diagram => diagram.rename(id, name.trim())) }
-}

@@ -9,6 +9,7 @@ import ../state/camera
 import ../state/dragging
 import ../state/selection
 import ../state/work
+import ./entry_field { EntryField }
 
 pub view Card(study: Study, id: PlaceId, place: Place) {
   <div
@@ -83,19 +84,19 @@ view NameField(id: PlaceId, name: Str) {
     Window.focus("place-{id}")
   }
 
-  <input
+  <EntryField
+    field={:name(id)}
+    text={name}
     class="name"
     aria-label="New name"
     maxlength="40"
     autofocus
-    value={name}
-    on.mount={element.select()}
-    on.change={selection.rename(id, value)}
-    on.blur={if selection.renaming == id { selection.stop_renaming() }}
-    on.keydown.enter.prevent={
-      selection.rename(id, value)
-      finish()
+    on.mount={
+      await next_draw()  // The field doesn't have its text until then.
+      element.select()
     }
+    on.blur={if selection.renaming == id { selection.stop_renaming() }}
+    on.keydown.enter.prevent={finish()}
     on.keydown.escape={finish()}
   />
 }

@@ -26,11 +26,13 @@ test "an entry that can't be read is explained, and the earlier amount stays" {
   expect amount(tab, "Well → Tank") == "0.3" and tab.is_disabled("Undo")
 }
 
-test "Escape drops a half-typed entry" {
+test "Escape drops a half-typed entry, and leaves the focus in its field" {
   tab = open_table()
   tab.type("Amount of Well → Tank", "77")
   tab.press("escape")
   expect amount(tab, "Well → Tank") == "0.3" and tab.is_disabled("Undo")
+  for key in ["home", "1", "2", "enter"] { tab.press(key) }
+  expect amount(tab, "Well → Tank") == "120.3"
 }
 
 test "an entry can be undone and redone, and outlasts a reload" {

@@ -7,6 +7,7 @@ import ../rules/study { Study }
 import ../state/selection
 import ../state/work
 import ../wording { with_unit }
+import ./entry_field { EntryField }
 import ./icon_button { IconButton }
 import ./ledger { Ledger }
 
@@ -73,7 +74,7 @@ view PlaceDetails(study: Study, id: PlaceId) {
   <Details title={place.name}>
     <div class="pair">
       <label>
-        "Name" <input maxlength="40" value={place.name} on.change={selection.rename(id, value)}/>
+        "Name" <EntryField field={:name(id)} text={place.name} maxlength="40"/>
       </label>
       <label>
         "Kind"

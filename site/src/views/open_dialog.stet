@@ -1,11 +1,19 @@
 import icons { Icon }
+import storage
 import uploads
 import widgets/dialog
 import ../state/filing
 
+// A stray click closes the dialog, so its rows are kept until they're drawn or canceled.
+live rows = storage.slot<Text>("rows", "", area: :session)
+
 pub view OpenDialog(on.close) {
-  var rows = ""
   var problem: Text? = none
+
+  fn finish() {
+    @rows.set("")
+    on.close()
+  }
 
   fn open_text(text: Str) {
     diagram = filing.read_diagram(text) catch unreadable {
@@ -14,7 +22,7 @@ pub view OpenDialog(on.close) {
     }
 
     filing.open(diagram)
-    on.close()
+    finish()
   }
 
   action open_file(files: List<File>) {
@@ -38,15 +46,18 @@ pub view OpenDialog(on.close) {
         "Choose a saved diagram or a CSV file"
       </uploads.FileButton>
     </uploads.DropZone>
-    <form on.submit={open_text(@rows)}>
+    <form on.submit={open_text(@rows.value)}>
       <label>
         "Or paste rows"
         <textarea
           class="pasted-rows"
           aria-label="Or paste rows"
           placeholder="Mains, Tank, 120\nTank, Kitchen, 45\nTank, Garden"
-          value={edit @rows}
-          on.input={@problem = none}
+          value={@rows.value}
+          on.input={
+            @rows.set(value)
+            @problem = none
+          }
         ></textarea>
         <small>
           "Give each flow a row: where it's from, where it goes, and its amount if you know it."
@@ -54,8 +65,8 @@ pub view OpenDialog(on.close) {
       </label>
       if @problem is some(message) { <p class="alert danger" role="alert">{message}</p> }
       <footer>
-        <button type="button" on.click={on.close()}>"Cancel"</button>
-        <button class="primary" disabled={@rows.is_blank()}>"Draw these rows"</button>
+        <button type="button" on.click={finish()}>"Cancel"</button>
+        <button class="primary" disabled={@rows.value.is_blank()}>"Draw these rows"</button>
       </footer>
     </form>
   </dialog.Dialog>

@@ -7,27 +7,28 @@ import ../rules/diagram { Diagram }
 import ../state/filing
 import ../state/shelf
 import ../state/work
+import ./entry_field { EntryField }
 import ./icon_button { IconButton }
 import ./open_dialog { OpenDialog }
 
 pub view TopBar() {
   <header>
     <h1><img src="/logo.svg" alt="" width="28" height="28"/><span>"Fill In the Flows"</span></h1>
-    <input
+    <EntryField
+      field={:title}
+      text={work.diagram.title}
       class="title"
       aria-label="Title"
       placeholder="Untitled diagram"
       maxlength="60"
-      value={work.diagram.title}
-      on.change={work.change(diagram => diagram.title = value.trim())}
     />
-    <input
+    <EntryField
+      field={:unit}
+      text={work.diagram.unit}
       class="unit"
       aria-label="Unit"
       placeholder="Unit"
       maxlength="20"
-      value={work.diagram.unit}
-      on.change={work.change(diagram => diagram.unit = value.trim())}
     />
     <div class="buttons">
       <IconButton
@@ -60,7 +61,11 @@ view FileMenu() {
     <menus.MenuItem on.click={@is_opening = true}>"Open a file or paste rows…"</menus.MenuItem>
     <menus.MenuItem on.click={filing.save_diagram()}>"Save as a file"</menus.MenuItem>
     for i, earlier in shelf.kept key i {
-      title = if earlier.diagram.title.is_empty() { "an untitled diagram" } else { earlier.diagram.title }
+      title = if earlier.diagram.title.is_empty() {
+        "an untitled diagram"
+      } else {
+        earlier.diagram.title
+      }
       <menus.MenuItem on.click={filing.open(earlier.diagram)}>
         "Reopen {title}"
         <small class="muted">{locale.date_time(earlier.at)}</small>
