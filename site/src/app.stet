@@ -6,6 +6,7 @@ import widgets/toasts
 import widgets/tooltips
 import ./commands { commands, run }
 import ./rules/diagram { Diagram }
+import ./rules/field { enter_text }
 import ./rules/sheet { read_sheet }
 import ./state/stage { Tab }
 import ./state/work
@@ -18,7 +19,8 @@ import ./views/poster { Poster }
 import ./views/top_bar { TopBar }
 
 // Nothing else on the page may write an amount, such as by making a deduced one typed.
-claim never uses Diagram.type_amount except [EntryField, read_sheet]
+claim never uses Diagram.type_amount except [enter_text, read_sheet]
+claim never uses enter_text except [EntryField]
 
 const pane_layout = [
   Pane { label: "Diagram", least: 460 },
