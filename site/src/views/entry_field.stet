@@ -15,10 +15,11 @@ pub view EntryField(field: Field, text: Str, ...input) {
 
   // The browser sends no change for a field that's removed, or whose page is left.
   task finish_on_leaving {
-    run while @draft is not none
-
     on_exit(() => finish())
-    await Window.wait_for(["pagehide", "visibilitychange"])
+    loop {
+      await Window.wait_for(["pagehide", "visibilitychange"])
+      finish()
+    }
   }
 
   <input
