@@ -67,3 +67,10 @@ test "a junction isn't said to pass on a disputed figure" {
   tab.click(card("Hall"))
   expect tab.texts(css(".inspector p")) == ["Its total isn't known yet."]
 }
+
+test "the keyboard can mark a flow as hard to measure, though it isn't the last" {
+  tab = open_rows(site)
+  tab.focus("Amount of Hall → Air")
+  for key in ["ctrl+enter", "tab", "tab", "tab", "space"] { tab.press(key) }
+  expect tab.texts(css(".plan strong")) == ["Hall → Drain"]
+}
