@@ -1,5 +1,6 @@
 import test_tabs { css }
 import ../helpers { amount, card, enter, open_rows }
+import ../rules/sheet { read_sheet }
 
 with test_tabs
 
@@ -73,4 +74,20 @@ test "the keyboard can mark a flow as hard to measure, though it isn't the last"
   tab.focus("Amount of Hall → Air")
   for key in ["ctrl+enter", "tab", "tab", "tab", "space"] { tab.press(key) }
   expect tab.texts(css(".plan strong")) == ["Hall → Drain"]
+}
+
+test "the keyboard gets to every control in the details of every place and flow" {
+  set_time_limit(2m)
+  tab = open_rows(site)
+  diagram = read_sheet(site)
+  cards = diagram.places.map((_, place) => (card(place.name), copy place.name))
+  wires =
+    diagram.flows.map((route, _) => ("Amount of {diagram.label(route)}", diagram.label(route)))
+  for (target, title) in cards + wires {
+    tab.press_in(target, "ctrl+enter")
+    for _ in 0..tab.count(css(".inspector :is(button, input, select)")) {
+      tab.press("tab")
+      expect tab.texts(css(".inspector:focus-within h3")) == [title]
+    }
+  }
 }
