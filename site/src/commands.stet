@@ -6,12 +6,13 @@ import ./state/selection
 import ./state/stage
 import ./state/work
 
-pub type Action = undo | redo | delete | rename | let_go | show_all | help
+pub type Action = undo | redo | delete | rename | details | let_go | show_all | help
 
 pub const commands: List<Command<Action>> = [
   Command { id: :undo, label: "Undo", keys: "mod+z" },
   Command { id: :redo, label: "Redo", keys: "mod+shift+z" },
   Command { id: :rename, label: "Rename the chosen place", keys: "f2" },
+  Command { id: :details, label: "Go to the details of what's chosen", keys: "mod+enter" },
   Command { id: :delete, label: "Delete what's chosen", keys: "delete" },
   Command { id: :delete, label: "Delete it, on a Mac", keys: "backspace" },
   Command { id: :let_go, label: "Cancel a drag, an entry or a choice", keys: "escape" },
@@ -30,6 +31,8 @@ pub fn run(wanted: Action) {
     :rename => if stage.shown == :drawing and selection.chosen is some(:place(id)) {
       selection.start_renaming(id)
     }
+    // Tab can't do this, since it chooses each card and flow that it passes.
+    :details => Window.focus("details")
     :let_go => selection.clear()
     :show_all => camera.fit()
     :help => stage.set_help_open(true)

@@ -22,7 +22,7 @@ pub view Inspector(study: Study) {
 view Details(title: Str, children: view()) {
   <section class="inspector">
     <header>
-      <h3>{title}</h3>
+      <h3 id="details" tabindex="-1">{title}</h3>
       <IconButton label="Delete" icon={icons.trash_2} class="small" on.click={selection.delete()}/>
       <IconButton label="Close" icon={icons.x} class="small" on.click={selection.clear()}/>
     </header>

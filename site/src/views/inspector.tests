@@ -72,7 +72,11 @@ test "a junction isn't said to pass on a disputed figure" {
 test "the keyboard can mark a flow as hard to measure, though it isn't the last" {
   tab = open_rows(site)
   tab.focus("Amount of Hall → Air")
-  for key in ["ctrl+enter", "tab", "tab", "tab", "space"] { tab.press(key) }
+  tab.press("ctrl+enter")
+
+  // The checkbox comes after two buttons and four figures.
+  for _ in 0..7 { tab.press("tab") }
+  tab.press("space")
   expect tab.texts(css(".plan strong")) == ["Hall → Drain"]
 }
 
