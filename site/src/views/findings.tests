@@ -1,5 +1,5 @@
 import test_tabs { css, open_tab }
-import ../helpers { enter, open_rows }
+import ../helpers { card, enter, open_rows }
 
 with test_tabs
 
@@ -47,4 +47,12 @@ test "each contradiction is listed, while an unrelated part still gets its plan"
     "The figures have 100 going in and 10 coming out, so 90 goes missing.",
   ]
   expect tab.texts(css(".plan li div")) == ["Rain → Drain Could be 0 or more."]
+}
+
+test "Backspace after a mistyped reading doesn't delete the chosen place" {
+  tab = open_rows("Well,Tank,30\nTank,Air\nTank,Drain")
+  tab.click(card("Tank"))
+  enter(tab, "Reading of Tank → Air", "12")
+  tab.press("backspace")
+  expect tab.texts(css(".face")) == ["Well", "Tank", "Air", "Drain"]
 }
