@@ -56,3 +56,20 @@ test "Backspace after a mistyped reading doesn't delete the chosen place" {
   tab.press("backspace")
   expect tab.texts(css(".face")) == ["Well", "Tank", "Air", "Drain"]
 }
+
+test "the keys that mend an entry delete nothing, even if its field has gone" {
+  set_time_limit(2m)
+  (chosen, field, text) = each(
+    ("Amount of Well → Tank", "Reading of Tank → Air", "12"),
+    ("Amount of Well → Tank", "Figure of Pond → Drain", "5"),
+    ("Amount of Tank → Air", "Figure of Tank → Air", "12"),
+    ("Amount of Tank → Air", "Amount of Tank → Air", "12"),
+  )
+  tab = open_rows("Well,Tank,30\nTank,Air\nTank,Drain\nRain,Pond,5\nPond,Drain,6")
+  tab.click(chosen)
+  enter(tab, field, text)
+  for key in ["backspace", "delete"] {
+    tab.press(key)
+    expect tab.count(css(".wire-field")) == 5
+  }
+}
