@@ -11,7 +11,13 @@ import ./poster { Preview }
 import ./totals { Totals }
 
 pub view Findings(study: Study) {
-  <aside class="findings" aria-label="Findings" tabindex="-1">
+  // The focus falls here when an entry removes its field, so these keys mustn't delete anything.
+  <aside
+    class="findings"
+    aria-label="Findings"
+    tabindex="-1"
+    on.keydown={if event.key is "Backspace" | "Delete" { event.stop_propagation() }}
+  >
     <Summary study={study}/>
     <Inspector study={study}/>
     for dead_end in study.dead_ends() {
