@@ -73,3 +73,10 @@ test "any written sheet reads back with just the amounts that were typed" (sketc
   original = sketch.diagram()
   expect typed_flows(read_sheet(write_sheet(Study(original)))) == typed_flows(original)
 }
+
+test "two junctions with one name stay apart in a written sheet" {
+  var original = read_sheet("Well,Pump,10\nPump,Hall\nRain,Other,5\nOther,Yard")
+  original.rename(5, "Pump")
+  opened = Study(read_sheet(write_sheet(Study(original))))
+  expect opened.findings.map(it => it.status) == [:typed, :deduced, :typed, :deduced]
+}
