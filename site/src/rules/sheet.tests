@@ -80,3 +80,28 @@ test "two junctions with one name stay apart in a written sheet" {
   opened = Study(read_sheet(write_sheet(Study(original))))
   expect opened.findings.map(it => it.status) == [:typed, :deduced, :typed, :deduced]
 }
+
+table Label | text: Str {
+  plain     | "Pump"
+  shouted   | "PUMP"
+  padded    | "Pump\u{a0}"
+  numbered  | "Pump (2)"
+  empty     | ""
+  kind      | "Junction"
+}
+
+// Says which ends of which flows meet, whatever their places are called.
+fn meetings(diagram: Diagram) -> List<Size?> {
+  ends = diagram.flows.keys().flat_map(route => [route.from, route.to])
+  ends.map(end => ends.find(end))
+}
+
+test "a written sheet reads back joined in the same way, whatever its places are called" (
+  sketch: Sketch,
+  labels: List<Label>,
+) {
+  var original = sketch.diagram()
+  for i, label in labels[..min(labels.size, 6)] { original.rename(i + 1, label.text) }
+  opened = read_sheet(write_sheet(Study(original)))
+  expect meetings(opened) == meetings(original) and opened.flows.values() == original.flows.values()
+}
