@@ -118,11 +118,12 @@ fn mark_ends(edit diagram: Diagram) {
 
 // Deduced amounts have a column of their own, so reading the sheet back doesn't take them as typed.
 pub fn write_sheet(study: Study) -> Text {
+  named = with_distinct_names(study.diagram)
   var writer = csv.Writer.for_people(',')
   writer.write_row(headings)
   for finding in study.findings {
-    writer.write_cell(study.diagram.place(finding.route.from).name)
-    writer.write_cell(study.diagram.place(finding.route.to).name)
+    writer.write_cell(named.place(finding.route.from).name)
+    writer.write_cell(named.place(finding.route.to).name)
     for units in amount_cells(finding) {
       writer.write_cell(units.map(it => units_text(it).replace(",", "")) else "")
     }
@@ -132,6 +133,24 @@ pub fn write_sheet(study: Study) -> Text {
   }
 
   writer.take_text()
+}
+
+// A sheet knows a place only by its name, so a second Pump is written as "Pump (2)".
+fn with_distinct_names(take diagram: Diagram) -> Diagram {
+  var taken = Set<Text>(), repeats = List<PlaceId>()
+  for id, place in diagram.places {
+    key = unicode.name_key(place.name)
+    if key.is_empty() or not taken.add(key) { repeats.push(id) }
+  }
+
+  for id in repeats {
+    name = diagram.place(id).name
+    var number = 2
+    while not taken.add(unicode.name_key("{name} ({number})")) { number += 1 }
+    diagram.rename(id, "{name} ({number})")
+  }
+
+  diagram
 }
 
 fn amount_cells(finding: Finding) -> List<Int?> {
