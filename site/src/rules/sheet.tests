@@ -105,3 +105,8 @@ test "a written sheet reads back joined in the same way, whatever its places are
   opened = read_sheet(write_sheet(Study(original)))
   expect meetings(opened) == meetings(original) and opened.flows.values() == original.flows.values()
 }
+
+test "a junction isn't split in two by a double space" {
+  expect kinds("Well,Storage tank,5\nStorage  tank,Drain")
+    == ["Well source", "Storage tank junction", "Drain destination"]
+}
