@@ -110,3 +110,28 @@ test "a junction isn't split in two by a double space" {
   expect kinds("Well,Storage tank,5\nStorage  tank,Drain")
     == ["Well source", "Storage tank junction", "Drain destination"]
 }
+
+table Gap  | text: Str {
+  space    | " "
+  double   | "  "
+  no_break | "\u{a0}"
+  narrow   | "\u{202f}"
+}
+
+table Unseen     | text: Str {
+  nothing        | ""
+  zero_width     | "\u{200b}"
+  soft_hyphen    | "\u{ad}"
+  direction_mark | "\u{200e}"
+}
+
+data Spelling { gap: Gap, start: Unseen, inside: Unseen, after_gap: Unseen, is_second: Bool }
+
+fn Spelling.text(self) -> Text {
+  "{@start.text}Ta{@inside.text}nk{@gap.text}{@after_gap.text}{if @is_second { 2 } else { 1 }}"
+}
+
+test "two names are one place just when they read the same" (first: Spelling, second: Spelling) {
+  diagram = read_sheet("Well,{first.text()},5\n{second.text()},Drain")
+  expect diagram.places.size == if first.is_second == second.is_second { 3 } else { 4 }
+}
