@@ -65,7 +65,7 @@ spec fn keeps_the_places(now: Diagram, before: Diagram) -> Bool {
 }
 
 spec fn is_named(diagram: Diagram, id: PlaceId, name: Str) -> Bool {
-  diagram.places.get(id) is some(place) and unicode.name_key(place.name) == unicode.name_key(name)
+  diagram.places.get(id) is some(place) and name_key(place.name) == name_key(name)
 }
 
 fn add_entry(edit diagram: Diagram, entry: Entry) {
@@ -90,12 +90,18 @@ fn place_named(edit diagram: Diagram, name: Str) -> PlaceId {
   claim identical(diagram.flows, old diagram.flows) and keeps_the_places(diagram, old diagram)
   claim if succeeds { is_named(diagram, result, name) }
 
-  wanted = unicode.name_key(name)
+  wanted = name_key(name)
   for id, place in diagram.places {
-    if unicode.name_key(place.name) == wanted { return id }
+    if name_key(place.name) == wanted { return id }
   }
 
   diagram.add_place(Place { kind: :junction, name })
+}
+
+// Names are the same if they differ only in case, in spacing or in what can't be seen.
+fn name_key(name: Str) -> Text {
+  seen = unicode.split_where(name, unicode.is_default_ignorable).join("")
+  unicode.name_key(unicode.words(seen).join(" "))
 }
 
 fn mark_ends(edit diagram: Diagram) {
@@ -139,14 +145,14 @@ pub fn write_sheet(study: Study) -> Text {
 fn with_distinct_names(take diagram: Diagram) -> Diagram {
   var taken = Set<Text>(), repeats = List<PlaceId>()
   for id, place in diagram.places {
-    key = unicode.name_key(place.name)
+    key = name_key(place.name)
     if key.is_empty() or not taken.add(key) { repeats.push(id) }
   }
 
   for id in repeats {
     name = diagram.place(id).name
     var number = 2
-    while not taken.add(unicode.name_key("{name} ({number})")) { number += 1 }
+    while not taken.add(name_key("{name} ({number})")) { number += 1 }
     diagram.rename(id, "{name} ({number})")
   }
 
