@@ -172,3 +172,9 @@ test "an amount isn't lost in a name because of another separator" {
   expect amounts("Well,Tank,5\nTank, big;Drain;5") fails BadRow { number: 2, .. }
   expect amounts("From,To,Amount\n\"Well\tnorth\",Tank,5") == [some(5)]
 }
+
+test "a unit or a stray tab doesn't hide an amount" {
+  expect amounts("From,To,Amount,Note\nWell,Tank,1,200kg") fails BadRow { number: 2, .. }
+  expect amounts("From\tTo\tMeter\tVolume\nWell\tTank\t17\t120m3") fails BadRow { number: 1, .. }
+  expect amounts("Well, Tank,\t120") fails BadRow { number: 1, .. }
+}
