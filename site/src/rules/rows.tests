@@ -27,6 +27,15 @@ table Extra | heading: Str | cell: Str {
 // How 1200.5 is written: 1200.5, 1,200.5, 1200,5 or 1.200,5.
 type Notation = plain | grouped | decimal_comma | grouped_by_points
 
+// What's written in an amount's cell, besides the number.
+table Clutter | before: Str | after: Str {
+  bare        | ""          | ""
+  lined_up    | "\t"        | ""
+  unit        | ""          | " kg"
+  close_unit  | ""          | "m3"
+  rate        | ""          | "/day"
+}
+
 type Thousands = Int where 0 <= it < 100_000_000
 type ThreeDigits = Int where 0 <= it <= 999
 type Digit = Int where 0 <= it <= 9
@@ -61,13 +70,13 @@ fn Headings.cells(self) -> List<Text> {
   cells
 }
 
-fn Line.cells(self, headings: Headings, notation: Notation) -> List<Text> {
+fn Line.cells(self, headings: Headings, notation: Notation, clutter: Clutter) -> List<Text> {
   var cells: List<Text> = [@from.text, @to.text]
   for extra in headings.before {
     cells.push(if @fills_extras { extra.cell } else { "" })
   }
 
-  cells.push(@figure.map(it => it.written(notation)) else "")
+  cells.push(@figure.map(it => "{clutter.before}{it.written(notation)}{clutter.after}") else "")
   for extra in headings.after {
     cells.push(if @fills_extras { extra.cell } else { "" })
   }
@@ -76,9 +85,14 @@ fn Line.cells(self, headings: Headings, notation: Notation) -> List<Text> {
   cells
 }
 
-fn Sheet.text(self, notation: Notation, quotes_amounts: Bool = true) -> Text {
+fn Sheet.text(
+  self,
+  notation: Notation,
+  quotes_amounts: Bool = true,
+  clutter: Clutter = :bare,
+) -> Text {
   layout = @headings else Headings { before: [], after: [], is_shouted: false }
-  var rows = @lines.map(line => line.cells(layout, notation))
+  var rows = @lines.map(line => line.cells(layout, notation, clutter))
   if @headings is some(headings) { rows.insert(0, headings.cells()) }
   for edit cells in rows {
     for column, edit cell in cells {
@@ -127,6 +141,24 @@ test "a carelessly written sheet is read as it was meant, or else refused" (
     if notation == :grouped_by_points and sheet.mark != :semicolon { continue }
     entries = reading(sheet.text(notation, quotes_amounts)) catch _ { continue }
     expect entries == sheet.meaning()
+  }
+}
+
+test "clutter round the amounts never gets a sheet misread, whatever their heading" (
+  sheet: Sheet,
+  quotes_amounts: Bool,
+  is_grouped: Bool,
+) {
+  for clutter in Clutter.all {
+    // Between tabs, another tab begins another cell.
+    if clutter == :lined_up and sheet.mark == :tab { continue }
+    var text = sheet.text(if is_grouped { :grouped } else { :plain }, quotes_amounts, clutter)
+    expect (reading(text) catch _ { sheet.meaning() }) == sheet.meaning()
+
+    // With no heading and no amounts, nothing tells that column from any other.
+    if sheet.lines.all(line => line.figure is none) { continue }
+    text = text.replace("Amount", "Volume")
+    expect (reading(text) catch _ { sheet.meaning() }) == sheet.meaning()
   }
 }
 
