@@ -47,14 +47,22 @@ fn separator_of(text: Str) -> csv.Separator {
     return headed.separator
   }
 
-  if text.has('\t') { return '\t' }
+  var likely = readings.filter(it => it.first_row_with_amount() is not none)
+  if text.has('\t') {
+    tabbed = Reading { separator: '\t', rows: split(text, '\t').0 }
+    if starts_with_headings(tabbed.rows) or tabbed.first_row_with_amount() is not none {
+      return '\t'
+    }
 
-  match readings.filter(it => it.first_row_with_amount() is not none) {
+    likely.insert(0, tabbed)
+  }
+
+  match likely {
     [] => readings.min_by(it => it.oddness())?.separator else panic("there are separators")
     [only] => only.separator
     [_, rival, ..] => fail BadRow {
       number: rival.first_row_with_amount() else panic("it was chosen for having one"),
-      reason: "It isn't clear whether commas, semicolons or bars separate its cells.",
+      reason: "It isn't clear whether tabs, commas, semicolons or bars separate its cells. Begin with the headings From, To and Amount.",
     }
   }
 }
@@ -71,11 +79,14 @@ fn Reading.oddness(self) -> (Int, Int) {
   )
 }
 
-// This takes in numbers that aren't valid amounts, such as "1.200,5" and "-3 kg".
+// This takes in numbers that aren't valid amounts, such as "1.200,5", "-3 kg" and "120m3", but not
+// a date or a time.
 fn starts_with_number(cell: Str) -> Bool {
-  word = cell.cut(' ').0.bytes
-  word.any(byte => byte.is_digit())
-    and (word.strip_prefix("-") else word).all(byte => byte is '0'..='9' | '.' | ',')
+  (number, rest) = unicode.split_prefix_where(
+    cell.strip_prefix("-") else cell,
+    char => char is '0'..='9' | '.' | ',',
+  )
+  number.bytes.any(byte => byte.is_digit()) and rest.bytes is not ['-' | '/' | ':', '0'..='9', ..]
 }
 
 fn columns_under(first: Row, rest: [Row], separator: csv.Separator) -> Columns {
