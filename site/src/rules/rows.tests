@@ -210,3 +210,8 @@ test "a unit or a stray tab doesn't hide an amount" {
   expect amounts("From\tTo\tMeter\tVolume\nWell\tTank\t17\t120m3") fails BadRow { number: 1, .. }
   expect amounts("Well, Tank,\t120") fails BadRow { number: 1, .. }
 }
+
+test "pasted cells may have an inch mark, and lines may end as an old Mac's do" {
+  expect reading("Well\t6\" main\t5") == [("Well", `6" main`, some(50_000))]
+  expect amounts("Well,Tank,5\rTank,Drain\r") == [some(5), none]
+}
