@@ -29,7 +29,11 @@ pub fn read_entries(text: Str) -> List<Entry> {
 
 // Returns the rows that aren't blank, as far as any line that can't be split.
 fn split(text: Str, separator: csv.Separator) -> (List<Row>, Int?) {
-  var reader = csv.reader(text, separator)
+  // Pasted cells aren't always quoted. In a file, a stray quote may mean that a cell was cut in
+  // two.
+  leniency = csv.Leniency { quotes: if separator == '\t' { :allow_bare } else { :strict } }
+  repaired = csv.repair(text, separator, leniency)
+  var reader = csv.reader(repaired, separator)
   var rows = List<Row>()
   loop {
     has_row = reader.next() catch problem { return (rows, some(problem.line)) }
