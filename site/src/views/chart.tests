@@ -62,3 +62,21 @@ test "bars are as tall as their totals, and each amount is written on its own ri
     expect ribbons.find_where(ribbon => ribbon.overlaps(label)) == flow
   }
 }
+
+// The texts that stick out of the chart, where they're cut off.
+fn cut_off(tab: BrowserTab) -> List<Text> {
+  paper = tab.bounding_box(css("#chart > .paper"))
+  texts = tab.texts(css("#chart text"))
+  var found = List<Text>()
+  for i, box in tab.bounding_boxes(css("#chart text")) {
+    if not (paper.x <= box.x <= paper.x + paper.width - box.width) { found.push(texts[i]) }
+  }
+
+  found
+}
+
+test "a long total keeps its first digits" {
+  tab = open_rows("A,B,99999999999.9999\nA,C,99999999999.9999")
+  tab.click("Chart")
+  expect cut_off(tab) == []
+}
