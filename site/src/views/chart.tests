@@ -1,5 +1,5 @@
 import test_tabs { BrowserTab, css, open_tab }
-import ../helpers { open_rows }
+import ../helpers { enter, open_rows }
 
 with test_tabs
 
@@ -77,6 +77,24 @@ fn cut_off(tab: BrowserTab) -> List<Text> {
 
 test "a long total keeps its first digits" {
   tab = open_rows("A,B,99999999999.9999\nA,C,99999999999.9999")
+  tab.click("Chart")
+  expect cut_off(tab) == []
+}
+
+test "no lettering is cut off, however long the words and amounts are" {
+  set_time_limit(2m)
+  long = "WASTE WATER WORKS, NORTHWEST COMPOUND 12"
+  tab = open_rows(
+    each(
+      "A,B,1",
+      "{long},B,1",
+      "A,{long},1",
+      "{long},B,1\nB,{long}",
+      "A,B,99999999999.9999\nA,C,99999999999.9999\nB,D\nC,D",
+    )
+  )
+  enter(tab, "Title", "WATER BALANCE OF THE WEST WORKS AND WAREHOUSES, MARCH 2027")
+  enter(tab, "Unit", "cubic metres per day")
   tab.click("Chart")
   expect cut_off(tab) == []
 }
