@@ -1,7 +1,8 @@
 // The chart of ribbons. Its look is in attributes, so that a saved copy needs no style sheet.
+import unicode
 import ../layout/sankey { Bar, Ribbon, Sankey, bar_width, letter_width }
 import ../rules/amount { units_text }
-import ../rules/diagram { Diagram, Kind, PlaceId }
+import ../rules/diagram { Kind, PlaceId }
 import ../rules/study { Finding, Study }
 import ../state/selection
 import ../wording { figure_text }
@@ -12,6 +13,7 @@ const colors: List<Literal> = [
 
 const slate: Literal = "#64748b"
 const alarm: Literal = "#e0443e"
+const least_margin = 138.0
 const heading_height = 52.0
 const legend_height = 76.0
 
@@ -23,15 +25,39 @@ table anchor_for(kind: Kind) -> Literal {
   :destination => "start"
 }
 
-fn margin_for(diagram: Diagram, kind: Kind) -> F64 {
-  36.0 + letter_width * F64(max(diagram.longest_name(kind), 12))
+// Capitals are about a quarter wider than other letters.
+fn width_of(text: Str) -> F64 {
+  capitals = text.chars.list().count(unicode.is_upper)
+  letter_width * (F64(unicode.display_width(text)) + 0.25 * F64(capitals))
+}
+
+fn total_text(study: Study, id: PlaceId) -> Text {
+  if study.is_contradicted(id) { return "in dispute" }
+  study.throughput(id).map(units_text) else "?"
+}
+
+// The room that the places' names and totals need, to the left and the right of the ribbons.
+fn margins_for(study: Study, chart: Sankey) -> (F64, F64) {
+  var left = least_margin, right = least_margin
+  for bar in chart.bars {
+    place = study.diagram.place(bar.id)
+    width = max(width_of(place.name), width_of(total_text(study, bar.id)))
+    reach = 36.0 + if place.kind == :junction { width / 2.0 } else { width }
+    if place.kind != :destination { left = max(left, reach - bar.corner.x) }
+    if place.kind != :source {
+      right = max(right, bar.corner.x + bar_width + reach - chart.width)
+    }
+  }
+
+  (left, right)
 }
 
 pub view Chart(study: Study) {
   live label_widths = study.findings.map(it => letter_width * F64(figure_text(it.figure).size + 1))
   live chart = Sankey(study, @label_widths)
-  live left = margin_for(study.diagram, :source)
-  live width = max(@left + @chart.width + margin_for(study.diagram, :destination), 640.0)
+  live margins = margins_for(study, @chart)
+  live heading_width = 58.0 + 1.4 * width_of(study.diagram.title) + width_of(study.diagram.unit)
+  live width = max(@margins.0 + @chart.width + @margins.1, max(@heading_width, 640.0))
   live height = heading_height + @chart.height + legend_height
 
   <svg
@@ -51,7 +77,7 @@ pub view Chart(study: Study) {
         {study.diagram.unit}
       </tspan>
     </text>
-    <g transform="translate({@left} {heading_height})">
+    <g transform="translate({@margins.0} {heading_height})">
       for flow, finding in study.findings {
         <RibbonShape
           finding={finding}
@@ -150,12 +176,6 @@ view PlaceBar(study: Study, bar: Bar) {
     color_of(bar.id)
   }
 
-  live total = if @is_contradicted {
-    "in dispute"
-  } else {
-    study.throughput(bar.id).map(units_text) else "?"
-  }
-
   (x, y) = match @place.kind {
     :source => (-8.0, bar.height / 2.0 - 3.0)
     :junction => (bar_width / 2.0, -21.0)
@@ -169,7 +189,7 @@ view PlaceBar(study: Study, bar: Bar) {
   >
     <rect width={bar_width} height={bar.height} fill={@color} stroke="none"/>
     <text x={x} y={y} font-weight="650">{@place.name}</text>
-    <text x={x} y={y + 15.0} fill-opacity="0.75">{@total}</text>
+    <text x={x} y={y + 15.0} fill-opacity="0.75">{total_text(study, bar.id)}</text>
   </g>
 }
 

@@ -83,7 +83,7 @@ test "a long total keeps its first digits" {
 
 test "no lettering is cut off, however long the words and amounts are" {
   set_time_limit(2m)
-  long = "WASTE WATER WORKS, NORTHWEST COMPOUND 12"
+  long = "WASTE WATER WORKS NORTH-WEST COMPOUND 12"
   tab = open_rows(
     each(
       "A,B,1",
