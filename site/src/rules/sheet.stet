@@ -14,19 +14,23 @@ pub fn read_sheet(text: Str) -> Diagram {
     read_entries(text) returns entries and draws_just(result, entries)
   }
 
-  claim if succeeds { has_junctions_just_between_flows(result) }
+  claim if succeeds {
+    has_junctions_just_between_flows(result) and has_each_name_once(result)
+  }
 
   diagram_of(read_entries(text))
 }
 
 fn diagram_of(entries: [Entry]) -> Diagram {
   claim if succeeds {
-    draws_just(result, entries) and has_junctions_just_between_flows(result)
+    draws_just(result, entries)
+      and has_junctions_just_between_flows(result)
+      and has_each_name_once(result)
   }
 
   var diagram = Diagram()
   for done, entry in entries {
-    invariant draws_just(diagram, entries[..done])
+    invariant draws_just(diagram, entries[..done]) and has_each_name_once(diagram)
 
     add_entry(edit diagram, entry) catch refusal {
       fail BadRow { number: entry.number, reason: refusal.message }
@@ -56,6 +60,15 @@ pub spec fn has_junctions_just_between_flows(diagram: Diagram) -> Bool {
   }
 }
 
+// Otherwise the flows that meet at a junction could end at two places, and needn't balance.
+pub spec fn has_each_name_once(diagram: Diagram) -> Bool {
+  every id, place in diagram.places {
+    every other_id, other in diagram.places {
+      other_id == id or name_key(other.name) != name_key(place.name)
+    }
+  }
+}
+
 spec fn is_between_flows(routes: [Route], id: PlaceId) -> Bool {
   (any route in routes { route.to == id }) and any route in routes { route.from == id }
 }
@@ -70,6 +83,7 @@ spec fn is_named(diagram: Diagram, id: PlaceId, name: Str) -> Bool {
 
 fn add_entry(edit diagram: Diagram, entry: Entry) {
   claim keeps_the_places(diagram, old diagram)
+  claim if has_each_name_once(old diagram) { has_each_name_once(diagram) }
   claim if succeeds {
     diagram.flows.keys().last() is some(route)
       and diagram.flows.keys() == (old diagram).flows.keys() + [route]
@@ -89,12 +103,14 @@ fn add_entry(edit diagram: Diagram, entry: Entry) {
 fn place_named(edit diagram: Diagram, name: Str) -> PlaceId {
   claim identical(diagram.flows, old diagram.flows) and keeps_the_places(diagram, old diagram)
   claim if succeeds { is_named(diagram, result, name) }
+  claim if has_each_name_once(old diagram) { has_each_name_once(diagram) }
 
   wanted = name_key(name)
   for id, place in diagram.places {
     if name_key(place.name) == wanted { return id }
   }
 
+  prove every _, place in diagram.places { name_key(place.name) != wanted }
   diagram.add_place(Place { kind: :junction, name })
 }
 
@@ -107,6 +123,7 @@ fn name_key(name: Str) -> Text {
 fn mark_ends(edit diagram: Diagram) {
   claim identical(diagram.flows, old diagram.flows) and keeps_the_places(diagram, old diagram)
   claim has_junctions_just_between_flows(diagram)
+  claim if has_each_name_once(old diagram) { has_each_name_once(diagram) }
 
   ids = diagram.places.keys()
   for done, id in ids {
