@@ -215,3 +215,9 @@ test "pasted cells may have an inch mark, and lines may end as an old Mac's do" 
   expect reading("Well\t6\" main\t5") == [("Well", `6" main`, some(50_000))]
   expect amounts("Well,Tank,5\rTank,Drain\r") == [some(5), none]
 }
+
+test "years aren't taken for amounts that haven't been filled in" {
+  rows = "Well,Tank,2026,\nTank,Hall,2026,"
+  expect amounts("From,To,Year,Tonnes\n{rows}") fails BadRow { number: 1, .. }
+  expect amounts("From,To,Year,Amount\n{rows}") == [none, none]
+}
