@@ -154,11 +154,33 @@ test "clutter round the amounts never gets a sheet misread, whatever their headi
     if clutter == :lined_up and sheet.mark == :tab { continue }
     var text = sheet.text(if is_grouped { :grouped } else { :plain }, quotes_amounts, clutter)
     expect (reading(text) catch _ { sheet.meaning() }) == sheet.meaning()
-
-    // With no heading and no amounts, nothing tells that column from any other.
-    if sheet.lines.all(line => line.figure is none) { continue }
     text = text.replace("Amount", "Volume")
     expect (reading(text) catch _ { sheet.meaning() }) == sheet.meaning()
+  }
+}
+
+table Title | text: Str {
+  nothing   | ""
+  space     | " "
+  amount    | "Amount"
+  typed     | "typed"
+  other     | "Tonnes"
+}
+
+test "amounts only come from the one column that's headed so, or a third with nothing after it" {
+  titles = [each(Title.all), each(Title.all), each(Title.nothing, Title.amount, Title.other)]
+  numbers: List<Int?> = [each(none, some(3)), each(none, some(4)), each(none, some(5))]
+  for mark in Mark.all {
+    headings = titles.map(it => "{it.text}").join(",")
+    cells = numbers.map(number => number.map(it => "{it}.0") else "").join(",")
+    text = "From,To,{headings}\nWell,Tank\nTank,Hall,{cells}".replace(",", mark.text)
+    if titles[1..].all(it => it is :nothing | :space) and numbers[1..].all(it => it is none) {
+      expect amounts(text) == [none, numbers[0]]
+    } else if [0, 1, 2].filter(column => titles[column] is :amount | :typed) is [headed] {
+      expect amounts(text) == [none, numbers[headed]]
+    } else {
+      expect amounts(text) fails BadRow { number: 1, .. }
+    }
   }
 }
 
