@@ -102,20 +102,14 @@ fn columns_under(first: Row, rest: [Row], separator: csv.Separator) -> Columns {
   }
 
   columns = Columns { separator, count: headings.size }
-  amount = headings.find_where(is_amount_heading)
-  is_unclear = if amount is none {
-    rest.any(row => row.has_number_after(columns.amount))
-  } else {
-    headings.count(is_amount_heading) > 1
-  }
-
-  if is_unclear and headings.size > 3 {
+  has_extras = first.has_more_cells_than(3) or rest.any(row => row.has_more_cells_than(3))
+  if has_extras and headings.count(is_amount_heading) != 1 {
     fail first.refusal(
       "It isn't clear which column has the amounts. Give just that one the heading Amount."
     )
   }
 
-  Columns { ..columns, amount: amount else columns.amount }
+  Columns { ..columns, amount: headings.find_where(is_amount_heading) else columns.amount }
 }
 
 fn is_amount_heading(heading: Text) -> Bool { heading is "amount" | "typed" }
@@ -131,8 +125,9 @@ fn Row.cell(self, column: Size) -> Str {
   if column < @cells.size { unicode.trim(@cells[column]) } else { "" }
 }
 
-fn Row.has_number_after(self, column: Size) -> Bool {
-  @cells.size > column and @cells[column + 1..].any(cell => starts_with_number(unicode.trim(cell)))
+// Empty cells at the end of a row don't count.
+fn Row.has_more_cells_than(self, count: Size) -> Bool {
+  @cells.size > count and @cells[count..].any(cell => not unicode.trim(cell).is_empty())
 }
 
 fn Row.refusal(self, reason: Str) -> BadRow { BadRow { number: @number, reason } }
@@ -154,8 +149,8 @@ fn Row.entry(self, columns: Columns) -> Entry {
 }
 
 fn Row.doubt_about_amount(self, columns: Columns) -> Text? {
-  if @cells.size > columns.count and @cells[columns.count..].any(cell => not cell.is_blank()) {
-    return "It has a comma in its amount, or too many cells."
+  if @has_more_cells_than(columns.count) {
+    return "It has a comma in its amount, or too many cells. Take out that comma, or give every column a heading, such as From, To, Amount and Note."
   }
 
   amount = @cell(columns.amount)

@@ -203,7 +203,19 @@ test "a number may follow an amount that it can't be part of" {
 
 test "the amounts are under their heading, or else in the third column" {
   expect amounts("From,To,Year,{each("Amount", "typed")}\nWell,Tank,2026,5") == [some(5)]
-  expect amounts("From,To,{each("m³/day", "2026")},Note\nWell,Tank,5,meter 7") == [some(5)]
+  expect amounts("From,To,{each("Tonnes", "m³/day", "2026")}\nWell,Tank,120") == [some(120)]
+  expect amounts("From,To,Tonnes,,\nWell,Tank,120,,") == [some(120)]
+}
+
+fn refusal(text: Str) -> Text {
+  _ = read_entries(text) catch bad { return "{bad.number}: {bad.reason}" }
+  "It opened."
+}
+
+test "a sheet with extra columns is told to head one of them Amount" {
+  expect refusal("From,To,{each("Tonnes", "m³/day", "2026")},Note\nWell,Tank,120,new meter")
+    == "1: It isn't clear which column has the amounts. Give just that one the heading Amount."
+  expect refusal("Well,Tank,120,new meter").contains("a heading, such as From, To, Amount")
 }
 
 test "it's never guessed which of two columns has the amounts" {

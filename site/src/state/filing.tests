@@ -67,6 +67,17 @@ test "a CSV file's amounts reach the page as written, or the diagram stays as it
   expect amount(tab, "Well → Tank") == "30" and tab.is_disabled("Undo")
 }
 
+test "a sheet with a column of years opens only once its amounts have their heading" {
+  tab = open_rows("Well,Tank,30")
+  rows = "Well,Tank,2026,\nTank,Hall,2026,"
+  pick(tab, "File", "Open")
+  open_file(tab, "tonnes.csv", "From,To,Year,Tonnes\n{rows}")
+  expect tab.has_text(role(:alert), "Row 1") and tab.has_text(role(:alert), "the heading Amount")
+  expect amount(tab, "Well → Tank") == "30"
+  open_file(tab, "amount.csv", "From,To,Year,Amount\n{rows}")
+  expect tab.value("Amount of Well → Tank") == "" and tab.value("Amount of Tank → Hall") == ""
+}
+
 test "a saved file opens as it was, and a damaged one is refused" {
   tab = open_rows("Well,Tank,0.0001\nTank,Drain")
   enter(tab, "Title", "Farm")
