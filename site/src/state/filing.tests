@@ -78,6 +78,22 @@ test "a sheet with a column of years opens only once its amounts have their head
   expect tab.value("Amount of Well → Tank") == "" and tab.value("Amount of Tank → Hall") == ""
 }
 
+test "a downloaded table opens with a reading that was typed beside a deduced amount" {
+  tab = open_tab("/")
+  rows = """
+    From,To,Typed,Deduced,At least,At most,Status
+    Well,Tank,120,,,,Typed
+    Tank,Hall,118,120,,,Deduced
+    """
+  pick(tab, "File", "Open")
+  open_file(tab, "Flows.csv", rows)
+  expect tab.texts(css(".disagreement :is(h3, p)")) == [
+    "Tank doesn't balance",
+    "The figures have 120 going in and 118 coming out, so 2 goes missing.",
+  ]
+  expect amount(tab, "Well → Tank") == "120" and amount(tab, "Tank → Hall") == "118"
+}
+
 test "a saved file opens as it was, and a damaged one is refused" {
   tab = open_rows("Well,Tank,0.0001\nTank,Drain")
   enter(tab, "Title", "Farm")
