@@ -1,3 +1,4 @@
+import ./amount { Amount }
 import ./sketch { Sketch }
 
 fn kinds(text: Str) -> List<Text> {
@@ -134,4 +135,30 @@ fn Spelling.text(self) -> Text {
 test "two names are one place just when they read the same" (first: Spelling, second: Spelling) {
   diagram = read_sheet("Well,{first.text()},5\n{second.text()},Drain")
   expect diagram.places.size == if first.is_second == second.is_second { 3 } else { 4 }
+}
+
+// Types a reading into one row of a written sheet, and saves it as a spreadsheet would.
+fn with_reading(written: Str, flow: Size, reading: Str) -> Text {
+  var rows = csv.rows(written, ',')
+  rows[flow + 1][2] = reading
+  var writer = csv.Writer.for_programs(',')
+  for row in rows { writer.write_row(row) }
+  writer.take_text()
+}
+
+test "any reading can be typed into any row of a written sheet" (
+  sketch: Sketch,
+  any_reading: Amount,
+) {
+  original = sketch.diagram()
+  written = write_sheet(Study(original))
+  readings: List<Amount> = [0, 118, 1200, any_reading]
+  for flow, route in original.flows.keys() {
+    for reading in readings {
+      var expected = copy original
+      expected.type_amount(route, reading)
+      opened = read_sheet(with_reading(written, flow, units_text(reading.units)))
+      expect typed_flows(opened) == typed_flows(expected)
+    }
+  }
 }
