@@ -3,6 +3,7 @@
 import csv
 import unicode
 import ./amount { Amount, is_digits, read_amount }
+import ./study { Status }
 
 pub data BadRow { number: Int, reason: Text }
 
@@ -11,9 +12,16 @@ pub data Entry { number: Int, from: Text, to: Text, typed: Amount? }
 
 data Row { number: Int, cells: List<Text> }
 data Reading { separator: csv.Separator, rows: List<Row> }
-data Columns { separator: csv.Separator, count: Size = 3, amount: Size = 2 }
+
+// Only the page's own table has a column for `status`.
+data Columns { separator: csv.Separator, count: Size = 3, amount: Size = 2, status: Size? = none }
 
 const separators: List<csv.Separator> = [',', ';', '|']
+
+// The headings of the table that the page downloads.
+pub const table_headings: List<Text> = [
+  "From", "To", "Typed", "Deduced", "At least", "At most", "Status",
+]
 
 pub fn read_entries(text: Str) -> List<Entry> {
   separator = separator_of(text)
@@ -109,7 +117,12 @@ fn columns_under(first: Row, rest: [Row], separator: csv.Separator) -> Columns {
     )
   }
 
-  Columns { ..columns, amount: headings.find_where(is_amount_heading) else columns.amount }
+  is_own_table = headings.starts_with(table_headings.map(it => unicode.name_key(it)))
+  Columns {
+    ..columns,
+    amount: headings.find_where(is_amount_heading) else columns.amount,
+    status: if is_own_table { headings.find("status") } else { none },
+  }
 }
 
 fn is_amount_heading(heading: Text) -> Bool { heading is "amount" | "typed" }
@@ -148,15 +161,24 @@ fn Row.entry(self, columns: Columns) -> Entry {
   }
 }
 
+fn is_status(cell: Str) -> Bool {
+  Status.all.any(status => unicode.name_key(status.label) == unicode.name_key(cell))
+}
+
 fn Row.doubt_about_amount(self, columns: Columns) -> Text? {
-  if @has_more_cells_than(columns.count) {
+  // A comma in the amount would have pushed the status out of its column.
+  is_trusted = columns.status is some(column) and is_status(@cell(column))
+  if not is_trusted and @has_more_cells_than(columns.count) {
     return "It has a comma in its amount, or too many cells. Take out that comma, or give every column a heading, such as From, To, Amount and Note."
   }
 
   amount = @cell(columns.amount)
   next = @cells.get(columns.amount + 1) else ""
-  if columns.separator == ',' and is_digits(amount) and starts_with_number(next) {
-    return "“{amount},{next}” could be one amount or two cells. Write an amount with no comma, or put a space between two cells."
+  if not is_trusted
+      and columns.separator == ','
+      and is_digits(amount)
+      and starts_with_number(next) {
+    return "“{amount},{next}” could be one amount or two cells. Write an amount with no comma, or put a space between two cells. Pasting the cells from the spreadsheet also works."
   }
 
   // Semicolons are used where "1,200" is a little over one, and "1.200" is over a thousand.

@@ -255,3 +255,32 @@ test "years aren't taken for amounts that haven't been filled in" {
   expect amounts("From,To,Year,Tonnes\n{rows}") fails BadRow { number: 1, .. }
   expect amounts("From,To,Year,Amount\n{rows}") == [none, none]
 }
+
+const own_table = "From,To,Typed,Deduced,At least,At most,Status\nWell,Tank,120,,,,Typed"
+
+test "a row of the page's own table is trusted if a status stands under Status" {
+  status = each("Typed", "Deduced", "Unknown", "On hold", "Disputed")
+  text = "{own_table}\nTank,Hall,118,120,,,{status}"
+  expect amounts(each(text, text.upper_ascii(), "{text},by eye")) == [some(120), some(118)]
+  expect amounts("{text.replace("Status", "Status,Year")},2026") == [some(120), some(118)]
+}
+
+test "no other row is trusted" {
+  cells = each("1,200,120,,,Deduced", "1,200,,,", "1,200,,,Checked", "1,200,,Deduced")
+  start = own_table.replace("Status", each("Status", "Status,Note", "Status,Status"))
+  expect amounts("{start}\nTank,Hall,{cells}") fails BadRow { number: 3, .. }
+}
+
+test "a status counts for nothing under other headings, or against a semicolon's doubts" {
+  renamed = own_table.replace("At most", "Meter")
+  expect amounts("{renamed}\nTank,Hall,1,200,,,Deduced") fails BadRow { number: 3, .. }
+  row = "Tank;Hall;{each("1,200", "1.200")};120;;;Deduced"
+  expect refusal("{own_table.replace(",", ";")}\n{row}").starts_with("3: Between semicolons")
+}
+
+test "an amount that runs into a number is refused with the advice to paste it, which works" {
+  text = "From,To,Amount,Year\nWell,Tank,120,2026"
+  expect refusal(text).starts_with("2: “120,2026” could be one amount or two cells.")
+  expect refusal(text).ends_with("Pasting the cells from the spreadsheet also works.")
+  expect amounts(text.replace(",", "\t")) == [some(120)]
+}

@@ -3,10 +3,8 @@ import csv
 import unicode
 import ./amount { units_text }
 import ./diagram { Diagram, Kind, Place, PlaceId, Route }
-import ./rows { BadRow, Entry, read_entries }
+import ./rows { BadRow, Entry, read_entries, table_headings }
 import ./study { Finding, Study }
-
-const headings: List<Text> = ["From", "To", "Typed", "Deduced", "At least", "At most", "Status"]
 
 // A place that nothing enters becomes a source, and one that nothing leaves becomes a destination.
 pub fn read_sheet(text: Str) -> Diagram {
@@ -143,7 +141,7 @@ fn mark_ends(edit diagram: Diagram) {
 pub fn write_sheet(study: Study) -> Text {
   named = with_distinct_names(study.diagram)
   var writer = csv.Writer.for_people(',')
-  writer.write_row(headings)
+  writer.write_row(table_headings)
   for finding in study.findings {
     writer.write_cell(named.place(finding.route.from).name)
     writer.write_cell(named.place(finding.route.to).name)
