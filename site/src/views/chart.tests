@@ -12,6 +12,28 @@ test "the chart gives each place's total and each flow's amount" {
     == "820|380|540|410|= 340|360|= 180|= 410|?|?|?|?|90"
 }
 
+test "a total that was deduced is marked, on the chart and in its download, until it's typed" {
+  tab = open_rows("Well,Tank\nTank,Hall,10\nTank,Yard,20")
+  tab.click("Chart")
+  expect tab.texts(css(".bar text")).join("|") == "Well|= 30|Tank|30|Hall|10|Yard|20"
+  expect downloaded_words(tab).contains("|Well|= 30|Tank|30|Hall|10|Yard|20|")
+  tab.click("Drawing")
+  enter(tab, "Amount of Well → Tank", "30")
+  tab.click("Chart")
+  expect tab.texts(css(".bar text")).join("|") == "Well|30|Tank|30|Hall|10|Yard|20"
+  expect downloaded_words(tab).contains("|Well|30|Tank|30|Hall|10|Yard|20|")
+}
+
+fn downloaded_words(tab: BrowserTab) -> Text {
+  tab.click("Download SVG")
+  svg = tab.downloads().last()?.body.utf8_lossy() else panic("it was downloaded")
+  svg.split('<')
+    .list()
+    .map(tag => "{tag.cut('>').1 else ""}")
+    .filter(it => not it.is_blank())
+    .join("|")
+}
+
 // An outline begins at the top of a ribbon's mouth, and ends at the bottom of it.
 fn thickness(tab: BrowserTab, ribbon: Int) -> F64 {
   outline = tab.attribute(css(".ribbon:nth-child({ribbon}) .outline"), "d") else ""
