@@ -1,5 +1,6 @@
 import test_tabs { BrowserTab, css, open_tab }
 import ../helpers { enter, open_rows }
+import ../rules/sketch { Sketch }
 
 with test_tabs
 
@@ -32,6 +33,27 @@ fn downloaded_words(tab: BrowserTab) -> Text {
     .map(tag => "{tag.cut('>').1 else ""}")
     .filter(it => not it.is_blank())
     .join("|")
+}
+
+test "a total is plain just when a side's typed amounts alone add up to it" (sketch: Sketch) {
+  diagram = sketch.diagram()
+  study = Study(diagram)
+  for id, _ in diagram.places {
+    if study.is_contradicted(id) { continue }
+    total = study.throughput(id) else continue
+    var entering = List<Int?>(), leaving = List<Int?>()
+    for route, flow in diagram.flows {
+      if route.to == id { entering.push(flow.typed?.units) }
+      if route.from == id { leaving.push(flow.typed?.units) }
+    }
+
+    is_plain = adds_up(entering, total) or adds_up(leaving, total)
+    expect total_text(study, id) == "{if is_plain { "" } else { "= " }}{units_text(total)}"
+  }
+}
+
+fn adds_up(typed: [Int?], total: Int) -> Bool {
+  not typed.is_empty() and not typed.has(none) and typed.sum(it => it else 0) == total
 }
 
 // An outline begins at the top of a ribbon's mouth, and ends at the bottom of it.
