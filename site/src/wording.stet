@@ -2,19 +2,27 @@
 import ./rules/amount { units_text }
 import ./rules/bounds { Bounds }
 import ./rules/contradiction { Contradiction }
-import ./rules/diagram { Diagram }
+import ./rules/diagram { Diagram, PlaceId }
 import ./rules/group { Crossing, typed_total }
 import ./rules/network { Node }
 import ./rules/solution { Figure }
 import ./rules/study { Study }
 
 // A deduced amount is always marked with an equals sign, so that it can't pass for a typed one.
+fn deduced_text(units: Int) -> Text { "= {units_text(units)}" }
+
 pub fn figure_text(figure: Figure) -> Text {
   match figure {
     :typed(units) => units_text(units)
-    :deduced(units, _) => "= {units_text(units)}"
+    :deduced(units, _) => deduced_text(units)
     :open(_) | :on_hold => "?"
   }
+}
+
+pub fn total_text(study: Study, id: PlaceId) -> Text {
+  if study.is_contradicted(id) { return "in dispute" }
+  total = study.throughput(id) else return "?"
+  if study.has_typed_side(id) { units_text(total) } else { deduced_text(total) }
 }
 
 pub fn range_text(bounds: Bounds) -> Text {

@@ -1,6 +1,6 @@
 // The rules of SPEC.md, each proved for every solution.
 import ./bounds { Limit, bounds_hold }
-import ./diagram { Kind, PlaceId }
+import ./diagram { Diagram, Kind, PlaceId, Route }
 import ./doubt { doubt_is_shared, is_disputed }
 import ./group { Crossing, a_figure_crosses_if_short, no_filling_if_short }
 import ./network {
@@ -216,6 +216,33 @@ pub proof fn a_total_is_the_only_possible_one(study: Study, id: PlaceId, amounts
     prove leaving == flows.sum(i => if links[i].from == id { amounts[i] } else { 0 })
     prove study.solution.is_doubtful[id] or balances(links, amounts, id)
   }
+}
+
+// A total is written plain only if its place has a typed side, so none passes for a measured one
+// unless typed amounts alone add up to it.
+pub proof fn a_plain_total_is_a_sum_of_typed_amounts(study: Study, id: PlaceId, total: Int) {
+  require study.throughput(id) == total
+  claim study.has_typed_side(id)
+    == (is_typed_sum(study.diagram, id, :enters, total)
+      or is_typed_sum(study.diagram, id, :leaves, total))
+
+  a_typed_side_adds_up(study, id, :enters, total)
+  a_typed_side_adds_up(study, id, :leaves, total)
+  known_sides_agree(study, id)
+}
+
+// Whether a place has flows on this side, all with an amount in the diagram, that add up to
+// `total`.
+spec fn is_typed_sum(diagram: Diagram, id: PlaceId, way: Crossing, total: Int) -> Bool {
+  (routes, flows) = (diagram.flows.keys(), diagram.flows.values())
+  (any route in routes { is_on_side(route, id, way) })
+    and (every i, route in routes { not is_on_side(route, id, way) or flows[i].typed is not none })
+    and total == range_list(0, routes.size)
+      .sum(i => if is_on_side(routes[i], id, way) { flows[i].typed?.units else 0 } else { 0 })
+}
+
+spec fn is_on_side(route: Route, id: PlaceId, way: Crossing) -> Bool {
+  if way == :enters { route.to == id } else { route.from == id }
 }
 
 // A source or a destination is never blamed for not balancing.

@@ -80,3 +80,27 @@ proof fn a_known_side_adds_up(study: Study, id: PlaceId, way: Crossing, amounts:
     a_blank_is_filled_with_its_only_value(study.solution, flow, amounts)
   }
 }
+
+proof fn a_typed_side_adds_up(study: Study, id: PlaceId, way: Crossing, total: Int) {
+  claim if study.is_side_typed(id, way) { study.total(id, way) is not none }
+  claim is_typed_sum(study.diagram, id, way, total)
+    == (study.is_side_typed(id, way) and study.total(id, way) == total)
+
+  spec routes = study.diagram.flows.keys()
+  spec flows = study.diagram.flows.values()
+  prove every i, it in study.findings {
+    (it.end(way) == id) == is_on_side(routes[i], id, way)
+      and (it.figure is :typed(_)) == (flows[i].typed is not none)
+      and if it.figure is :typed(units) { flows[i].typed?.units == units }
+  }
+}
+
+proof fn known_sides_agree(study: Study, id: PlaceId) {
+  claim if study.throughput(id) is some(total) and study.total(id, :leaves) is some(leaving) {
+    leaving == total
+  }
+
+  some_filling_is_possible(study.solution)
+  a_total_is_the_only_possible_one(study, id, study.solution.example)
+  a_known_side_adds_up(study, id, :leaves, study.solution.example)
+}

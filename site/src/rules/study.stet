@@ -116,6 +116,16 @@ pub fn Study.throughput(self, id: PlaceId) -> Int? {
   if entering is none { leaving } else { entering }
 }
 
+// Whether a place has flows on a side that are all typed. If not, any total that it has is deduced.
+pub fn Study.has_typed_side(self, id: PlaceId) -> Bool {
+  @is_side_typed(id, :enters) or @is_side_typed(id, :leaves)
+}
+
+pub fn Study.is_side_typed(self, id: PlaceId, way: Crossing) -> Bool {
+  @findings.any(it => it.end(way) == id)
+    and @findings.all(it => it.end(way) != id or it.figure is :typed(_))
+}
+
 // It's none if no flow crosses the place this way, or if one that does has no amount.
 pub fn Study.total(self, id: PlaceId, way: Crossing) -> Int? {
   claim (result is none)

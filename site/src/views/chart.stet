@@ -1,11 +1,10 @@
 // The chart of ribbons. Its look is in attributes, so that a saved copy needs no style sheet.
 import unicode
 import ../layout/sankey { Bar, Ribbon, Sankey, bar_width, letter_width }
-import ../rules/amount { units_text }
 import ../rules/diagram { Kind, PlaceId }
 import ../rules/study { Finding, Study }
 import ../state/selection
-import ../wording { figure_text }
+import ../wording { figure_text, total_text }
 
 const colors: List<Literal> = [
   "#2f8fd0", "#27a7b8", "#5f7fe0", "#e0a030", "#45ad7c", "#9a78dc", "#c9803f", "#8aa63c",
@@ -29,11 +28,6 @@ table anchor_for(kind: Kind) -> Literal {
 fn width_of(text: Str) -> F64 {
   capitals = text.chars.list().count(unicode.is_upper)
   letter_width * (F64(unicode.display_width(text)) + 0.25 * F64(capitals))
-}
-
-fn total_text(study: Study, id: PlaceId) -> Text {
-  if study.is_contradicted(id) { return "in dispute" }
-  study.throughput(id).map(units_text) else "?"
 }
 
 // The room that the places' names and totals need, to the left and the right of the ribbons.
@@ -168,6 +162,7 @@ view RibbonLabel(finding: Finding, ribbon: Ribbon) {
 view PlaceBar(study: Study, bar: Bar) {
   live place = study.diagram.place(bar.id)
   live is_contradicted = study.is_contradicted(bar.id)
+  live is_deduced = study.throughput(bar.id) is not none and not study.has_typed_side(bar.id)
   live color = if @is_contradicted {
     alarm
   } else if @place.kind == :destination {
@@ -189,7 +184,14 @@ view PlaceBar(study: Study, bar: Bar) {
   >
     <rect width={bar_width} height={bar.height} fill={@color} stroke="none"/>
     <text x={x} y={y} font-weight="650">{@place.name}</text>
-    <text x={x} y={y + 15.0} fill-opacity="0.75">{total_text(study, bar.id)}</text>
+    <text
+      x={x}
+      y={y + 15.0}
+      fill-opacity="0.75"
+      font-style={if @is_deduced { "italic" } else { "normal" }}
+    >
+      {total_text(study, bar.id)}
+    </text>
   </g>
 }
 

@@ -1,5 +1,6 @@
 import test_tabs { BrowserTab, css, open_tab }
 import ../helpers { enter, open_rows }
+import ../rules/amount { units_text }
 import ../rules/sketch { Sketch }
 
 with test_tabs
@@ -8,7 +9,7 @@ test "the chart gives each place's total and each flow's amount" {
   tab = open_tab("/")
   tab.click("Chart")
   expect tab.texts(css(".bar text")).join("|")
-    == "Town mains|820|Storage tank|1,290|Borehole|380|Brewhouse|540|Bottle washer|410|Cooling tower|340|Beer|360|Treatment|?|Evaporation|?|Sewer|?|Irrigation|?"
+    == "Town mains|820|Storage tank|1,290|Borehole|380|Brewhouse|540|Bottle washer|410|Cooling tower|= 340|Beer|360|Treatment|?|Evaporation|?|Sewer|?|Irrigation|?"
   expect tab.texts(css(".ribbon-label")).join("|")
     == "820|380|540|410|= 340|360|= 180|= 410|?|?|?|?|90"
 }
@@ -33,6 +34,19 @@ fn downloaded_words(tab: BrowserTab) -> Text {
     .map(tag => "{tag.cut('>').1 else ""}")
     .filter(it => not it.is_blank())
     .join("|")
+}
+
+test "one typed side keeps a total plain, and totals that aren't known have no mark" {
+  tab = open_rows("Well,Tank,30\nTank,Hall,10\nTank,Yard\nYard,Drain\nYard,Air,5\nHall,Drain,10")
+  tab.click("Chart")
+  expect tab.texts(css(".bar text")).join("|")
+    == "Well|30|Tank|30|Hall|10|Yard|= 20|Drain|= 25|Air|5"
+  expect tab.texts(css(".bar [font-style=italic]")) == ["= 20", "= 25"]
+
+  disputed = open_rows("Well,Tank,5\nTank,Hall,400\nHall,Drain")
+  disputed.click("Chart")
+  expect disputed.texts(css(".bar text")).join("|") == "Well|5|Tank|in dispute|Hall|?|Drain|?"
+  expect disputed.count(css(".bar [font-style=italic]")) == 0
 }
 
 test "a total is plain just when a side's typed amounts alone add up to it" (sketch: Sketch) {

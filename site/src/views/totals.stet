@@ -1,8 +1,7 @@
 // The whole site's total, shared out among its sources or its destinations.
-import ../rules/amount { units_text }
 import ../rules/diagram { Kind }
 import ../rules/study { Study }
-import ../wording { with_unit }
+import ../wording { total_text, with_unit }
 
 pub view Totals(study: Study, kind: Kind, verb: Str) {
   live shares = study.shares(kind)
@@ -16,7 +15,7 @@ pub view Totals(study: Study, kind: Kind, verb: Str) {
           percent = 100.0 * F64(share.units) / F64(@total)
           <li style.--share="{percent}%">
             <span>{study.diagram.place(share.id).name}</span>
-            <b>{units_text(share.units)}</b>
+            <b>{total_text(study, share.id)}</b>
             <small>"{percent.to_fixed(1)}%"</small>
           </li>
         }
