@@ -1,4 +1,4 @@
-import test_tabs { BrowserTab, css, open_tab, role }
+import test_tabs { BrowserTab, css, open_blank_tab, open_tab, role }
 import ../helpers { amount, enter, open_rows, pick }
 
 with test_tabs
@@ -50,6 +50,23 @@ test "pasted rows are drawn, once their mistakes are mended" {
   tab.type("Or paste rows", "Mains, Tank, 120\nTank, Garden")
   tab.click("Draw these rows")
   expect amount(tab, "Tank → Garden") == "= 120"
+}
+
+test "the Open dialog gives the rule for points and commas, which holds in any language" {
+  set_time_limit(2m)
+  tab = open_blank_tab()
+  tab.set_language("de")
+  tab.resize(each(1280, 360), 640)
+  tab.visit("/")
+  pick(tab, "File", "Open")
+  rule = "A point marks decimals and a comma marks thousands, whatever your browser's language. So 1.200 is 1.2, and 1,200 is twelve hundred."
+  expect tab.value("Or paste rows") == "" and tab.is_visible(rule)
+  box = tab.bounding_box(css(".number-rule"))
+  expect 0.0 <= box.y <= 640.0 - box.height
+
+  tab.paste("Or paste rows", "Well\tTank\t1.200\nRain\tPond\t1,200")
+  tab.click("Draw these rows")
+  expect amount(tab, "Well → Tank") == "1.2" and amount(tab, "Rain → Pond") == "1,200"
 }
 
 test "a CSV file's amounts reach the page as written, or the diagram stays as it was" {

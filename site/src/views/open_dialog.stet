@@ -47,6 +47,9 @@ pub view OpenDialog(on.close) {
       </uploads.FileButton>
     </uploads.DropZone>
     <form on.submit={open_text(@rows.value)}>
+      <p class="number-rule">
+        "A point marks decimals and a comma marks thousands, whatever your browser's language. So 1.200 is 1.2, and 1,200 is twelve hundred."
+      </p>
       <label>
         "Or paste rows"
         <textarea
