@@ -8,6 +8,12 @@ fn open_file(tab: BrowserTab, name: Str, bytes: [u8]) {
   tab.drop_files(css(".drop-zone"), [name])
 }
 
+fn paste_rows(tab: BrowserTab, rows: Str) {
+  pick(tab, "File", "Open a file")
+  tab.type("Or paste rows", rows)
+  tab.click("Draw these rows")
+}
+
 test "each example is what its menu item says" {
   tab = open_tab("/")
   pick(tab, "Examples", "Hospital energy")
@@ -153,11 +159,7 @@ fn replace_diagram(tab: BrowserTab, how: Replacement) {
   match how {
     :example => pick(tab, "Examples", "Foundry metal")
     :new_diagram => pick(tab, "File", "New diagram")
-    :pasted_rows => {
-      pick(tab, "File", "Open a file")
-      tab.type("Or paste rows", "Rain,Pond,5")
-      tab.click("Draw these rows")
-    }
+    :pasted_rows => paste_rows(tab, "Rain,Pond,5")
     :saved_file => {
       pick(tab, "File", "Open a file")
       open_file(tab, "pond.json", json.encode(read_sheet("Rain,Pond,5")))
@@ -200,4 +202,70 @@ test "the last twenty diagrams are kept, each once, but no example or empty one"
   kept = json.decode<List<shelf.Shelved>>(tab.stored(:unsent, "shelf") else panic("it was saved"))
   expect kept.map(it => it.diagram.title.replace("Site ", "")).join(",")
     == "7,,1,2,3,4,5,6,8,9,10,11,12,13,14,15,16,17,18,19"
+}
+
+test "a reopened diagram has every digit of its amounts" {
+  set_time_limit(2m)
+  shown = each("0.1234", "99,999,999,999.9999")
+  tab = open_tab("/")
+  paste_rows(tab, "Well,Tank,{shown.replace(",", "")}\nTank,Drain")
+  pick(tab, "Examples", "Foundry metal")
+  tab.reload()
+  pick(tab, "File", "Reopen an untitled diagram")
+  expect tab.value("Amount of Well → Tank") == shown and amount(tab, "Tank → Drain") == "= {shown}"
+}
+
+// The ways in which a diagram is put away and brought back.
+type Trip = reload | later_change | undo | redo | shelf | saved_file | downloaded_table
+
+fn take_trip(tab: BrowserTab, trip: Trip) {
+  match trip {
+    :reload => tab.reload()
+    :later_change => enter(tab, "Title", "Farm")
+    :undo => {
+      pick(tab, "File", "New diagram")
+      for button in ["Undo", "Redo", "Undo"] { tab.click(button) }
+    }
+    :redo => {
+      tab.click("Undo")
+      tab.click("Redo")
+    }
+    :shelf => {
+      pick(tab, "File", "New diagram")
+      paste_rows(tab, "Rain,Pond")
+      enter(tab, "Title", "Shelved later")
+      pick(tab, "File", "New diagram")
+      tab.reload()
+      pick(tab, "File", "Reopen an untitled diagram")
+    }
+    :saved_file => {
+      pick(tab, "File", "Save")
+      open_download(tab)
+    }
+    :downloaded_table => {
+      tab.click("Table")
+      tab.click("Download CSV")
+      open_download(tab)
+    }
+  }
+}
+
+fn open_download(tab: BrowserTab) {
+  [file] = tab.downloads() else panic("one file was saved")
+  pick(tab, "File", "New diagram")
+  pick(tab, "File", "Open a file")
+  open_file(tab, file.name, file.body)
+}
+
+test "typed amounts come back exactly, however their diagram is kept, downloaded or reopened" {
+  set_time_limit(3m)
+
+  // Rounding, cutting or capping changes one of these, as does mixing up zero and a blank.
+  typed = ["0.0001", "0.1234", "12,345,678,912.3456", "99,999,999,999.9999", "0", ""]
+  var rows = ""
+  for i, text in typed { rows += "Well,Hall {i},{text.replace(",", "")}\n" }
+  tab = open_tab("/")
+  paste_rows(tab, rows)
+  take_trip(tab, each(Trip.all))
+  for i, text in typed { expect tab.value("Amount of Well → Hall {i}") == text }
 }
