@@ -47,6 +47,11 @@ pub type Diagram {
       and to.kind != :source
   }
   claim @flows.size <= max_flows
+  // Only typing changes an amount. Any other method leaves each flow with the one that it had, and
+  // a new flow blank.
+  claim every method except [type_amount] {
+    every route, flow in @flows { flow.typed == (old @flows).get(route)?.typed }
+  }
 
 pub Diagram is Json
 
