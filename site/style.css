@@ -40,6 +40,11 @@
 .sheet { display: flex; flex-direction: column; height: 100%; padding: 1rem }
 .sheet .flows { min-height: 0; max-height: 100% }
 
+.accuracy { flex: none; width: 5.2em; height: 1.9em; min-height: 0; padding: 0 0.3em; font-size: inherit; font-weight: 650; text-align: center }
+.accuracy::placeholder { font-weight: 400 }
+.accuracy-line { display: flex; align-items: center; justify-content: space-between; gap: 0.5rem; font-size: inherit; font-weight: 400 }
+.accuracy-line span { margin: 0 }
+
 /* The number of a suggested measurement. */
 .step {
   display: grid;

@@ -19,6 +19,8 @@ pub fn enter(tab: BrowserTab, field: Str, text: Str) {
   tab.press("enter")
 }
 
+pub const diagram_accuracy = "Meters are accurate to"
+
 pub fn pick(tab: BrowserTab, menu: Str, item: Str) {
   tab.click(menu)
   tab.click(css("[role=menuitem]", showing: item))

@@ -14,6 +14,7 @@ pub table Mistake | message: Str {
   unclear_comma   | "Use a point for decimals. A comma only separates thousands."
   too_precise     | "An amount can have up to 4 decimals. Try a smaller unit."
   too_large       | "An amount has to be under 100 billion. Try a larger unit."
+  bad_accuracy    | "An accuracy is from 0 to 100%, with up to 2 decimals after a point, as in 0.25%."
 }
 
 // Reads what someone typed, where nothing at all means a blank. Text that would have to be rounded

@@ -1,5 +1,6 @@
 // What the analyst has drawn and typed. Nothing that's deduced is ever stored here.
 import json { Json }
+import ./accuracy { Accuracy }
 import ./amount { Amount }
 
 // These limits keep the page quick, since it solves the whole diagram after each change.
@@ -20,7 +21,13 @@ pub type Coordinate = Int where -farthest <= it <= farthest
 pub data Spot { x: Coordinate = 0, y: Coordinate = 0 }
 pub data Place { kind: Kind, name: Text, spot: Spot = Spot {} }
 pub data Route { from: PlaceId, to: PlaceId }
-pub data Flow { typed: Amount? = none, is_hard_to_measure: Bool = false }
+
+// A flow with no accuracy of its own has the diagram's.
+pub data Flow {
+  typed: Amount? = none,
+  is_hard_to_measure: Bool = false,
+  accuracy: Accuracy? = none,
+}
 
 pub table Refusal    | message: Str {
   no_such_place      | "That place is no longer in the diagram."
@@ -35,6 +42,7 @@ pub table Refusal    | message: Str {
 pub type Diagram {
   pub title: Text = "",
   pub unit: Text = "",
+  pub accuracy: Accuracy = 0,
   pub readonly places: Map<PlaceId, Place>,
   pub readonly flows: Map<Route, Flow>,
 }
@@ -79,6 +87,11 @@ pub spec fn Diagram.kind_of(self, id: PlaceId) -> Kind? { @places.get(id)?.kind 
 pub fn Diagram.label(self, route: Route) -> Text {
   "{@place(route.from).name} → {@place(route.to).name}"
 }
+
+pub fn Diagram.accuracy_of(self, flow: Flow) -> Accuracy { flow.accuracy else @accuracy }
+
+// Whether any flow's accuracy, its own or the diagram's, is above zero.
+pub fn Diagram.has_accuracies(self) -> Bool { @flows.any((_, flow) => @accuracy_of(flow) > 0) }
 
 pub fn Diagram.longest_name(self, kind: Kind) -> Int {
   @places.values().filter(place => place.kind == kind).map(place => place.name.char_count()).max()
@@ -194,7 +207,7 @@ pub fn Diagram.join(edit self, route: Route) {
       and old @flows.size < max_flows)
   claim if fails { identical(self, old self) }
   claim if succeeds {
-    @flows.get(route) == Flow { typed: none, is_hard_to_measure: false }
+    @flows.get(route) == Flow { typed: none, is_hard_to_measure: false, accuracy: none }
   }
 
   claim if succeeds { @flows.keys() == (old @flows).keys() + [route] }
@@ -229,6 +242,17 @@ pub fn Diagram.type_amount(edit self, route: Route, amount: Amount?) {
   claim @flows.keys() == (old @flows).keys() and identical(@places, old @places)
 
   if edit @flows.get(route) is some(flow) { flow.typed = amount }
+}
+
+pub fn Diagram.set_own_accuracy(edit self, route: Route, accuracy: Accuracy?) {
+  claim every other, flow in old @flows {
+    @flows.get(other) == if other == route { Flow { ..flow, accuracy } } else { flow }
+  }
+
+  claim @flows.keys() == (old @flows).keys() and identical(@places, old @places)
+  claim @accuracy == old @accuracy
+
+  if edit @flows.get(route) is some(flow) { flow.accuracy = accuracy }
 }
 
 pub fn Diagram.set_hard_to_measure(edit self, route: Route, is_hard: Bool) {

@@ -1,4 +1,4 @@
-import ./sketch { Sketch }
+import ./sketch { Meters, Sketch }
 
 const supply = Route { from: 1, to: 2 }
 const waste = Route { from: 2, to: 3 }
@@ -64,8 +64,27 @@ test "a saved diagram reads back, unless it breaks a rule" {
   expect json.try_decode<Diagram>(`{}`) is none
 }
 
-test "any saved diagram reads back, with its flows in order" (sketch: Sketch) {
-  original = sketch.diagram()
+test "any saved diagram reads back, with its flows in order" (sketch: Sketch, meters: Meters) {
+  original = sketch.diagram_with(meters)
   opened = json.decode<Diagram>(json.encode(original))
   expect opened == original and opened.flows.keys() == original.flows.keys()
+}
+
+test "a diagram that was saved before there were accuracies opens with none" {
+  well = `[1,{"kind":"source","name":"Well","spot":{"x":0,"y":0}}]`
+  drain = `[2,{"kind":"destination","name":"Drain","spot":{"x":0,"y":0}}]`
+  flow = `[{"from":1,"to":2},{"typed":12.5000,"is_hard_to_measure":false}]`
+  opened = json.decode<Diagram>(
+    `{"title":"","unit":"","places":[` + "{well},{drain}" + `],"flows":[` + flow + "]}"
+  )
+  expect opened.accuracy == 0
+    and opened.flows.values() == [Flow { typed: some(12.5), accuracy: none }]
+}
+
+test "a saved accuracy is refused if it couldn't have been typed" {
+  var diagram = well_tank_and_drain()
+  diagram.accuracy = 7.25
+  diagram.set_own_accuracy(waste, some(8.25))
+  damaged = json.encode(diagram).replace(each("7.25", "8.25"), each("-1", "100.01", "0.125"))
+  expect json.try_decode<Diagram>(damaged) is none
 }

@@ -1,4 +1,5 @@
 // Short ways to write a network in a test. Node 0 is the outside.
+import ./accuracy { Accuracy }
 import ./amount { Amount }
 import ./diagram { Diagram, Kind, Place, Route }
 import ./network { Link, Node, Units }
@@ -42,6 +43,30 @@ pub type SketchPlace = Int where 1 <= it <= 6
 pub type SketchAmount = blank | one | two | other(Amount)
 
 pub data Sketch { kinds: List<Kind>, flows: List<(SketchPlace, SketchPlace, SketchAmount)> }
+
+// These are wide enough to excuse some of the mismatches between those amounts, but not all.
+pub type SketchAccuracy = zero | quarter | half | other(Accuracy)
+
+pub data Meters { usual: SketchAccuracy, own: List<SketchAccuracy?> }
+
+fn SketchAccuracy.percent(self) -> Accuracy {
+  match self {
+    :zero => 0
+    :quarter => 25
+    :half => 50
+    :other(accuracy) => accuracy
+  }
+}
+
+pub fn Sketch.diagram_with(self, meters: Meters) -> Diagram {
+  var diagram = @diagram()
+  diagram.accuracy = meters.usual.percent()
+  for i, route in diagram.flows.keys() {
+    diagram.set_own_accuracy(route, (meters.own.get(i) else none).map(it => it.percent()))
+  }
+
+  diagram
+}
 
 pub fn Sketch.diagram(self) -> Diagram {
   var diagram = Diagram()

@@ -4,6 +4,7 @@ import ../rules/contradiction { Contradiction }
 import ../rules/plan { Measurement }
 import ../rules/study { Status, Study }
 import ../wording { contradiction_text, contradiction_title, listed, range_text }
+import ./accuracy_field { DiagramAccuracy }
 import ./amount_field { AmountField }
 import ./inspector { Inspector }
 import ./ledger { Ledger }
@@ -70,6 +71,7 @@ view Summary(study: Study) {
         }
       </ul>
     }
+    <DiagramAccuracy diagram={study.diagram}/>
   </section>
 }
 

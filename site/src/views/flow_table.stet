@@ -5,12 +5,24 @@ import extra/data_table
 import ../rules/study { Study }
 import ../state/filing
 import ../wording { range_text }
+import ./accuracy_field { OwnAccuracy }
 import ./amount_field { AmountField }
 
-data Row { id: Text, flow: Size, from: Text, to: Text, amount: Int?, status: Text, range: Text }
+data Row {
+  id: Text,
+  flow: Size,
+  from: Text,
+  to: Text,
+  amount: Int?,
+  accuracy: Int,
+  status: Text,
+  range: Text,
+}
+
 Row is fields.Fields
 
 fn rows_of(study: Study) -> List<Row> {
+  accuracies = study.diagram.flows.map((_, flow) => study.diagram.accuracy_of(flow))
   List.filled_by(study.findings.size, flow => {
     finding = study.findings[flow]
     Row {
@@ -19,6 +31,7 @@ fn rows_of(study: Study) -> List<Row> {
       from: study.diagram.place(finding.route.from).name,
       to: study.diagram.place(finding.route.to).name,
       amount: finding.figure.units(),
+      accuracy: accuracies[flow].units,
       status: finding.status.label,
       range: if finding.figure is :open(bounds) { range_text(bounds) } else { "" },
     }
@@ -30,6 +43,7 @@ pub view FlowTable(study: Study) {
     data_table.column("from", "From"),
     data_table.column("to", "To"),
     data_table.column("amount", "Amount", searchable: false),
+    data_table.column("accuracy", "Accuracy", searchable: false),
     data_table.column("status", "Status"),
     data_table.column("range", "Could be", sortable: false),
   ]
@@ -52,6 +66,7 @@ pub view FlowTable(study: Study) {
         finding = study.findings.get(row.flow) else return
         match field {
           "amount" => <AmountField finding={finding}/>
+          "accuracy" => <OwnAccuracy diagram={study.diagram} route={finding.route}/>
           "status" => <span class="swatch {finding.status.name}">{row.status}</span>
           else => "{@table.cell_text(row, field)}"
         }

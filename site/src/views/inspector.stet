@@ -7,6 +7,7 @@ import ../rules/study { Study }
 import ../state/selection
 import ../state/work
 import ../wording { with_unit }
+import ./accuracy_field { OwnAccuracy }
 import ./entry_field { EntryField }
 import ./icon_button { IconButton }
 import ./ledger { Ledger }
@@ -49,6 +50,10 @@ view FlowDetails(study: Study, route: Route) {
         "Hard to measure, so suggest others first"
       </label>
     }
+    <label class="accuracy-line">
+      <span>"Own accuracy, if its meter differs"</span>
+      <OwnAccuracy diagram={study.diagram} route={route} purpose="Own accuracy"/>
+    </label>
   </Details>
 }
 
