@@ -1,6 +1,6 @@
 // The least and the most that a blank can be, each with the group of junctions that shows it.
 import ./group { Group, ceiling, floor, limits_hold }
-import ./network { Link, Node, Units, allows, are_joined_by_blanks, is_as_good }
+import ./network { Link, Node, Units, allows, are_joined_by, is_as_good }
 import ./pipes { Step }
 import ./rings { is_on_a_loop }
 import ./trial { Trial }
@@ -75,7 +75,7 @@ spec fn Limit.is_met(self, links: [Link], blank: Size, example: [Int]) -> Bool {
   }
 }
 
-// Whether each group is at an end of the blank, and is held together by blanks.
+// Whether each group is at an end of the blank, and is held together by loose flows.
 pub spec fn Bounds.are_local(self, links: [Link], blank: Size) -> Bool {
   require blank < links.size
 
@@ -84,7 +84,7 @@ pub spec fn Bounds.are_local(self, links: [Link], blank: Size) -> Bool {
 }
 
 spec fn Limit.is_local(self, links: [Link], link: Link) -> Bool {
-  are_joined_by_blanks(links, @group) and (@group.has(link.from) or @group.has(link.to))
+  are_joined_by(:loose_flows, links, @group) and (@group.has(link.from) or @group.has(link.to))
 }
 
 pub spec fn Bounds.rest_on(self, junction: Node) -> Bool {

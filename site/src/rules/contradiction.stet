@@ -1,6 +1,6 @@
 // Finds the groups of junctions whose typed totals disagree.
 import ./group { Crossing, Group, crossing, falls_short }
-import ./network { Link, are_joined_by_blanks, balances, node_count, surplus }
+import ./network { Link, are_joined_by, balances, node_count, surplus }
 import ./trial { Trial }
 
 // Too little is typed on the `short` side of the group, and no blank there could make it up.
@@ -14,7 +14,7 @@ pub fn Contradiction.disputes(self, link: Link) -> Bool {
 
 pub fn find_contradictions(links: [Link], trial: Trial) -> List<Contradiction> {
   proved require trial.links == links
-  claim every found in result { are_joined_by_blanks(links, found.group) }
+  claim every found in result { are_joined_by(:loose_flows, links, found.group) }
   claim every found in result { falls_short(links, found.group, found.short) }
   claim every junction in 1..node_count {
     balances(links, trial.amounts, junction) or result.any(it => it.group.has(junction))

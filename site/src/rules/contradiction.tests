@@ -1,5 +1,5 @@
 import ./network { Node }
-import ./sketch { blank, typed }
+import ./sketch { blank, metered, typed }
 
 fn groups(links: [Link]) -> List<List<Node>> {
   find_contradictions(links, Trial(links)).map(found => found.group.sorted())
@@ -31,4 +31,10 @@ test "a wrong amount between two junctions upsets both" {
 test "a first guess is taken back when it blocks another junction" {
   supplies = [typed(0, 1, 5), typed(0, 2, 5), typed(3, 0, 5), typed(4, 0, 5)]
   expect groups(supplies + [blank(1, 3), blank(1, 4), blank(2, 3)]).is_empty()
+}
+
+test "a reading's margin can't be used in one way by a junction, and in another by the next" {
+  start = [metered(0, 1, 100, 2), metered(1, 2, 97, 2)]
+  expect groups(start + [metered(2, 0, 96, 2)]).is_empty()
+  expect groups(start + [metered(2, 0, 95, 2)]) == [[1, 2]]
 }

@@ -2,8 +2,8 @@
 // blanks that don't pass through the outside. Nothing is deduced from its balance.
 import ./contradiction { Contradiction }
 import ./group { Group }
-import ./network { Link, Node, are_joined_by_blanks, node_count, outside }
-import ./pipes { Pipes, a_blank_is_a_step_each_way, blanks_join_what_they_reach }
+import ./network { Link, Node, are_joined_by, node_count, outside }
+import ./pipes { Pipes, a_flow_is_a_step_each_way, flows_join_what_they_reach }
 
 // Whether just the junctions that are in doubt are marked.
 pub spec fn marks_the_doubt(links: [Link], contradictions: [Contradiction], marks: [Bool]) -> Bool {
@@ -50,7 +50,7 @@ spec fn are_joined(links: [Link], first: Node, second: Node) -> Bool {
   opaque
 
   any group: Group {
-    are_joined_by_blanks(links, group) and group.has(first) and group.has(second)
+    are_joined_by(:blanks, links, group) and group.has(first) and group.has(second)
   }
 }
 
@@ -75,7 +75,7 @@ pub fn doubtful_junctions(links: [Link], contradictions: [Contradiction]) -> Lis
 }
 
 fn spread(edit marks: List<Bool>, links: [Link], blanks: Pipes, start: Node) {
-  proved require blanks.are_the_blanks_of(links) and spreads_along_blanks(links, marks)
+  proved require blanks.are_the(:blanks, links) and spreads_along_blanks(links, marks)
   claim spreads_along_blanks(links, marks) and (start == outside or marks[start])
   claim every node in 0..node_count {
     if (old marks)[node] { marks[node] } else if marks[node] { are_joined(links, start, node) }
@@ -83,16 +83,16 @@ fn spread(edit marks: List<Bool>, links: [Link], blanks: Pipes, start: Node) {
 
   if start == outside or marks[start] { return }
   reach = blanks.explore(start, step => step.to != outside)
-  proof blanks_join_what_they_reach(links, reach)
+  proof flows_join_what_they_reach(:blanks, links, reach)
   prove not reach.nodes.has(outside)
-  proof a_blank_is_a_step_each_way(links, blanks)
+  proof a_flow_is_a_step_each_way(:blanks, links, blanks)
   for node in reach.nodes { marks[node] = true }
   prove every node in 0..node_count { marks[node] == ((old marks)[node] or reach.nodes.has(node)) }
 }
 
 pub proof fn doubt_is_shared(links: [Link], marks: [Bool], group: [Node]) {
   require spreads_along_blanks(links, marks)
-  require are_joined_by_blanks(links, group) and not group.has(outside)
+  require are_joined_by(:blanks, links, group) and not group.has(outside)
   claim every member in group { marks[member] == marks[group[0]] }
 
   if group.size > 1 { doubt_is_shared(links, marks, group[..group.size - 1]) }

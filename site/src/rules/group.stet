@@ -31,25 +31,48 @@ fn typed_across(group: [Node], link: Link, way: Crossing) -> Int {
   if crossing(group, link) == way { link.typed else 0 } else { 0 }
 }
 
+// The sum of the margins that cross the group's edge, either way.
+pub fn margin_total(links: [Link], group: [Node]) -> Int {
+  claim result == range_list(0, links.size).sum(i => margin_across(group, links[i]))
+
+  links.sum(link => margin_across(group, link))
+}
+
+fn margin_across(group: [Node], link: Link) -> Int {
+  if link.margin > 0 and crossing(group, link) is not none { link.margin } else { 0 }
+}
+
 fn is_blank_across(group: [Node], link: Link, way: Crossing) -> Bool {
   link.typed is none and crossing(group, link) == way
 }
 
-// How much more is typed against this way than along it, which blanks have to make up.
-fn shortfall(links: [Link], group: [Node], way: Crossing) -> Int {
+// How much more is typed against this way than along it, which blanks or margins have to make up.
+pub fn shortfall(links: [Link], group: [Node], way: Crossing) -> Int {
   typed_total(links, group, way.opposite()) - typed_total(links, group, way)
 }
 
-// Whether too little crosses the group's edge this way, with no blank that could make it up.
+// Whether too little crosses the group's edge this way, and no margin or blank could make it up.
 pub fn falls_short(links: [Link], group: [Node], way: Crossing) -> Bool {
-  shortfall(links, group, way) > 0 and not links.any(link => is_blank_across(group, link, way))
+  shortfall(links, group, way) > margin_total(links, group)
+    and not links.any(link => is_blank_across(group, link, way))
 }
 
-// Whether all the other blanks that cross the group's edge carry nothing.
-pub spec fn crosses_alone(links: [Link], group: [Node], blank: Size, amounts: [Int]) -> Bool {
+// Whether all the other flows carry the most that they can across the group's edge this way, and
+// the least that they can against it.
+pub spec fn is_strained(
+  links: [Link],
+  group: [Node],
+  way: Crossing,
+  blank: Size,
+  amounts: [Int],
+) -> Bool {
   amounts.size == links.size and every i, link in links {
-    if i != blank and link.typed is none and group.has(link.from) != group.has(link.to) {
-      amounts[i] == 0
+    if i != blank and crossing(group, link) is some(its_way) {
+      if its_way == way {
+        link.typed is some(units) and amounts[i] == units + link.margin
+      } else {
+        amounts[i] == (link.typed else 0) - link.margin
+      }
     }
   }
 }
@@ -60,7 +83,7 @@ pub fn ceiling(links: [Link], group: [Node], blank: Size) -> Int? {
 
   way = try crossing(group, links[blank])
   if links.any(link => is_blank_across(group, link, way.opposite())) { return none }
-  shortfall(links, group, way)
+  shortfall(links, group, way) + margin_total(links, group)
 }
 
 // The least that a blank can be. The group only limits it if no other blank could take its share.
@@ -72,5 +95,5 @@ pub fn floor(links: [Link], group: [Node], blank: Size) -> Int? {
     if i != blank and is_blank_across(group, link, way) { return none }
   }
 
-  shortfall(links, group, way)
+  shortfall(links, group, way) - margin_total(links, group)
 }

@@ -5,11 +5,7 @@ pub proof fn no_filling_if_short(links: [Link], group: [Node], way: Crossing, am
   require falls_short(links, group, way)
   claim not allows(links, group, amounts)
 
-  if allows(links, group, amounts) {
-    group_balances(links, group, amounts)
-    totals_compared(links, group, amounts, way)
-    totals_compared(links, group, amounts, way.opposite())
-  }
+  if allows(links, group, amounts) { margins_left_over(links, group, amounts, way) }
 }
 
 pub proof fn a_figure_crosses_if_short(links: [Link], group: [Node], way: Crossing) {
@@ -26,31 +22,90 @@ pub proof fn limits_hold(links: [Link], group: [Node], blank: Size, amounts: [In
   claim if floor(links, group, blank) is some(least) { amounts[blank] >= least }
 
   if crossing(group, links[blank]) is some(way) {
-    group_balances(links, group, amounts)
-    totals_compared(links, group, amounts, way.opposite())
-    share_of_total(links, group, amounts, way, blank)
+    blank_leaves_the_rest(links, group, amounts, way, blank)
+    blank_leaves_the_rest(links, group, amounts, way.opposite(), blank)
   }
 }
 
-// And a blank that has the edge to itself is right at them.
-pub proof fn limits_are_met(links: [Link], group: [Node], blank: Size, amounts: [Int]) {
+// And it's right at one of them if the other flows across the edge are at their own limits.
+pub proof fn limits_are_met(
+  links: [Link],
+  group: [Node],
+  way: Crossing,
+  blank: Size,
+  amounts: [Int],
+) {
   require blank < links.size and links[blank].typed is none and allows(links, group, amounts)
-  require crosses_alone(links, group, blank, amounts)
+  require is_strained(links, group, way, blank, amounts)
 
-  about crosses_alone(links, group, blank, amounts)
-  claim if ceiling(links, group, blank) is some(most) { amounts[blank] == most }
-  claim if floor(links, group, blank) is some(least) { amounts[blank] == least }
-
-  if crossing(group, links[blank]) is some(way) {
-    group_balances(links, group, amounts)
-    prove total(links, group, amounts, way.opposite()) == typed_total(links, group, way.opposite())
-    sum_differs_at(
-      range_list(0, links.size),
-      blank,
-      i => across(group, links[i], amounts[i], way),
-      i => typed_across(group, links[i], way),
-    )
+  about is_strained(links, group, way, blank, amounts)
+  claim if crossing(group, links[blank]) == way.opposite()
+      and ceiling(links, group, blank) is some(most) {
+    amounts[blank] == most
   }
+
+  claim if crossing(group, links[blank]) == way and floor(links, group, blank) is some(least) {
+    amounts[blank] == least
+  }
+
+  if crossing(group, links[blank]) is not none {
+    blank_leaves_the_rest(links, group, amounts, way, blank)
+  }
+}
+
+// How much further a flow could go toward making up a shortfall this way. A blank counts as a
+// reading of zero.
+spec fn unused(group: [Node], link: Link, amount: Int, way: Crossing) -> Int {
+  its_way = crossing(group, link) else return 0
+  excess = amount - (link.typed else 0)
+  link.margin + if its_way == way { -excess } else { excess }
+}
+
+// In a group that balances, the shortfall has used up that much of the margins.
+proof fn margins_left_over(links: [Link], group: [Node], amounts: [Int], way: Crossing) {
+  require allows(links, group, amounts)
+  claim range_list(0, links.size).sum(i => unused(group, links[i], amounts[i], way))
+    == margin_total(links, group) - shortfall(links, group, way)
+
+  group_balances(links, group, amounts)
+  unused_margins(links, group, amounts, way, links.size)
+}
+
+proof fn blank_leaves_the_rest(
+  links: [Link],
+  group: [Node],
+  amounts: [Int],
+  way: Crossing,
+  blank: Size,
+) {
+  require allows(links, group, amounts) and blank < links.size
+  claim range_list(0, links.size)
+      .sum(i => if i == blank { 0 } else { unused(group, links[i], amounts[i], way) })
+    == margin_total(links, group)
+      - shortfall(links, group, way)
+      - unused(group, links[blank], amounts[blank], way)
+
+  margins_left_over(links, group, amounts, way)
+  sum_differs_at(
+    range_list(0, links.size),
+    blank,
+    i => unused(group, links[i], amounts[i], way),
+    i => if i == blank { 0 } else { unused(group, links[i], amounts[i], way) },
+  )
+}
+
+proof fn unused_margins(links: [Link], group: [Node], amounts: [Int], way: Crossing, count: Size) {
+  require amounts.size == links.size and count <= links.size
+
+  spec flows = range_list(0, count)
+  claim flows.sum(i => unused(group, links[i], amounts[i], way))
+    == flows.sum(i => margin_across(group, links[i]))
+      + flows.sum(i => typed_across(group, links[i], way))
+      - flows.sum(i => typed_across(group, links[i], way.opposite()))
+      - flows.sum(i => across(group, links[i], amounts[i], way))
+      + flows.sum(i => across(group, links[i], amounts[i], way.opposite()))
+
+  if count > 0 { unused_margins(links, group, amounts, way, count - 1) }
 }
 
 spec fn across(group: [Node], link: Link, amount: Int, way: Crossing) -> Int {
@@ -89,21 +144,4 @@ proof fn first_member_adds_its_own(links: [Link], group: [Node], amounts: [Int],
       + if rest.has(group[0]) { 0 } else { own }
 
   if count > 0 { first_member_adds_its_own(links, group, amounts, count - 1) }
-}
-
-proof fn totals_compared(links: [Link], group: [Node], amounts: [Int], way: Crossing) {
-  require allows(links, group, amounts)
-  claim total(links, group, amounts, way) >= typed_total(links, group, way)
-  claim links.any(link => is_blank_across(group, link, way))
-    or total(links, group, amounts, way) == typed_total(links, group, way)
-}
-
-proof fn share_of_total(links: [Link], group: [Node], amounts: [Int], way: Crossing, blank: Size) {
-  require allows(links, group, amounts)
-  require blank < links.size and is_blank_across(group, links[blank], way)
-
-  spec untyped = total(links, group, amounts, way) - typed_total(links, group, way)
-  claim amounts[blank] <= untyped
-  claim amounts[blank] == untyped
-    or any i, link in links { i != blank and is_blank_across(group, link, way) }
 }

@@ -9,7 +9,16 @@ pub const node_count = max_places + 1
 pub type Node = Int where 0 <= it < node_count
 pub type Units = Int where it >= 0
 
-pub data Link { from: Node, to: Node, typed: Units? = none }
+// The truth may lie as far as `margin` to either side of what's typed.
+pub data Link { from: Node, to: Node, typed: Units? = none, margin: Units = 0 }
+  where margin <= (typed else 0)
+
+// A loose flow is one whose amount isn't fixed: a blank, or a reading that has a margin.
+pub type FlowSet = blanks | loose_flows
+
+pub fn Link.is_among(self, flows: FlowSet) -> Bool {
+  @typed is none or (flows == :loose_flows and @margin > 0)
+}
 
 pub fn links_of(diagram: Diagram) -> List<Link> {
   claim result.size == diagram.flows.size
@@ -38,11 +47,11 @@ pub spec fn stands_for(diagram: Diagram, node: Node, id: PlaceId) -> Bool {
   }
 }
 
-// Whether a blank joins each node to one that's listed before it, in either direction.
-pub spec fn are_joined_by_blanks(links: [Link], nodes: [Node]) -> Bool {
+// Whether one of these flows joins each node to one that's listed before it, in either direction.
+pub spec fn are_joined_by(flows: FlowSet, links: [Link], nodes: [Node]) -> Bool {
   every i in 1..nodes.size {
     any link in links {
-      link.typed is none
+      link.is_among(flows)
         and ((link.to == nodes[i] and nodes[..i].has(link.from))
           or (link.from == nodes[i] and nodes[..i].has(link.to)))
     }
@@ -69,10 +78,12 @@ pub fn surplus(links: [Link], amounts: [Int], junction: Node) -> Int {
 }
 
 // ## What it means to balance
-// A filling gives every flow an amount. It keeps what was typed, and nothing in it runs backward.
+// A filling gives every flow an amount. It keeps each reading within its margin, and nothing in it
+// runs backward.
 pub spec fn is_filling(links: [Link], amounts: [Int]) -> Bool {
   amounts.size == links.size and every i, link in links {
-    amounts[i] >= 0 and (link.typed is none or link.typed == amounts[i])
+    amounts[i] >= 0
+      and if link.typed is some(units) { units - link.margin <= amounts[i] <= units + link.margin }
   }
 }
 

@@ -1,6 +1,6 @@
 // Finds ways from one node to another through chosen flows, with or against their arrows.
 import ./group { Crossing }
-import ./network { Link, Node, are_joined_by_blanks, node_count }
+import ./network { FlowSet, Link, Node, are_joined_by, node_count }
 
 // `way` says whether the flow enters or leaves the node that the step is from.
 pub data Step { flow: Size, from: Node, to: Node, way: Crossing }
@@ -13,8 +13,8 @@ pub spec fn Step.follows(self, links: [Link]) -> Bool {
   }
 }
 
-pub spec fn Step.is_on_a_blank(self, links: [Link]) -> Bool {
-  @follows(links) and links[@flow].typed is none
+pub spec fn Step.is_on(self, flows: FlowSet, links: [Link]) -> Bool {
+  @follows(links) and links[@flow].is_among(flows)
 }
 
 pub type Pipes { steps_from: List<List<Step>> }
@@ -25,8 +25,8 @@ pub type Pipes { steps_from: List<List<Step>> }
 
 pub spec fn Pipes.has(self, step: Step) -> Bool { @steps_from[step.from].has(step) }
 
-pub spec fn Pipes.are_the_blanks_of(self, links: [Link]) -> Bool {
-  every step: Step { @has(step) == step.is_on_a_blank(links) }
+pub spec fn Pipes.are_the(self, flows: FlowSet, links: [Link]) -> Bool {
+  every step: Step { @has(step) == step.is_on(flows, links) }
 }
 
 pub fn Pipes.new(links: [Link], includes: fn(Size) -> Bool) -> Pipes {
@@ -88,22 +88,22 @@ pub fn Pipes.explore(self, start: Node, may_take: fn(Step) -> Bool) -> Reach {
   Reach { start, nodes, arrivals }
 }
 
-pub proof fn a_blank_is_a_step_each_way(links: [Link], blanks: Pipes) {
-  require blanks.are_the_blanks_of(links)
+pub proof fn a_flow_is_a_step_each_way(flows: FlowSet, links: [Link], pipes: Pipes) {
+  require pipes.are_the(flows, links)
   claim every flow, link in links {
-    if link.typed is none {
-      blanks.has(Step { flow, from: link.from, to: link.to, way: :leaves })
-        and blanks.has(Step { flow, from: link.to, to: link.from, way: :enters })
+    if link.is_among(flows) {
+      pipes.has(Step { flow, from: link.from, to: link.to, way: :leaves })
+        and pipes.has(Step { flow, from: link.to, to: link.from, way: :enters })
     }
   }
 }
 
-pub proof fn blanks_join_what_they_reach(links: [Link], reach: Reach) {
+pub proof fn flows_join_what_they_reach(flows: FlowSet, links: [Link], reach: Reach) {
   require every step: Step {
-    if reach.took(step) { step.is_on_a_blank(links) }
+    if reach.took(step) { step.is_on(flows, links) }
   }
 
-  claim are_joined_by_blanks(links, reach.nodes)
+  claim are_joined_by(flows, links, reach.nodes)
 }
 
 // A path is listed last step first.

@@ -4,7 +4,7 @@ import ./diagram { Diagram, Kind, PlaceId, Route }
 import ./doubt { doubt_is_shared, is_disputed }
 import ./group { Crossing, a_figure_crosses_if_short, no_filling_if_short }
 import ./network {
-  Link, Node, Units, allows, are_joined_by_blanks, balances, is_filling, node_count,
+  Link, Node, Units, allows, are_joined_by, balances, is_filling, node_count,
   only_its_own_flows_count, outside,
 }
 import ./pipes { Step }

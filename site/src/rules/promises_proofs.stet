@@ -36,7 +36,7 @@ proof fn a_limit_is_possible(solved: Solution, flow: Size, limit: Limit) {
 }
 
 proof fn every_member_has_a_flow(links: [Link], group: [Node]) {
-  require are_joined_by_blanks(links, group)
+  require are_joined_by(:loose_flows, links, group)
   require any link in links { group.has(link.from) or group.has(link.to) }
   claim every member in group {
     any link in links { link.from == member or link.to == member }

@@ -1,4 +1,4 @@
-// An amount that's sent round a ring of blanks upsets no balance. That's how the solver gets from
+// An amount that's sent round a ring of flows upsets no balance. That's how the solver gets from
 // one filling to another. Nothing in this file runs.
 import ./group { Crossing }
 import ./network { Link, Node, balances, is_as_good, is_filling, node_count }
@@ -14,10 +14,10 @@ pub spec fn sent(amounts: [Int], path: [Step], way: Crossing, units: Int) -> [In
   before.with_item_at(step.flow, before[step.flow] + if step.way == way { units } else { -units })
 }
 
-pub spec fn is_ring_of_blanks(links: [Link], ring: [Step]) -> Bool {
+pub spec fn is_ring(links: [Link], ring: [Step]) -> Bool {
   ring.last() is some(first)
     and leads(ring, first.from, first.from)
-    and every step in ring { step.is_on_a_blank(links) }
+    and every step in ring { step.follows(links) }
 }
 
 // Whether the blank is on a ring of blanks that all run the same way round.
@@ -26,13 +26,13 @@ pub spec fn is_on_a_loop(links: [Link], blank: Size) -> Bool {
 }
 
 pub spec fn is_loop_from(links: [Link], ring: [Step], blank: Size) -> Bool {
-  is_ring_of_blanks(links, ring)
+  is_ring(links, ring)
     and ring.last()?.flow == blank
-    and every step in ring { step.way == :leaves }
+    and every step in ring { step.is_on(:blanks, links) and step.way == :leaves }
 }
 
 pub proof fn a_ring_upsets_no_balance(links: [Link], amounts: [Int], ring: [Step], units: Int) {
-  require amounts.size == links.size and is_ring_of_blanks(links, ring)
+  require amounts.size == links.size and is_ring(links, ring)
 
   spec after = sent(amounts, ring, :leaves, units)
   claim every node in 0..node_count {
@@ -68,7 +68,7 @@ pub proof fn a_loop_takes_any_amount(
 
 proof fn sending_forward_leaves_a_filling(links: [Link], amounts: [Int], path: [Step], units: Int) {
   require is_filling(links, amounts) and units >= 0
-  require every step in path { step.is_on_a_blank(links) and step.way == :leaves }
+  require every step in path { step.is_on(:blanks, links) and step.way == :leaves }
 
   spec after = sent(amounts, path, :leaves, units)
   claim is_filling(links, after) and if path.last() is some(step) { after[step.flow] >= units }

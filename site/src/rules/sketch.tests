@@ -5,6 +5,11 @@ import ./diagram { Diagram, Kind, Place, Route }
 import ./network { Link, Node, Units }
 
 pub fn typed(from: Node, to: Node, units: Units) -> Link { Link { from, to, typed: units } }
+
+pub fn metered(from: Node, to: Node, units: Units, margin: Units) -> Link {
+  Link { from, to, typed: units, margin }
+}
+
 pub fn blank(from: Node, to: Node) -> Link { Link { from, to } }
 
 // ## Generated sites

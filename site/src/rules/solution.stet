@@ -3,7 +3,7 @@ import ./bounds { Bounds, bounds_of }
 import ./contradiction { Contradiction, find_contradictions }
 import ./doubt { doubtful_junctions, marks_the_doubt }
 import ./group { falls_short }
-import ./network { Link, Node, Units, are_joined_by_blanks, balances, is_filling, node_count }
+import ./network { Link, Node, Units, are_joined_by, balances, is_filling, node_count }
 import ./trial { Trial }
 
 pub type Figure =
@@ -24,7 +24,7 @@ pub type Solution {
 }
   claim @figures.size == @links.size and is_filling(@links, @example)
   claim every flow, figure in @figures { figure.is_sound(@links, flow, @example) }
-  claim every found in @contradictions { are_joined_by_blanks(@links, found.group) }
+  claim every found in @contradictions { are_joined_by(:loose_flows, @links, found.group) }
   claim every found in @contradictions { falls_short(@links, found.group, found.short) }
   claim every junction in 1..node_count {
     balances(@links, @example, junction) or @contradictions.any(it => it.group.has(junction))
