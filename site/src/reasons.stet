@@ -1,9 +1,12 @@
 // Explains, in a reader's words, why a flow has the figure that it has.
 import ./rules/amount { units_text }
-import ./rules/bounds { Bounds, Limit }
-import ./rules/group { Group, ceiling, crossing, floor, typed_total }
+import ./rules/bounds { Limit }
+import ./rules/diagram { Diagram }
+import ./rules/group { Group, ceiling, crossing, floor, margin_total, shortfall, typed_total }
+import ./rules/network { Link }
 import ./rules/solution { solve }
 import ./rules/study { Study }
+import ./rules/survey { Survey }
 import ./wording { group_names, range_text, with_unit }
 
 // A sentence, and the group of junctions whose flows bear it out.
@@ -22,7 +25,7 @@ pub fn verdict(study: Study, flow: Size) -> Text {
 // What the other figures would make of a flow if it hadn't been typed.
 fn second_opinion(study: Study, flow: Size, typed: Int) -> Text {
   var links = copy study.solution.links
-  links[flow].typed = none
+  links[flow] = Link { ..links[flow], typed: none, margin: 0 }
   is_disputed = study.findings[flow].status == :disputed
   match solve(links).figures[flow] {
     :deduced(units, _) if units == typed => "The other figures confirm it."
@@ -35,38 +38,50 @@ fn second_opinion(study: Study, flow: Size, typed: Int) -> Text {
   }
 }
 
+// These are for a deduced flow's amount, or an unknown one's range.
 pub fn reasons_for(study: Study, flow: Size) -> List<Reason> {
   match study.findings[flow].figure {
-    :deduced(_, found) | :open(found) => reasons_for_bounds(study, flow, found)
+    :deduced(_, _) => reasons_from(study.solution.as_typed, study.diagram, flow)
+    :open(_) => reasons_from(study.solution.within_margins, study.diagram, flow)
     :typed(_) | :on_hold => []
   }
 }
 
 // One group is enough if it gives both the floor and the ceiling.
-fn reasons_for_bounds(study: Study, flow: Size, found: Bounds) -> List<Reason> {
-  links = study.solution.links
+fn reasons_from(survey: Survey, diagram: Diagram, flow: Size) -> List<Reason> {
+  links = survey.links
+  found = survey.bounds[flow]
   for limit in [some(found.least), found.most].filter_map(it => it) {
     if floor(links, limit.group, flow) == limit.units
         and ceiling(links, limit.group, flow) == limit.units {
-      return [reason(study, flow, limit, "exactly")]
+      return [reason(links, diagram, flow, limit, "exactly")]
     }
   }
 
   var reasons = List<Reason>()
-  if found.least.units > 0 { reasons.push(reason(study, flow, found.least, "at least")) }
-  if found.most is some(most) { reasons.push(reason(study, flow, most, "at most")) }
+  if found.least.units > 0 {
+    reasons.push(reason(links, diagram, flow, found.least, "at least"))
+  }
+
+  if found.most is some(most) { reasons.push(reason(links, diagram, flow, most, "at most")) }
   reasons
 }
 
-fn reason(study: Study, flow: Size, limit: Limit, bound: Str) -> Reason {
-  links = study.solution.links
+fn reason(links: [Link], diagram: Diagram, flow: Size, limit: Limit, bound: Str) -> Reason {
   way = crossing(limit.group, links[flow]) else panic("a flow crosses the group that limits it")
   needed = units_text(typed_total(links, limit.group, way.opposite()))
   given = units_text(typed_total(links, limit.group, way))
   verb = if way == :enters { "brings in" } else { "takes out" }
-  sum = "{needed} − {given} = {units_text(limit.units)}"
+  margins = units_text(margin_total(links, limit.group))
+  (allowance, term) = match limit.units - shortfall(links, limit.group, way) {
+    0 => ("", "")
+    1.. => (" within margins of {margins}", " + {margins}")
+    else => (" within margins of {margins}", " − {margins}")
+  }
+
+  sum = "{needed} − {given}{term} = {units_text(limit.units)}"
   Reason {
-    text: "To balance {group_names(study.diagram, limit.group)}, it {verb} {bound} {sum}.",
+    text: "To balance {group_names(diagram, limit.group)}{allowance}, it {verb} {bound} {sum}.",
     group: limit.group,
   }
 }

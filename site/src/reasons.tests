@@ -1,5 +1,5 @@
 import ./rules/sheet { read_sheet }
-import ./rules/sketch { Sketch }
+import ./rules/sketch { Meters, Sketch, sheet_at }
 import ./rules/amount { Exact }
 
 fn explanation(rows: Str, flow: Size) -> List<Text> {
@@ -39,16 +39,29 @@ test "a typed figure gets a second opinion from the others" {
 
 test "every flow can be explained, by sums that are right and use no disputed figure" (
   sketch: Sketch,
+  meters: Meters,
 ) {
-  study = Study(sketch.diagram())
+  check_reasons(Study(sketch.diagram()))
+  check_reasons(Study(sketch.diagram_with(meters)))
+}
+
+fn check_reasons(study: Study) {
   for flow, finding in study.findings {
     expect verdict(study, flow).starts_with("You typed") == (finding.figure is :typed(_))
     reasons = reasons_for(study, flow)
     expect finding.status != :deduced or not reasons.is_empty()
     for given in reasons {
       sum = given.text.words().list().reversed()
-      [answer, "=", taken, "−", whole, ..] = sum else panic("a reason ends with a sum")
-      expect units_in(whole) - units_in(taken) == units_in(answer[..answer.size - 1])
+      expected = match sum {
+        [_, "=", margins, "+", taken, "−", whole, ..] =>
+          units_in(whole) - units_in(taken) + units_in(margins)
+        [_, "=", margins, "−", taken, "−", whole, ..] =>
+          units_in(whole) - units_in(taken) - units_in(margins)
+        [_, "=", taken, "−", whole, ..] => units_in(whole) - units_in(taken)
+        else => panic("a reason ends with a sum")
+      }
+
+      expect units_in(sum[0][..sum[0].size - 1]) == expected
       cited = study.flows_across(given.group, :enters) + study.flows_across(given.group, :leaves)
       expect cited.all(it => it.status != :disputed and it.status != :on_hold)
     }
@@ -58,4 +71,21 @@ test "every flow can be explained, by sums that are right and use no disputed fi
 // A total may be larger than any amount that can be typed.
 fn units_in(text: Str) -> Int {
   Exact.read(text.replace(",", ""))?.units else panic("it's a number")
+}
+
+fn explanation_at_two_percent(rows: Str, flow: Size) -> List<Text> {
+  study = Study(sheet_at(2, rows))
+  [verdict(study, flow)] + reasons_for(study, flow).map(it => copy it.text)
+}
+
+test "a range's sums count the margins" {
+  expect explanation_at_two_percent("Well,Tank,100\nTank,Hall,97\nHall,Drain", 2)[1..] == [
+    "To balance Tank and Hall within margins of 2, it takes out at least 100 − 0 − 2 = 98.",
+    "To balance Hall within margins of 1.94, it takes out at most 97 − 0 + 1.94 = 98.94.",
+  ]
+}
+
+test "a deduced amount's sum has the readings as typed" {
+  expect explanation_at_two_percent("Well,Tank,100\nTank,Hall,99\nHall,Drain", 2)[1..]
+    == ["To balance Hall, it takes out exactly 99 − 0 = 99."]
 }

@@ -1,7 +1,7 @@
 // How the page words what it has found.
 import ./rules/amount { units_text }
 import ./rules/bounds { Bounds }
-import ./rules/contradiction { Contradiction }
+import ./rules/contradiction { Mismatch }
 import ./rules/diagram { Diagram, PlaceId }
 import ./rules/group { Crossing, typed_total }
 import ./rules/network { Node }
@@ -47,12 +47,12 @@ pub fn group_names(diagram: Diagram, group: [Node]) -> Text {
   listed(group.sorted().map(id => copy diagram.place(id).name))
 }
 
-pub fn contradiction_title(diagram: Diagram, found: Contradiction) -> Text {
+pub fn contradiction_title(diagram: Diagram, found: Mismatch) -> Text {
   verb = if found.group.size == 1 { "doesn't balance" } else { "don't balance together" }
   "{group_names(diagram, found.group)} {verb}"
 }
 
-pub fn contradiction_text(study: Study, found: Contradiction) -> Text {
+pub fn contradiction_text(study: Study, found: Mismatch) -> Text {
   (entering, leaving) = (side_of(study, found.group, :enters), side_of(study, found.group, :leaves))
   gap = Side {
     units: (entering.units - leaving.units).abs(),

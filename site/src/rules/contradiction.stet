@@ -1,29 +1,46 @@
-// Finds the groups of junctions whose typed totals disagree.
+// Finds the groups of junctions whose typed totals disagree by more than their margins.
 import ./group { Crossing, Group, crossing, falls_short }
-import ./network { Link, are_joined_by, balances, node_count, surplus }
+import ./network { Link, Node, are_joined_by, balances, is_filling, node_count, surplus }
 import ./trial { Trial }
 
-// Too little is typed on the `short` side of the group, and no blank there could make it up.
-pub data Contradiction { group: Group, short: Crossing }
+// Too little is typed on the `short` side of the group, and no blank there could make it up. It's
+// either a contradiction or a metering gap.
+pub data Mismatch { group: Group, short: Crossing }
 
-pub fn Contradiction.disputes(self, link: Link) -> Bool {
+pub fn Mismatch.disputes(self, link: Link) -> Bool {
   claim result == (link.typed is not none and @group.has(link.from) != @group.has(link.to))
 
   link.typed is not none and crossing(@group, link) is not none
 }
 
-pub fn find_contradictions(links: [Link], trial: Trial) -> List<Contradiction> {
-  proved require trial.links == links
-  claim every found in result { are_joined_by(:loose_flows, links, found.group) }
-  claim every found in result { falls_short(links, found.group, found.short) }
-  claim every junction in 1..node_count {
-    balances(links, trial.amounts, junction) or result.any(it => it.group.has(junction))
-  }
+pub fn names(mismatches: [Mismatch], junction: Node) -> Bool {
+  claim result == any found in mismatches { found.group.has(junction) }
 
-  var found = List<Contradiction>()
+  mismatches.any(it => it.group.has(junction))
+}
+
+// Whether each group falls short, and the example balances every junction that's in none of them.
+pub spec fn are_all_the_contradictions(
+  links: [Link],
+  mismatches: [Mismatch],
+  example: [Int],
+) -> Bool {
+  is_filling(links, example)
+    and every found in mismatches { are_joined_by(:loose_flows, links, found.group) }
+    and every found in mismatches { falls_short(links, found.group, found.short) }
+    and every junction in 1..node_count {
+      balances(links, example, junction) or names(mismatches, junction)
+    }
+}
+
+pub fn find_contradictions(links: [Link], trial: Trial) -> List<Mismatch> {
+  proved require trial.links == links
+  claim are_all_the_contradictions(links, result, trial.amounts)
+
+  var found = List<Mismatch>()
   for junction in 1..node_count {
     excess = surplus(links, trial.amounts, junction)
-    if excess == 0 or found.any(it => it.group.has(junction)) { continue }
+    if excess == 0 or names(found, junction) { continue }
 
     short: Crossing = if excess > 0 { :leaves } else { :enters }
     members = trial.stuck_group(junction, short)
@@ -31,7 +48,7 @@ pub fn find_contradictions(links: [Link], trial: Trial) -> List<Contradiction> {
       panic("the trial gave up on a group that can balance")
     }
 
-    found.push(Contradiction { group: members, short })
+    found.push(Mismatch { group: members, short })
   }
 
   found

@@ -1,13 +1,17 @@
-// A junction is in doubt if it's at an end of a disputed figure, or is joined to such a junction by
-// blanks that don't pass through the outside. Nothing is deduced from its balance.
-import ./contradiction { Contradiction }
+// A junction is in doubt if a contradiction names it, or it's at an end of a disputed figure, or is
+// joined to such a junction by blanks that don't pass through the outside. Nothing is deduced from
+// its balance.
+import ./contradiction { Mismatch, names }
 import ./group { Group }
 import ./network { Link, Node, are_joined_by, node_count, outside }
 import ./pipes { Pipes, a_flow_is_a_step_each_way, flows_join_what_they_reach }
 
 // Whether just the junctions that are in doubt are marked.
-pub spec fn marks_the_doubt(links: [Link], contradictions: [Contradiction], marks: [Bool]) -> Bool {
+pub spec fn marks_the_doubt(links: [Link], contradictions: [Mismatch], marks: [Bool]) -> Bool {
   marks.size == node_count
+    and every node in 1..node_count {
+      if names(contradictions, node) { marks[node] }
+    }
     and every link in links {
       if is_disputed(contradictions, link) { has_both_ends_marked(link, marks) }
     }
@@ -15,7 +19,7 @@ pub spec fn marks_the_doubt(links: [Link], contradictions: [Contradiction], mark
     and all_have_cause(links, contradictions, marks)
 }
 
-pub spec fn is_disputed(contradictions: [Contradiction], link: Link) -> Bool {
+pub spec fn is_disputed(contradictions: [Mismatch], link: Link) -> Bool {
   any found in contradictions { found.disputes(link) }
 }
 
@@ -33,17 +37,28 @@ pub spec fn spreads_along_blanks(links: [Link], marks: [Bool]) -> Bool {
   }
 }
 
-spec fn all_have_cause(links: [Link], contradictions: [Contradiction], marks: [Bool]) -> Bool {
+spec fn all_have_cause(links: [Link], contradictions: [Mismatch], marks: [Bool]) -> Bool {
   require marks.size == node_count
 
   every node in 0..node_count {
     if marks[node] {
-      any link in links {
-        is_disputed(contradictions, link)
-          and (are_joined(links, link.from, node) or are_joined(links, link.to, node))
+      any start in 0..node_count {
+        casts_doubt(links, contradictions, start) and are_joined(links, start, node)
       }
     }
   }
+}
+
+fn casts_doubt(links: [Link], contradictions: [Mismatch], node: Node) -> Bool {
+  claim result
+    == (names(contradictions, node) or any link in links {
+      (link.from == node or link.to == node) and is_disputed(contradictions, link)
+    })
+
+  names(contradictions, node)
+    or links.any(
+      link => (link.from == node or link.to == node) and contradictions.any(it => it.disputes(link))
+    )
 }
 
 spec fn are_joined(links: [Link], first: Node, second: Node) -> Bool {
@@ -54,21 +69,21 @@ spec fn are_joined(links: [Link], first: Node, second: Node) -> Bool {
   }
 }
 
-pub fn doubtful_junctions(links: [Link], contradictions: [Contradiction]) -> List<Bool> {
+pub fn doubtful_junctions(links: [Link], contradictions: [Mismatch]) -> List<Bool> {
   claim marks_the_doubt(links, contradictions, result)
 
   blanks = Pipes(links, flow => links[flow].typed is none)
   var is_doubtful = List.filled(node_count, false)
-  for flow, link in links {
-    invariant every earlier in links[..flow] {
-      if is_disputed(contradictions, earlier) { has_both_ends_marked(earlier, is_doubtful) }
+  for junction in 1..node_count {
+    invariant every earlier in 1..junction {
+      if casts_doubt(links, contradictions, earlier) { is_doubtful[earlier] }
     }
 
     invariant all_have_cause(links, contradictions, is_doubtful)
 
-    if not contradictions.any(it => it.disputes(link)) { continue }
-    spread(edit is_doubtful, links, blanks, link.from)
-    spread(edit is_doubtful, links, blanks, link.to)
+    if casts_doubt(links, contradictions, junction) {
+      spread(edit is_doubtful, links, blanks, junction)
+    }
   }
 
   is_doubtful
@@ -76,12 +91,13 @@ pub fn doubtful_junctions(links: [Link], contradictions: [Contradiction]) -> Lis
 
 fn spread(edit marks: List<Bool>, links: [Link], blanks: Pipes, start: Node) {
   proved require blanks.are_the(:blanks, links) and spreads_along_blanks(links, marks)
-  claim spreads_along_blanks(links, marks) and (start == outside or marks[start])
+  proved require start != outside
+  claim spreads_along_blanks(links, marks) and marks[start]
   claim every node in 0..node_count {
     if (old marks)[node] { marks[node] } else if marks[node] { are_joined(links, start, node) }
   }
 
-  if start == outside or marks[start] { return }
+  if marks[start] { return }
   reach = blanks.explore(start, step => step.to != outside)
   proof flows_join_what_they_reach(:blanks, links, reach)
   prove not reach.nodes.has(outside)

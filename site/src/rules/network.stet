@@ -1,6 +1,7 @@
 // The diagram as the solver sees it. Sources and destinations needn't balance, so they all become
 // one node, the outside. A flow is known by its position in the diagram.
-import ./diagram { Diagram, PlaceId, max_places }
+import ./accuracy { margin_of }
+import ./diagram { Diagram, Flow, PlaceId, max_places }
 
 pub const outside = 0
 pub const node_count = max_places + 1
@@ -20,9 +21,23 @@ pub fn Link.is_among(self, flows: FlowSet) -> Bool {
   @typed is none or (flows == :loose_flows and @margin > 0)
 }
 
+pub fn Link.as_typed(self) -> Link { Link { ..self, margin: 0 } }
+
+// A junction that's excused from balancing becomes part of the outside.
+pub fn Link.excusing(self, is_excused: [Bool]) -> Link {
+  require is_excused.size == node_count
+
+  Link {
+    ..self,
+    from: if is_excused[@from] { outside } else { @from },
+    to: if is_excused[@to] { outside } else { @to },
+  }
+}
+
 pub fn links_of(diagram: Diagram) -> List<Link> {
   claim result.size == diagram.flows.size
   claim every i, flow in diagram.flows.values() { result[i].typed == flow.typed?.units }
+  claim every i, flow in diagram.flows.values() { result[i].margin == margin_in(diagram, flow) }
   claim every i, route in diagram.flows.keys() {
     stands_for(diagram, result[i].from, route.from) and stands_for(diagram, result[i].to, route.to)
   }
@@ -31,7 +46,13 @@ pub fn links_of(diagram: Diagram) -> List<Link> {
     from: node_of(diagram, route.from),
     to: node_of(diagram, route.to),
     typed: flow.typed?.units,
+    margin: margin_of(flow.typed else 0, diagram.accuracy_of(flow)),
   })
+}
+
+// An accuracy counts in hundredths of one percent, and the margin is rounded down.
+pub spec fn margin_in(diagram: Diagram, flow: Flow) -> Int {
+  (flow.typed?.units else 0) * (flow.accuracy else diagram.accuracy).units / 10_000
 }
 
 fn node_of(diagram: Diagram, id: PlaceId) -> Node {
@@ -93,6 +114,11 @@ pub spec fn balances(links: [Link], amounts: [Int], junction: Node) -> Bool {
 
   range_list(0, links.size).sum(i => if links[i].to == junction { amounts[i] } else { 0 })
     == range_list(0, links.size).sum(i => if links[i].from == junction { amounts[i] } else { 0 })
+}
+
+pub spec fn is_balanced(links: [Link], amounts: [Int]) -> Bool {
+  is_filling(links, amounts)
+    and every junction in 1..node_count { balances(links, amounts, junction) }
 }
 
 // Whether a filling balances every junction that another one does.

@@ -2,7 +2,8 @@
 //
 // A flow is open because some amount could be shifted round a ring of open flows, which may pass
 // through the outside, without upsetting a balance. Each measurement pins down one independent
-// ring, so it takes as many measurements as there are rings.
+// ring, so it takes as many measurements as there are rings. A junction in a gap counts as part of
+// the outside, since nothing is deduced from its balance.
 import ./pipes { Pipes }
 import ./solution { Solution }
 
@@ -24,10 +25,19 @@ pub fn plan_measurements(solved: Solution, is_hard: [Bool]) -> List<Measurement>
 
 // A flow closes a new ring if its ends are already joined by the open flows before it.
 fn independent_rings(solved: Solution) -> List<Ring> {
-  open = Pipes(solved.links, flow => solved.figures[flow] is :open(_))
+  links = solved.as_typed.links
+  open =
+    Pipes(links, flow => solved.figures[flow] is :open(_) and solved.refused_value(flow) is none)
   var rings = List<Ring>()
-  for flow, link in solved.links {
+  for flow, link in links {
     if solved.figures[flow] is not :open(_) { continue }
+
+    // The readings already give this flow a value, so only its own measurement is sure to help.
+    if solved.refused_value(flow) is not none {
+      rings.push(Set.of([flow]))
+      continue
+    }
+
     path = open.explore(link.from, step => step.flow < flow).path_to(link.to) else continue
     rings.push(Set.of(path.map(step => step.flow) + [flow]))
   }

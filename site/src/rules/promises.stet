@@ -1,16 +1,22 @@
 // The rules of SPEC.md, each proved for every solution.
 import ./bounds { Limit, bounds_hold }
+import ./contradiction { names }
 import ./diagram { Diagram, Kind, PlaceId, Route }
 import ./doubt { doubt_is_shared, is_disputed }
+import ./excuses {
+  balances_all_but, every_member_has_a_flow, excuses, margins_change_no_balance,
+  no_member_is_excused, only_blanks_are_loose, the_rest_must_balance,
+}
 import ./group { Crossing, a_figure_crosses_if_short, no_filling_if_short }
 import ./network {
-  Link, Node, Units, allows, are_joined_by, balances, is_filling, node_count,
+  Link, Node, Units, allows, are_joined_by, balances, is_as_good, is_filling, node_count,
   only_its_own_flows_count, outside,
 }
 import ./pipes { Step }
-import ./rings { a_loop_takes_any_amount, is_loop_from }
+import ./rings { a_loop_takes_any_amount, is_loop_from, sent }
 import ./solution { Filling, Solution }
 import ./study { Finding, Study }
+import ./survey { Survey }
 
 part promises_proofs
 
@@ -19,106 +25,136 @@ pub proof fn typed_amounts_are_never_altered(solved: Solution, flow: Size, units
   claim (solved.figures[flow] == :typed(units)) == (solved.links[flow].typed == units)
 }
 
-// However the blanks are filled so as to balance, a deduced one gets the amount that was deduced.
+// However the blanks are filled so as to balance with the readings as typed, a deduced one gets the
+// amount that was deduced.
 pub proof fn a_blank_is_filled_with_its_only_value(solved: Solution, flow: Size, amounts: [Int]) {
   require flow < solved.links.size
-  claim if solved.figures[flow] is :deduced(units, found)
-      and found.apply_to(solved.links, amounts) {
+
+  spec found = solved.as_typed.bounds[flow]
+  claim if solved.figures[flow] is :deduced(units, _)
+      and found.apply_to(solved.as_typed.links, amounts) {
     amounts[flow] == units
   }
 
-  if solved.figures[flow] is :deduced(_, found) and found.apply_to(solved.links, amounts) {
-    bounds_hold(solved.links, found, flow, amounts)
+  if solved.figures[flow] is :deduced(_, _) and found.apply_to(solved.as_typed.links, amounts) {
+    bounds_hold(solved.as_typed.links, found, flow, amounts)
+  }
+}
+
+pub proof fn a_deduced_amount_is_in_its_range(solved: Solution, flow: Size) {
+  require flow < solved.links.size
+  claim if solved.figures[flow] is :deduced(units, range) {
+    range.least.units <= units and if range.most is some(most) { units <= most.units }
   }
 }
 
 pub proof fn a_range_leaves_out_no_possible_value(solved: Solution, flow: Size, amounts: [Int]) {
   require flow < solved.links.size
-  claim if solved.figures[flow] is :open(found) and found.apply_to(solved.links, amounts) {
-    found.contain(amounts[flow])
+
+  spec links = solved.within_margins.links
+  claim if solved.figures[flow].range() is some(range) and range.apply_to(links, amounts) {
+    range.least.units <= amounts[flow]
+      and if range.most is some(most) { amounts[flow] <= most.units }
   }
 
-  if solved.figures[flow] is :open(found) and found.apply_to(solved.links, amounts) {
-    bounds_hold(solved.links, found, flow, amounts)
+  if solved.figures[flow].range() is some(range) and range.apply_to(links, amounts) {
+    bounds_hold(links, range, flow, amounts)
   }
 }
 
-// The two promises above are never empty, even if there's a contradiction somewhere.
+// The promises above are never empty, even if there's a contradiction or a gap somewhere.
 pub proof fn some_filling_is_possible(solved: Solution) {
-  claim solved.is_possible(solved.example)
+  claim solved.is_possible(solved.example) and solved.is_possible_as_typed(solved.as_typed.example)
 
-  prove every index, found in solved.contradictions {
-    every member in found.group { solved.is_doubtful[member] }
-  } by {
-    a_named_group_is_in_doubt(solved, index)
-  }
+  the_rest_must_balance(
+    solved.as_typed.links, solved.exact, solved.is_unsolved, solved.as_typed.example,
+  )
 }
 
 // And they speak of every possible filling.
 pub proof fn bounds_apply_to_all_that_is_possible(solved: Solution, flow: Size, amounts: [Int]) {
-  require flow < solved.links.size and solved.is_possible(amounts)
-  claim if solved.figures[flow] is :deduced(_, found) | :open(found) {
-    found.apply_to(solved.links, amounts)
+  require flow < solved.links.size
+  claim if solved.figures[flow].range() is some(range) and solved.is_possible(amounts) {
+    range.apply_to(solved.within_margins.links, amounts)
   }
 
-  nothing_rests_on_a_junction_in_doubt(solved, flow)
+  claim if solved.is_possible_as_typed(amounts) {
+    solved.as_typed.bounds[flow].apply_to(solved.as_typed.links, amounts)
+  }
+
+  the_rest_must_balance(solved.within_margins.links, solved.links, solved.is_doubtful, amounts)
+  the_rest_must_balance(solved.as_typed.links, solved.exact, solved.is_unsolved, amounts)
 }
 
 // No range could be narrower. So a blank is only "0 or more" if it really can be zero.
 pub proof fn both_ends_of_a_range_are_possible(solved: Solution, flow: Size) {
   require flow < solved.links.size
-  claim if solved.figures[flow] is :open(found) {
-    solved.allows_value(flow, found.least.units)
-      and if found.most is some(most) { solved.allows_value(flow, most.units) }
+  claim if solved.figures[flow].range() is some(range) {
+    solved.allows_value(flow, range.least.units)
+      and if range.most is some(most) { solved.allows_value(flow, most.units) }
   }
 
-  if solved.figures[flow] is :open(found) {
-    a_limit_is_possible(solved, flow, found.least)
+  if solved.figures[flow].range() is some(range) {
+    a_limit_is_possible(solved.within_margins, solved.links, solved.is_doubtful, flow, range.least)
 
     // The top is met in the same way as the bottom.
-    if found.most is some(most) { a_limit_is_possible(solved, flow, most) }
+    if range.most is some(most) {
+      a_limit_is_possible(solved.within_margins, solved.links, solved.is_doubtful, flow, most)
+    }
   }
 }
 
 pub proof fn a_range_with_no_top_has_none(solved: Solution, flow: Size, top: Units) {
-  require flow < solved.links.size and solved.figures[flow] is :open(found) and found.most is none
+  require flow < solved.links.size
+    and solved.figures[flow].range() is some(range)
+    and range.most is none
   claim any it: Filling { solved.is_possible(it.amounts) and it.amounts[flow] > top }
 
-  some_filling_is_possible(solved)
-  prove every ring: List<Step> {
-    if is_loop_from(solved.links, ring, flow) {
-      any it: Filling { solved.is_possible(it.amounts) and it.amounts[flow] > top }
-    }
-  } by {
-    a_loop_takes_any_amount(solved.links, solved.example, ring, flow, top + 1)
-  }
+  any_top_is_passed(solved.within_margins, solved.links, solved.is_doubtful, flow, top)
 }
 
-// Nobody is sent to measure a flow that the figures already settle.
+// Nobody is sent to measure a flow that the figures already settle, unless the margins rule out
+// what they'd make it.
 pub proof fn a_blank_with_only_one_value_is_filled(solved: Solution, flow: Size, units: Int) {
-  require flow < solved.links.size and solved.links[flow].typed is none
-  require solved.figures[flow] is not :on_hold
+  require flow < solved.links.size and solved.figures[flow].range() is not none
   require every it: Filling {
-    if solved.is_possible(it.amounts) { it.amounts[flow] == units }
+    if solved.is_possible_as_typed(it.amounts) { it.amounts[flow] == units }
   }
 
-  claim solved.figures[flow] is :deduced(shown, _) and shown == units
+  claim if solved.within_margins.bounds[flow].contain(units) {
+    solved.figures[flow] is :deduced(shown, _) and shown == units
+  }
 
+  claim if solved.gaps.is_empty() {
+    solved.figures[flow] is :deduced(shown, _) and shown == units
+  }
+
+  spec found = solved.as_typed.bounds[flow]
   some_filling_is_possible(solved)
-  both_ends_of_a_range_are_possible(solved, flow)
-  if solved.figures[flow] is :open(found) and found.most is none {
-    a_range_with_no_top_has_none(solved, flow, solved.example[flow])
+  prove solved.as_typed.example[flow] == units
+  a_limit_is_possible(solved.as_typed, solved.exact, solved.is_unsolved, flow, found.least)
+  match found.most {
+    some(most) => a_limit_is_possible(solved.as_typed, solved.exact, solved.is_unsolved, flow, most)
+    none => any_top_is_passed(
+      solved.as_typed,
+      solved.exact,
+      solved.is_unsolved,
+      flow,
+      solved.as_typed.example[flow],
+    )
   }
+
+  margins_change_no_balance(solved.exact, solved.links, solved.as_typed.example)
+  bounds_apply_to_all_that_is_possible(solved, flow, solved.as_typed.example)
+  a_range_leaves_out_no_possible_value(solved, flow, solved.as_typed.example)
 }
 
 // Nobody is shown an amount or a range that was worked out from a figure that may be wrong.
 pub proof fn nothing_rests_on_a_disputed_figure(solved: Solution, flow: Size) {
   require flow < solved.links.size
-
-  spec figure = solved.figures[flow]
   claim every link in solved.links {
     if is_disputed(solved.contradictions, link) {
-      not figure.rests_on(link.from) and not figure.rests_on(link.to)
+      not solved.rests_on(flow, link.from) and not solved.rests_on(flow, link.to)
     }
   }
 
@@ -137,9 +173,18 @@ pub proof fn a_solved_junction_balances_or_is_named(
   }
 
   claim balances(solved.links, shown, junction)
-    or solved.contradictions.any(it => it.group.has(junction))
+    or names(solved.contradictions, junction)
+    or names(solved.gaps, junction)
 
-  only_its_own_flows_count(solved.links, junction, shown, solved.example)
+  only_its_own_flows_count(solved.links, junction, shown, solved.as_typed.example)
+  margins_change_no_balance(solved.exact, solved.links, solved.as_typed.example)
+  prove every index, found in solved.mismatches {
+    if found.group.has(junction) {
+      names(solved.contradictions, junction) or names(solved.gaps, junction)
+    }
+  } by {
+    a_mismatch_is_named_or_held(solved, index, junction)
+  }
 }
 
 // Nobody is sent to look for a mistake in figures that could all be right.
@@ -152,11 +197,40 @@ pub proof fn a_named_group_cannot_balance(solved: Solution, index: Size, amounts
   no_filling_if_short(solved.links, found.group, found.short, amounts)
 }
 
-// Nobody is told that figures agree when they can't all be right.
+// Meters are never excused by more than their margins. So nobody is told that figures agree when
+// they can't all be right.
 pub proof fn no_contradiction_is_missed(solved: Solution) {
-  require solved.contradictions.is_empty()
   claim is_filling(solved.links, solved.example)
-  claim every junction in 1..node_count { balances(solved.links, solved.example, junction) }
+  claim every junction in 1..node_count {
+    names(solved.contradictions, junction) or balances(solved.links, solved.example, junction)
+  }
+}
+
+// A gap is a real mismatch of the readings as typed, and one that their margins can make up.
+pub proof fn a_gap_balances_only_within_its_margins(solved: Solution, index: Size, amounts: [Int]) {
+  require index < solved.gaps.size
+
+  spec gap = solved.gaps[index]
+  claim not allows(solved.exact, gap.group, amounts)
+  claim allows(solved.links, gap.group, solved.example)
+  claim every junction in gap.group { not names(solved.contradictions, junction) }
+
+  prove solved.mismatches.has(gap)
+  no_filling_if_short(solved.exact, gap.group, gap.short, amounts)
+}
+
+// Without accuracies there's just one kind of possible filling, and every mismatch is a
+// contradiction.
+pub proof fn exact_readings_leave_no_gap(solved: Solution, amounts: [Int]) {
+  require every link in solved.links { link.margin == 0 }
+  claim solved.gaps.is_empty()
+  claim solved.is_possible(amounts) == solved.is_possible_as_typed(amounts)
+
+  prove solved.exact == solved.links
+
+  if not solved.gaps.is_empty() {
+    a_gap_balances_only_within_its_margins(solved, 0, solved.example)
+  }
 }
 
 pub proof fn nothing_waits_without_a_contradiction(solved: Solution) {
@@ -183,6 +257,7 @@ pub proof fn just_the_untyped_amounts_are_marked_as_deduced(study: Study, flow: 
 
 pub proof fn a_drawn_junction_passes_on_all_that_enters(study: Study, id: PlaceId) {
   require study.diagram.kind_of(id) == Kind.junction and not study.is_contradicted(id)
+  require study.gap_at(id) is none
   require every it in study.findings {
     if it.route.touches(id) { it.figure.units() is not none }
   }
@@ -191,14 +266,15 @@ pub proof fn a_drawn_junction_passes_on_all_that_enters(study: Study, id: PlaceI
     == study.findings.sum(it => if it.route.from == id { it.figure.units() else 0 } else { 0 })
 
   spec links = study.solution.links
-  spec example = study.solution.example
-  prove balances(links, example, id)
+  spec example = study.solution.as_typed.example
+  a_solved_junction_balances_or_is_named(study.solution, id, example)
   totals_agree(study.findings, links, example, id, links.size)
 }
 
-// A place's total is only given if that much enters it and leaves it in every possible filling.
+// A place's total is only given if that much enters it and leaves it in every filling that's
+// possible with the readings as typed.
 pub proof fn a_total_is_the_only_possible_one(study: Study, id: PlaceId, amounts: [Int]) {
-  require study.solution.is_possible(amounts)
+  require study.solution.is_possible_as_typed(amounts)
 
   spec flows = range_list(0, amounts.size)
   spec entering = flows.sum(i => if study.findings[i].route.to == id { amounts[i] } else { 0 })
@@ -208,13 +284,13 @@ pub proof fn a_total_is_the_only_possible_one(study: Study, id: PlaceId, amounts
       and (study.diagram.kind_of(id) == Kind.destination or leaving == total)
   }
 
-  spec links = study.solution.links
+  spec links = study.solution.exact
   a_known_side_adds_up(study, id, :enters, amounts)
   a_known_side_adds_up(study, id, :leaves, amounts)
   if study.diagram.kind_of(id) == Kind.junction {
     prove entering == flows.sum(i => if links[i].to == id { amounts[i] } else { 0 })
     prove leaving == flows.sum(i => if links[i].from == id { amounts[i] } else { 0 })
-    prove study.solution.is_doubtful[id] or balances(links, amounts, id)
+    prove study.solution.is_unsolved[id] or balances(links, amounts, id)
   }
 }
 
@@ -254,4 +330,16 @@ pub proof fn only_drawn_junctions_are_named(study: Study, index: Size) {
   claim every id in found.group { id != outside and study.diagram.kind_of(id) == Kind.junction }
 
   every_member_has_a_flow(study.solution.links, found.group)
+}
+
+pub proof fn only_drawn_junctions_are_in_gaps(study: Study, index: Size) {
+  require index < study.solution.gaps.size
+
+  spec gap = study.solution.gaps[index]
+  claim not gap.group.is_empty()
+  claim every id in gap.group { id != outside and study.diagram.kind_of(id) == Kind.junction }
+
+  prove study.solution.mismatches.has(gap)
+  a_figure_crosses_if_short(study.solution.exact, gap.group, gap.short)
+  every_member_has_a_flow(study.solution.exact, gap.group)
 }

@@ -1,45 +1,110 @@
 part of promises
 
-proof fn a_named_group_is_in_doubt(solved: Solution, index: Size) {
-  require index < solved.contradictions.size
-
-  spec found = solved.contradictions[index]
-  claim every member in found.group { solved.is_doubtful[member] }
-
-  a_figure_crosses_if_short(solved.links, found.group, found.short)
-  doubt_is_shared(solved.links, solved.is_doubtful, found.group)
-}
-
 proof fn nothing_rests_on_a_junction_in_doubt(solved: Solution, flow: Size) {
   require flow < solved.links.size
   claim every node: Node {
-    if solved.figures[flow].rests_on(node) { node != outside and not solved.is_doubtful[node] }
+    if solved.rests_on(flow, node) { node != outside and not solved.is_doubtful[node] }
   }
 
-  if solved.figures[flow] is :deduced(_, found) | :open(found) {
-    doubt_is_shared(solved.links, solved.is_doubtful, found.least.group)
-    if found.most is some(most) {
-      doubt_is_shared(solved.links, solved.is_doubtful, most.group)
+  if solved.figures[flow].range() is not none {
+    nothing_rests_on_an_excuse(solved.within_margins, solved.links, solved.is_doubtful, flow)
+    nothing_rests_on_an_excuse(solved.as_typed, solved.exact, solved.is_unsolved, flow)
+  }
+}
+
+proof fn nothing_rests_on_an_excuse(survey: Survey, links: [Link], is_excused: [Bool], flow: Size) {
+  require excuses(survey.links, links, is_excused)
+    and flow < links.size
+    and links[flow].typed is none
+
+  spec found = survey.bounds[flow]
+  claim every node: Node {
+    if found.rest_on(node) { node != outside and not is_excused[node] }
+  }
+
+  prove found.are_local(survey.links, flow)
+  if not found.least.group.is_empty() {
+    no_member_is_excused(survey.links, links, is_excused, found.least.group)
+  }
+
+  if found.most is some(most) {
+    no_member_is_excused(survey.links, links, is_excused, most.group)
+  }
+}
+
+proof fn a_limit_is_possible(
+  survey: Survey,
+  links: [Link],
+  is_excused: [Bool],
+  flow: Size,
+  limit: Limit,
+) {
+  require excuses(survey.links, links, is_excused)
+    and flow < links.size
+    and links[flow].typed is none
+  require limit == survey.bounds[flow].least or survey.bounds[flow].most == limit
+  claim any it: Filling {
+    balances_all_but(links, is_excused, it.amounts) and it.amounts[flow] == limit.units
+  }
+
+  prove survey.bounds[flow].are_met(survey.links, flow, survey.example)
+  prove every other: List<Units> {
+    if is_as_good(survey.links, other, survey.example) {
+      allows(survey.links, limit.group, other) and balances_all_but(links, is_excused, other)
     }
+  } by {
+    the_rest_must_balance(survey.links, links, is_excused, other)
   }
 }
 
-proof fn a_limit_is_possible(solved: Solution, flow: Size, limit: Limit) {
-  require flow < solved.links.size
-    and solved.figures[flow] is :open(found)
-    and (limit == found.least or found.most == limit)
-  claim solved.allows_value(flow, limit.units)
+proof fn any_top_is_passed(
+  survey: Survey,
+  links: [Link],
+  is_excused: [Bool],
+  flow: Size,
+  top: Units,
+) {
+  require excuses(survey.links, links, is_excused)
+    and flow < links.size
+    and links[flow].typed is none
+  require survey.bounds[flow].most is none
+  claim any it: Filling {
+    balances_all_but(links, is_excused, it.amounts) and it.amounts[flow] > top
+  }
 
-  some_filling_is_possible(solved)
-  nothing_rests_on_a_junction_in_doubt(solved, flow)
-  prove allows(solved.links, limit.group, solved.example)
+  prove survey.bounds[flow].are_met(survey.links, flow, survey.example)
+  prove every ring: List<Step> {
+    if is_loop_from(survey.links, ring, flow) {
+      any it: Filling {
+        balances_all_but(links, is_excused, it.amounts) and it.amounts[flow] > top
+      }
+    }
+  } by {
+    a_loop_takes_any_amount(survey.links, survey.example, ring, flow, top + 1)
+    the_rest_must_balance(
+      survey.links,
+      links,
+      is_excused,
+      sent(survey.example, ring, :leaves, top + 1),
+    )
+  }
 }
 
-proof fn every_member_has_a_flow(links: [Link], group: [Node]) {
-  require are_joined_by(:loose_flows, links, group)
-  require any link in links { group.has(link.from) or group.has(link.to) }
-  claim every member in group {
-    any link in links { link.from == member or link.to == member }
+// A mismatch that isn't a gap is all in doubt, so each junction in it is named or has a blank on
+// hold.
+proof fn a_mismatch_is_named_or_held(solved: Solution, index: Size, junction: Node) {
+  require index < solved.mismatches.size and solved.mismatches[index].group.has(junction)
+  claim names(solved.contradictions, junction)
+    or names(solved.gaps, junction)
+    or any flow, link in solved.links {
+      (link.from == junction or link.to == junction) and solved.figures[flow] is :on_hold
+    }
+
+  spec group = solved.mismatches[index].group
+  only_blanks_are_loose(solved.exact, solved.links, group)
+  doubt_is_shared(solved.links, solved.is_doubtful, group)
+  prove group.size == 1 or any link in solved.links {
+    (link.from == junction or link.to == junction) and link.typed is none
   }
 }
 
@@ -66,7 +131,7 @@ proof fn totals_agree(
 }
 
 proof fn a_known_side_adds_up(study: Study, id: PlaceId, way: Crossing, amounts: [Int]) {
-  require study.solution.is_possible(amounts)
+  require study.solution.is_possible_as_typed(amounts)
 
   spec flows = range_list(0, amounts.size)
   claim if study.total(id, way) is some(total) {
@@ -101,6 +166,6 @@ proof fn known_sides_agree(study: Study, id: PlaceId) {
   }
 
   some_filling_is_possible(study.solution)
-  a_total_is_the_only_possible_one(study, id, study.solution.example)
-  a_known_side_adds_up(study, id, :leaves, study.solution.example)
+  a_total_is_the_only_possible_one(study, id, study.solution.as_typed.example)
+  a_known_side_adds_up(study, id, :leaves, study.solution.as_typed.example)
 }

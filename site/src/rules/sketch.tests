@@ -3,6 +3,7 @@ import ./accuracy { Accuracy }
 import ./amount { Amount }
 import ./diagram { Diagram, Kind, Place, Route }
 import ./network { Link, Node, Units }
+import ./sheet { read_sheet }
 
 pub fn typed(from: Node, to: Node, units: Units) -> Link { Link { from, to, typed: units } }
 
@@ -11,6 +12,48 @@ pub fn metered(from: Node, to: Node, units: Units, margin: Units) -> Link {
 }
 
 pub fn blank(from: Node, to: Node) -> Link { Link { from, to } }
+
+pub fn sheet_at(accuracy: Accuracy, rows: Str) -> Diagram {
+  var diagram = read_sheet(rows) catch _ { panic("the test's rows are valid") }
+  diagram.accuracy = accuracy
+  diagram
+}
+
+// Its meters disagree in three places, each by less than 1%.
+pub const dairy = """
+  From,To,Amount
+  Town mains,Site main,12480
+  Borehole,Iron filter,6210
+  Iron filter,Backwash to drain,190
+  Iron filter,Site main,5985
+  Site main,Softener,4120
+  Site main,Process header,10350
+  Site main,Amenities,640
+  Site main,Cooling towers,3210
+  Softener,Boiler feed tank,1480
+  Softener,CIP station,2510
+  Softener,Effluent plant,
+  Boiler feed tank,Boilers,
+  Boilers,Steam users,3900
+  Boilers,Effluent plant,160
+  Steam users,Boiler feed tank,2560
+  Steam users,Steam losses,
+  Process header,Pasteurisers,3340
+  Process header,Cheese hall,4105
+  Process header,Crate washer,
+  Process header,Hoses,
+  Pasteurisers,Effluent plant,
+  Cheese hall,Product,420
+  Cheese hall,Effluent plant,
+  Crate washer,Effluent plant,
+  Hoses,Effluent plant,
+  CIP station,Effluent plant,
+  Cooling towers,Evaporation,
+  Cooling towers,Effluent plant,710
+  Amenities,Foul sewer,
+  Effluent plant,Trade sewer,13150
+  Effluent plant,Sludge,
+  """
 
 // ## Generated sites
 

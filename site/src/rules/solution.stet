@@ -1,46 +1,77 @@
 // Works out all that can be said about each flow.
-import ./bounds { Bounds, bounds_of }
-import ./contradiction { Contradiction, find_contradictions }
-import ./doubt { doubtful_junctions, marks_the_doubt }
+import ./bounds { Bounds }
+import ./contradiction { Mismatch, are_all_the_contradictions, find_contradictions, names }
+import ./doubt { doubt_is_shared, doubtful_junctions, marks_the_doubt }
+import ./excuses {
+  balances_all_but, drops_the_margins, excuses, margins_change_no_balance, one_balance,
+  only_blanks_are_loose, still_falls_short, the_rest_must_balance,
+}
 import ./group { falls_short }
 import ./network { Link, Node, Units, are_joined_by, balances, is_filling, node_count }
+import ./survey { Survey }
 import ./trial { Trial }
 
+// A blank's range is what it can be with every reading anywhere within its margin.
 pub type Figure =
   | typed(units: Int)
-  | deduced(units: Int, bounds: Bounds)
-  | open(bounds: Bounds)
+  | deduced(units: Int, range: Bounds)
+  | open(range: Bounds)
   | on_hold  // It's beside a contradiction, so anything said of it could rest on a wrong figure.
 
 // promises.stet draws the page's rules from these claims.
 pub type Solution {
   pub readonly links: List<Link>,
+  // The same flows with no margins, and the groups that those can't balance.
+  pub readonly exact: List<Link>,
+  pub readonly mismatches: List<Mismatch>,
   pub readonly figures: List<Figure>,
-  pub readonly contradictions: List<Contradiction>,
+  pub readonly contradictions: List<Mismatch>,
+  pub readonly gaps: List<Mismatch>,
   // Whether each node is in doubt.
   pub readonly is_doubtful: List<Bool>,
-  // One way to fill every blank, which is never shown.
+  // Whether each node is in doubt or in a gap.
+  pub readonly is_unsolved: List<Bool>,
+  // One way to fill every flow within its margin, which is never shown.
   pub readonly example: List<Units>,
+  // The first of these gives the ranges, and the second the deduced amounts.
+  pub readonly within_margins: Survey,
+  pub readonly as_typed: Survey,
 }
-  claim @figures.size == @links.size and is_filling(@links, @example)
-  claim every flow, figure in @figures { figure.is_sound(@links, flow, @example) }
-  claim every found in @contradictions { are_joined_by(:loose_flows, @links, found.group) }
-  claim every found in @contradictions { falls_short(@links, found.group, found.short) }
-  claim every junction in 1..node_count {
-    balances(@links, @example, junction) or @contradictions.any(it => it.group.has(junction))
-  }
+  claim @figures.size == @links.size and drops_the_margins(@exact, @links)
+  claim are_all_the_contradictions(@links, @contradictions, @example)
+  claim are_all_the_contradictions(@exact, @mismatches, @as_typed.example)
+  claim are_the_gaps(@gaps, @mismatches, @contradictions)
   claim marks_the_doubt(@links, @contradictions, @is_doubtful)
+  claim @is_unsolved.size == node_count and every node in 0..node_count {
+    @is_unsolved[node] == (@is_doubtful[node] or names(@gaps, node))
+  }
+  claim excuses(@within_margins.links, @links, @is_doubtful)
+  claim excuses(@as_typed.links, @exact, @is_unsolved)
+  claim every flow, figure in @figures { figure.is_sound(@links, flow, @as_typed, @within_margins) }
   claim every flow, link in @links {
     (@figures[flow] is :on_hold)
       == (link.typed is none and (@is_doubtful[link.from] or @is_doubtful[link.to]))
   }
 
+pub spec fn are_the_gaps(
+  gaps: [Mismatch],
+  mismatches: [Mismatch],
+  contradictions: [Mismatch],
+) -> Bool {
+  (every gap in gaps { mismatches.has(gap) }) and every found in mismatches {
+    gaps.has(found) == every junction in found.group { not names(contradictions, junction) }
+  }
+}
+
 // A filling is possible if it balances every junction that isn't in doubt. With no contradiction,
 // that's all of them.
 pub spec fn Solution.is_possible(self, amounts: [Int]) -> Bool {
-  is_filling(@links, amounts) and every junction in 1..node_count {
-    @is_doubtful[junction] or balances(@links, amounts, junction)
-  }
+  balances_all_but(@links, @is_doubtful, amounts)
+}
+
+// This kind keeps every reading just as it was typed, and so can't be asked to balance the gaps.
+pub spec fn Solution.is_possible_as_typed(self, amounts: [Int]) -> Bool {
+  balances_all_but(@exact, @is_unsolved, amounts)
 }
 
 // Unlike a List's amounts, these needn't fit in 64 bits.
@@ -52,10 +83,23 @@ pub spec fn Solution.allows_value(self, flow: Size, units: Int) -> Bool {
   any it: Filling { @is_possible(it.amounts) and it.amounts[flow] == units }
 }
 
-pub spec fn Figure.rests_on(self, junction: Node) -> Bool {
+// Whether the junction's balance went into a flow's amount or its range.
+pub spec fn Solution.rests_on(self, flow: Size, junction: Node) -> Bool {
+  require flow < @links.size
+
+  @figures[flow].range() is some(range)
+    and (range.rest_on(junction) or @as_typed.bounds[flow].rest_on(junction))
+}
+
+// What the readings as typed would make a blank, if that's outside its range.
+pub fn Solution.refused_value(self, flow: Size) -> Int? {
+  if @figures[flow] is :open(_) { @as_typed.only_value(flow) } else { none }
+}
+
+pub fn Figure.range(self) -> Bounds? {
   match self {
-    :deduced(_, found) | :open(found) => found.rest_on(junction)
-    :typed(_) | :on_hold => false
+    :deduced(_, range) | :open(range) => some(range)
+    :typed(_) | :on_hold => none
   }
 }
 
@@ -71,9 +115,17 @@ pub fn Figure.units(self) -> Int? {
 pub fn solve(links: [Link]) -> Solution {
   claim result.links == links
 
-  trial = Trial(links)
-  contradictions = find_contradictions(links, trial)
+  exact = links.map(link => link.as_typed())
+  first = Trial(exact)
+  mismatches = find_contradictions(exact, first)
+  (contradictions, example) = beyond_the_margins(links, mismatches)
+  gaps = mismatches.filter(it => not it.group.any(junction => names(contradictions, junction)))
+
   is_doubtful = doubtful_junctions(links, contradictions)
+  is_unsolved = List.filled_by(node_count, node => is_doubtful[node] or names(gaps, node))
+  as_typed = Survey(exact.map(link => link.excusing(is_unsolved)), first.amounts)
+  trusted = links.map(link => link.excusing(is_doubtful))
+  within_margins = if trusted == as_typed.links { copy as_typed } else { Survey(trusted, example) }
 
   var figures = List<Figure>()
   for flow, link in links {
@@ -81,31 +133,68 @@ pub fn solve(links: [Link]) -> Solution {
     figures.push(match link.typed {
       some(units) => :typed(units)
       none if is_held => :on_hold
-      none => deduce(links, trial, flow)
+      none => deduce(as_typed.only_value(flow), within_margins.bounds[flow])
     })
   }
 
-  Solution { links, figures, contradictions, is_doubtful, example: trial.amounts }
+  Solution {
+    links,
+    exact,
+    mismatches,
+    figures,
+    contradictions,
+    gaps,
+    is_doubtful,
+    is_unsolved,
+    example,
+    within_margins,
+    as_typed,
+  }
 }
 
-fn deduce(links: [Link], trial: Trial, blank: Size) -> Figure {
-  require blank < links.size and links[blank].typed is none
-  proved require trial.links == links
-  claim result.is_sound(links, blank, trial.amounts)
+// Returns the contradictions, and a filling that balances all the junctions that they don't name.
+// A mismatch that's too large for its own margins is set aside first, since the search would
+// otherwise pass its trouble on to its neighbors, and name them too.
+fn beyond_the_margins(links: [Link], mismatches: [Mismatch]) -> (List<Mismatch>, List<Units>) {
+  proved require every found in mismatches { are_joined_by(:loose_flows, links, found.group) }
+  claim are_all_the_contradictions(links, result.0, result.1)
 
-  found = bounds_of(links, trial, blank)
-  guess = trial.amounts[blank]
-  if found.allow_only(guess) { :deduced(guess, found) } else { :open(found) }
+  plain = mismatches.filter(it => falls_short(links, it.group, it.short))
+  is_named = List.filled_by(node_count, node => names(plain, node))
+  rest = links.map(link => link.excusing(is_named))
+  trial = Trial(rest)
+  (plain + find_contradictions(rest, trial), trial.amounts)
 }
 
-pub spec fn Figure.is_sound(self, links: [Link], flow: Size, example: [Units]) -> Bool {
-  require flow < links.size and example.size == links.size
+fn deduce(only_value: Int?, range: Bounds) -> Figure {
+  if only_value is some(units) and range.contain(units) {
+    :deduced(units, range)
+  } else {
+    :open(range)
+  }
+}
 
+pub spec fn Figure.is_sound(
+  self,
+  links: [Link],
+  flow: Size,
+  as_typed: Survey,
+  within_margins: Survey,
+) -> Bool {
+  require flow < links.size
+    and as_typed.links.size == links.size
+    and within_margins.links.size == links.size
+
+  only_value = as_typed.only_value(flow)
   match self {
-    :typed(units) => links[flow].typed == units and units == example[flow]
-    :deduced(units, found) =>
-      found.are_exact(links, flow, example) and found.allow_only(units) and units == example[flow]
-    :open(found) => found.are_exact(links, flow, example) and not found.allow_only(example[flow])
+    :typed(units) => links[flow].typed == units
+    :deduced(units, range) => links[flow].typed is none
+      and range == within_margins.bounds[flow]
+      and only_value == units
+      and range.contain(units)
+    :open(range) => links[flow].typed is none
+      and range == within_margins.bounds[flow]
+      and if only_value is some(units) { not range.contain(units) }
     :on_hold => links[flow].typed is none
   }
 }

@@ -1,4 +1,4 @@
-import ./sketch { blank, typed }
+import ./sketch { blank, metered, typed }
 
 fn answers(links: [Link]) -> Text {
   solve(links).figures
@@ -43,4 +43,15 @@ test "a deduction is explained by the smaller group that shows it" {
   figures = solve([typed(0, 1, 8), blank(1, 2), blank(2, 3), typed(3, 0, 8)]).figures
   expect figures[1] is :deduced(8, first) and first.least.group == [1]
   expect figures[2] is :deduced(8, second) and second.least.group == [3]
+}
+
+test "a reading that's far out doesn't get its sound neighbors named" {
+  solved = solve([metered(0, 1, 1000, 20), metered(1, 2, 900, 18), metered(2, 0, 890, 17)])
+  expect solved.contradictions.map(it => it.group) == [[1]]
+  expect solved.gaps.map(it => it.group) == [[2]]
+}
+
+test "a junction deep inside a contradiction is in doubt, though no disputed figure touches it" {
+  chain = [metered(0, 1, 100, 2), metered(1, 2, 97, 9), metered(2, 3, 97, 9), metered(3, 0, 94, 2)]
+  expect answers(chain + [blank(0, 2)]) == "100 97 97 94 held"
 }

@@ -1,7 +1,8 @@
 // A diagram together with all that follows from it, in the terms that the page shows.
+import ./contradiction { Mismatch }
 import ./diagram { Diagram, Kind, PlaceId, Route }
 import ./group { Crossing, crossing }
-import ./network { Link, Node, links_of, stands_for }
+import ./network { Link, Node, links_of, margin_in, stands_for }
 import ./plan { Measurement, plan_measurements }
 import ./solution { Figure, Solution, solve }
 
@@ -26,6 +27,9 @@ pub type Study {
   claim @findings.size == @diagram.flows.size and @solution.links.size == @findings.size
   claim every i, route in @diagram.flows.keys() { @findings[i].route == route }
   claim every i, flow in @diagram.flows.values() { @solution.links[i].typed == flow.typed?.units }
+  claim every i, flow in @diagram.flows.values() {
+    @solution.links[i].margin == margin_in(@diagram, flow)
+  }
   claim every i, link in @solution.links {
     stands_for(@diagram, link.from, @findings[i].route.from)
       and stands_for(@diagram, link.to, @findings[i].route.to)
@@ -89,6 +93,12 @@ pub fn Study.is_contradicted(self, id: PlaceId) -> Bool {
   @solution.contradictions.any(it => it.group.has(id))
 }
 
+pub fn Study.gap_at(self, id: PlaceId) -> Mismatch? {
+  claim (result is none) == every gap in @solution.gaps { not gap.group.has(id) }
+
+  @solution.gaps.first_where(it => it.group.has(id))
+}
+
 // The flows that enter or leave a group of places.
 pub fn Study.flows_across(self, places: [Node], way: Crossing) -> List<Finding> {
   @findings.filter(it => crossing(places, Link { from: it.route.from, to: it.route.to }) == way)
@@ -109,8 +119,9 @@ pub fn Study.dead_ends(self) -> List<DeadEnd> {
 }
 
 // How much passes through a place, if all its flows on one side are known. A junction that's in
-// doubt may not balance, so there both sides have to be known and agree.
+// doubt may not balance, so there both sides have to be known and agree. One in a gap has no total.
 pub fn Study.throughput(self, id: PlaceId) -> Int? {
+  if @gap_at(id) is not none { return none }
   (entering, leaving) = (@total(id, :enters), @total(id, :leaves))
   if @solution.is_doubtful[id] and entering != leaving { return none }
   if entering is none { leaving } else { entering }

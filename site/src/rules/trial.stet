@@ -18,16 +18,21 @@ pub type Trial {
 pub fn Trial.new(links: [Link]) -> Trial {
   claim result.links == links
 
-  typed: List<Units> = links.map(link => link.typed else 0)
-  var trial = Trial {
-    links: Frozen.of(links),
-    amounts: typed,
-    loose: Frozen.of(Pipes(links, flow => links[flow].is_among(:loose_flows))),
-    surpluses: List.filled_by(node_count, node => surplus(links, typed, node)),
-  }
-
+  var trial = Trial.from(links, links.map(link => link.typed else 0))
   for junction in 1..node_count { trial.even_out(junction) }
   trial
+}
+
+pub fn Trial.from(links: [Link], amounts: [Units]) -> Trial {
+  proved require is_filling(links, amounts)
+  claim result.links == links and result.amounts == amounts
+
+  Trial {
+    links: Frozen.of(links),
+    amounts,
+    loose: Frozen.of(Pipes(links, flow => links[flow].is_among(:loose_flows))),
+    surpluses: List.filled_by(node_count, node => surplus(links, amounts, node)),
+  }
 }
 
 // The way in which too little flows at a junction that doesn't balance.

@@ -1,6 +1,6 @@
 // The panel that says how far the figures go, where they disagree and what to measure next.
 import icons { Icon }
-import ../rules/contradiction { Contradiction }
+import ../rules/contradiction { Mismatch }
 import ../rules/plan { Measurement }
 import ../rules/study { Status, Study }
 import ../wording { contradiction_text, contradiction_title, listed, range_text }
@@ -75,7 +75,7 @@ view Summary(study: Study) {
   </section>
 }
 
-view Disagreement(study: Study, found: Contradiction) {
+view Disagreement(study: Study, found: Mismatch) {
   <section class="disagreement">
     <h3><Icon name={icons.triangle_alert}/>{contradiction_title(study.diagram, found)}</h3>
     <p>{contradiction_text(study, found)}</p>
