@@ -7,6 +7,7 @@
   --deduced: light-dark(#6d3fd0, #b79cff);
   --unknown: light-dark(#667384, #98a4b3);
   --disputed: light-dark(#c92f2a, #ff8078);
+  --gap: light-dark(#8a6408, #e0b955);
   --suggested: #f7bc45;
   --desk: light-dark(#f4f7f9, #11171c);
 }

@@ -14,6 +14,12 @@ pub fn open_rows(rows: Str) -> BrowserTab {
   tab
 }
 
+pub fn open_rows_at(accuracy: Str, rows: Str) -> BrowserTab {
+  tab = open_rows(rows)
+  enter(tab, diagram_accuracy, accuracy)
+  tab
+}
+
 pub fn enter(tab: BrowserTab, field: Str, text: Str) {
   tab.type(field, text)
   tab.press("enter")

@@ -3,7 +3,7 @@ import ./rules/amount { units_text }
 import ./rules/bounds { Bounds }
 import ./rules/contradiction { Mismatch }
 import ./rules/diagram { Diagram, PlaceId }
-import ./rules/group { Crossing, typed_total }
+import ./rules/group { Crossing, margin_total, shortfall, typed_total }
 import ./rules/network { Node }
 import ./rules/solution { Figure }
 import ./rules/study { Study }
@@ -21,6 +21,10 @@ pub fn figure_text(figure: Figure) -> Text {
 
 pub fn total_text(study: Study, id: PlaceId) -> Text {
   if study.is_contradicted(id) { return "in dispute" }
+  if study.gap_at(id) is some(gap) {
+    return "{if gap.group.size == 1 { "gap" } else { "shared gap" }} {units_text(size_of(study, gap))}"
+  }
+
   total = study.throughput(id) else return "?"
   if study.has_typed_side(id) { units_text(total) } else { deduced_text(total) }
 }
@@ -52,15 +56,23 @@ pub fn contradiction_title(diagram: Diagram, found: Mismatch) -> Text {
   "{group_names(diagram, found.group)} {verb}"
 }
 
-pub fn contradiction_text(study: Study, found: Mismatch) -> Text {
+pub fn gap_title(diagram: Diagram, gap: Mismatch) -> Text {
+  verb = if gap.group.size == 1 { "has" } else { "share" }
+  "{group_names(diagram, gap.group)} {verb} a metering gap"
+}
+
+fn size_of(study: Study, found: Mismatch) -> Int {
+  shortfall(study.solution.links, found.group, found.short)
+}
+
+pub fn mismatch_text(study: Study, found: Mismatch) -> Text {
   (entering, leaving) = (side_of(study, found.group, :enters), side_of(study, found.group, :leaves))
-  gap = Side {
-    units: (entering.units - leaving.units).abs(),
-    has_blank: entering.has_blank or leaving.has_blank,
-  }
+  mismatch = Side { units: size_of(study, found), has_blank: entering.has_blank or leaving.has_blank }
+  margins = margin_total(study.solution.links, found.group)
+  allowance = if margins == 0 { "" } else { " Their margins add up to {units_text(margins)}." }
 
   fate = if found.short == :leaves { "goes missing" } else { "comes from nowhere" }
-  "The figures have {entering.words()} going in and {leaving.words()} coming out, so {gap.words()} {fate}."
+  "The figures have {entering.words()} going in and {leaving.words()} coming out, so {mismatch.words()} {fate}.{allowance}"
 }
 
 // A typed total, which a blank beside it could only add to.

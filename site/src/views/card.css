@@ -19,9 +19,26 @@
 }
 
 .face span { display: -webkit-box; -webkit-box-orient: vertical; -webkit-line-clamp: 2; overflow: hidden; overflow-wrap: anywhere }
+.place.in-gap { --edge: var(--gap); --face: color-mix(in srgb, var(--gap) 9%, var(--card)) }
 .place.witness { --edge: var(--deduced); --face: color-mix(in srgb, var(--deduced) 16%, var(--card)) }
 .place.contradicted { --edge: var(--disputed); --face: color-mix(in srgb, var(--disputed) 14%, var(--card)) }
 .chosen .face { outline: 3px solid var(--typed); outline-offset: 3px }
+
+.gap-tag {
+  position: absolute;
+  top: -11px;
+  left: 50%;
+  translate: -50%;
+  padding: 0 6px;
+  border: 1px solid var(--gap);
+  border-radius: 1em;
+  background: var(--card);
+  color: var(--gap);
+  font-size: 12px;
+  font-weight: 600;
+  white-space: nowrap;
+  pointer-events: none;
+}
 
 .name {
   position: absolute;

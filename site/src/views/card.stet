@@ -9,6 +9,7 @@ import ../state/camera
 import ../state/dragging
 import ../state/selection
 import ../state/work
+import ../wording { total_text }
 import ./entry_field { EntryField }
 
 pub view Card(study: Study, id: PlaceId, place: Place) {
@@ -18,6 +19,7 @@ pub view Card(study: Study, id: PlaceId, place: Place) {
     class.refusing={dragging.refusing.has(id)}
     class.witness={selection.witnesses.has(id)}
     class.contradicted={study.is_contradicted(id)}
+    class.in-gap={study.gap_at(id) is not none}
     style.left="{place.spot.x}px"
     style.top="{place.spot.y}px"
     style.width="{card_width}px"
@@ -25,6 +27,7 @@ pub view Card(study: Study, id: PlaceId, place: Place) {
     on.focusin={if not dragging.is_pressed { camera.bring_into_view(card_at(place.spot).middle) }}
   >
     <Face id={id} place={place}/>
+    if study.gap_at(id) is not none { <span class="gap-tag">{total_text(study, id)}</span> }
     if place.kind != :destination { <Handle id={id} name={place.name}/> }
     if selection.renaming == id { <NameField id={id} name={place.name}/> }
   </div>

@@ -1,7 +1,7 @@
 import test_tabs { BrowserTab, css, open_tab }
-import ../helpers { enter, open_rows }
+import ../helpers { enter, open_rows, open_rows_at }
 import ../rules/amount { units_text }
-import ../rules/sketch { Sketch }
+import ../rules/sketch { Meters, Sketch, dairy }
 
 with test_tabs
 
@@ -49,8 +49,11 @@ test "one typed side keeps a total plain, and totals that aren't known have no m
   expect disputed.count(css(".bar [font-style=italic]")) == 0
 }
 
-test "a total is plain just when a side's typed amounts alone add up to it" (sketch: Sketch) {
-  diagram = sketch.diagram()
+test "a total is plain just when a side's typed amounts alone add up to it" (
+  sketch: Sketch,
+  meters: Meters?,
+) {
+  diagram = meters.map(it => sketch.diagram_with(it)) else sketch.diagram()
   study = Study(diagram)
   for id, _ in diagram.places {
     if study.is_contradicted(id) { continue }
@@ -90,6 +93,27 @@ test "the chart says where the figures disagree" {
   tab.click("Chart")
   expect tab.texts(css(".bar text")) == ["Well", "30", "Tank", "in dispute", "Hall", "10"]
   expect tab.count(css(".ribbon.disputed")) == 2
+}
+
+test "a junction in a gap has that for its total, on the chart and in its download" {
+  set_time_limit(2m)
+  (rows, totals) = each(
+    ("Well,Tank,102\nTank,Drain,98", "Well|102|Tank|gap 4|Drain|98"),
+    ("Well,Tank,100\nTank,Hall,99\nHall,Drain", "Well|100|Tank|gap 1|Hall|99|Drain|= 99"),
+    ("Well,Tank,100\nTank,Hall,97\nHall,Drain", "Well|100|Tank|gap 3|Hall|97|Drain|?"),
+    ("Well,Tank,100\nTank,Hall,101\nTank,Leak", "Well|100|Tank|gap 1|Hall|101|Leak|?"),
+  )
+  tab = open_rows_at("2", rows)
+  tab.click("Chart")
+  expect tab.texts(css(".bar text")).join("|") == totals
+  expect downloaded_words(tab).contains("|{totals}|") and tab.count(css(".ribbon.disputed")) == 0
+}
+
+test "the junctions of one group share its gap" {
+  tab = open_rows_at("2", dairy)
+  tab.click("Chart")
+  expect tab.texts(css(".bar", showing: "gap")).map(it => it.replace(" ", ""))
+    == ["Sitemaingap145", "Ironfiltergap35", "Boilerfeedtanksharedgap20", "Boilerssharedgap20"]
 }
 
 test "beside a contradiction nothing is deduced, and away from it the hatching is as usual" {

@@ -9,6 +9,12 @@ h2 { font-size: 1.3rem }
 .disagreement { background: color-mix(in srgb, var(--disputed) 6%, var(--card)) }
 .disagreement h3 { color: var(--disputed) }
 
+.gap h3 { color: var(--gap); font-size: inherit }
+.gap p { color: var(--muted-foreground) }
+details { margin: 0; padding: 0; border: 0; font-size: 0.82rem }
+summary { padding: 0; color: var(--muted-foreground); font-weight: 400 }
+details :global(.ledger) { margin-top: 0.65rem }
+
 ol { display: grid; gap: 0.9rem; padding: 0.2rem 0 0 }
 ol li { display: grid; grid-template-columns: auto minmax(0, 1fr) auto; align-items: start; gap: 0.55rem }
 ol small { display: block }

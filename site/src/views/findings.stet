@@ -3,7 +3,7 @@ import icons { Icon }
 import ../rules/contradiction { Mismatch }
 import ../rules/plan { Measurement }
 import ../rules/study { Status, Study }
-import ../wording { contradiction_text, contradiction_title, listed, range_text }
+import ../wording { contradiction_title, gap_title, listed, mismatch_text, range_text }
 import ./accuracy_field { DiagramAccuracy }
 import ./amount_field { AmountField }
 import ./inspector { Inspector }
@@ -30,6 +30,7 @@ pub view Findings(study: Study) {
     for found in study.solution.contradictions key found.group[0] {
       <Disagreement study={study} found={found}/>
     }
+    for gap in study.solution.gaps key gap.group[0] { <Gap study={study} gap={gap}/> }
     if not study.plan.is_empty() { <Plan study={study}/> }
     <Preview study={study}/>
     <Totals study={study} kind={:source} verb="comes in"/>
@@ -78,9 +79,25 @@ view Summary(study: Study) {
 view Disagreement(study: Study, found: Mismatch) {
   <section class="disagreement">
     <h3><Icon name={icons.triangle_alert}/>{contradiction_title(study.diagram, found)}</h3>
-    <p>{contradiction_text(study, found)}</p>
+    <p>{mismatch_text(study, found)}</p>
     <Ledger study={study} places={found.group}/>
     <small>"Either one of these figures is wrong, or a flow hasn't been drawn."</small>
+    if study.diagram.accuracy == 0 and not study.diagram.has_accuracies() {
+      <small class="advice">
+        "Real meters never agree exactly. If that's all this is, set their accuracy above."
+      </small>
+    }
+  </section>
+}
+
+view Gap(study: Study, gap: Mismatch) {
+  <section class="gap">
+    <h3><Icon name={icons.equal_approximately}/>{gap_title(study.diagram, gap)}</h3>
+    <p>{mismatch_text(study, gap)}</p>
+    <details>
+      <summary>"Show the figures"</summary>
+      <Ledger study={study} places={gap.group}/>
+    </details>
   </section>
 }
 
@@ -90,7 +107,12 @@ view Plan(study: Study) {
   <section class="plan">
     <h3><Icon name={icons.gauge}/>"Measure next"</h3>
     <p class="muted">
-      "{study.plan.size.with_noun("more reading", "more readings")} would settle {@rest}."
+      readings = study.plan.size.with_noun("more reading", "more readings")
+      if study.solution.gaps.is_empty() {
+        "{readings} would settle {@rest}."
+      } else {
+        "{readings} should settle {@rest}, though with a metering gap it may take more or fewer."
+      }
     </p>
     <ol>
       for i, step in study.plan key study.findings[step.flow].route {

@@ -6,7 +6,7 @@ import ../rules/diagram { Kind, PlaceId, Route }
 import ../rules/study { Study }
 import ../state/selection
 import ../state/work
-import ../wording { with_unit }
+import ../wording { gap_title, mismatch_text, with_unit }
 import ./accuracy_field { OwnAccuracy }
 import ./entry_field { EntryField }
 import ./icon_button { IconButton }
@@ -59,6 +59,10 @@ view FlowDetails(study: Study, route: Route) {
 
 fn balance_text(study: Study, id: PlaceId) -> Text {
   if study.is_contradicted(id) { return "It's part of a contradiction." }
+  if study.gap_at(id) is some(gap) {
+    return "{gap_title(study.diagram, gap)}. {mismatch_text(study, gap)}"
+  }
+
   total = with_unit(study.diagram, study.throughput(id) else return "Its total isn't known yet.")
   match study.diagram.place(id).kind {
     :source => "It supplies {total}."

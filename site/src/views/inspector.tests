@@ -1,5 +1,5 @@
 import test_tabs { css }
-import ../helpers { amount, card, enter, open_rows }
+import ../helpers { amount, card, enter, open_rows, open_rows_at }
 import ../rules/sheet { read_sheet }
 
 with test_tabs
@@ -67,6 +67,14 @@ test "a junction isn't said to pass on a disputed figure" {
   tab = open_rows("Well,Tank,5\nTank,Hall,400\nHall,Drain")
   tab.click(card("Hall"))
   expect tab.texts(css(".inspector p")) == ["Its total isn't known yet."]
+}
+
+test "a junction in a gap isn't said to pass on either of its totals" {
+  tab = open_rows_at("2", "Well,Tank,102\nTank,Drain,98")
+  tab.click(card("Tank"))
+  expect tab.texts(css(".inspector p")) == [
+    "Tank has a metering gap. The figures have 102 going in and 98 coming out, so 4 goes missing. Their margins add up to 4.",
+  ]
 }
 
 test "the keyboard can mark a flow as hard to measure, though it isn't the last" {
