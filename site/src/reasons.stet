@@ -7,7 +7,7 @@ import ./rules/network { Link }
 import ./rules/solution { solve }
 import ./rules/study { Study }
 import ./rules/survey { Survey }
-import ./wording { group_names, range_text, with_unit }
+import ./wording { group_names, range_text, range_with_unit, with_unit }
 
 // A sentence, and the group of junctions whose flows bear it out.
 pub data Reason { text: Text, group: Group }
@@ -16,8 +16,11 @@ pub fn verdict(study: Study, flow: Size) -> Text {
   match study.findings[flow].figure {
     :typed(units) =>
       "You typed {with_unit(study.diagram, units)}. {second_opinion(study, flow, units)}"
-    :deduced(units, _) => "It has to be {with_unit(study.diagram, units)}."
-    :open(found) => "It could be {"{range_text(found)} {study.diagram.unit}".trim()}."
+    :deduced(units, range) if range.allow_only(units) =>
+      "It has to be {with_unit(study.diagram, units)}."
+    :deduced(units, range) => "The readings make it {with_unit(study.diagram, units)}. Within their margins, it could be {range_with_unit(study.diagram, range)}."
+    :open(range) if study.solution.refused_value(flow) is some(units) => "It could be {range_with_unit(study.diagram, range)}. The readings as typed would make it {units_text(units)}, but then a metering gap couldn't balance."
+    :open(range) => "It could be {range_with_unit(study.diagram, range)}."
     :on_hold => "It's left blank until the contradiction beside it is mended."
   }
 }
@@ -29,7 +32,9 @@ fn second_opinion(study: Study, flow: Size, typed: Int) -> Text {
   is_disputed = study.findings[flow].status == :disputed
   match solve(links).figures[flow] {
     :deduced(units, _) if units == typed => "The other figures confirm it."
-    :deduced(units, _) => "The other figures would make it {units_text(units)}."
+    :deduced(units, range) if range.allow_only(units) =>
+      "The other figures would make it {units_text(units)}."
+    :deduced(units, range) => "The other figures would make it {units_text(units)}, or {range_text(range)} within their margins."
     :open(found) if is_disputed => "The other figures would make it {range_text(found)}."
     :open(found) => "The other figures can't confirm it, since they allow {range_text(found)}."
     :on_hold if is_disputed => "Changing it alone wouldn't settle the figures around it."

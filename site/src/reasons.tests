@@ -1,5 +1,5 @@
 import ./rules/sheet { read_sheet }
-import ./rules/sketch { Meters, Sketch, sheet_at }
+import ./rules/sketch { Meters, Sketch, dairy, sheet_at }
 import ./rules/amount { Exact }
 
 fn explanation(rows: Str, flow: Size) -> List<Text> {
@@ -88,4 +88,25 @@ test "a range's sums count the margins" {
 test "a deduced amount's sum has the readings as typed" {
   expect explanation_at_two_percent("Well,Tank,100\nTank,Hall,99\nHall,Drain", 2)[1..]
     == ["To balance Hall, it takes out exactly 99 − 0 = 99."]
+}
+
+test "a deduced amount is given with its range, if that's wider than one value" {
+  expect explanation_at_two_percent("Well,Tank,100\nTank,Hall,99\nHall,Drain", 2)[0]
+    == "The readings make it 99. Within their margins, it could be 98 to 100.98."
+  expect explanation_at_two_percent(dairy, 10)[0]
+    == "The readings make it 130. Within their margins, it could be 0 to 292.2."
+  expect explanation_at_two_percent(dairy, 15)[0]
+    == "The readings make it 1,340. Within their margins, it could be 1,287.2 to 1,352.8."
+  expect explanation_at_two_percent("Well,Tank,0\nTank,Drain", 1)[0] == "It has to be 0."
+}
+
+test "a blank says why it wasn't filled with what the readings would make it" {
+  expect explanation_at_two_percent("Well,Tank,100\nTank,Hall,97\nHall,Drain", 2)[0]
+    == "It could be 98 to 98.94. The readings as typed would make it 97, but then a metering gap couldn't balance."
+}
+
+test "a second opinion allows for the other figures' margins" {
+  expect explanation_at_two_percent("Well,Tank,102\nTank,Drain,98", 0) == [
+    "You typed 102. The other figures would make it 98, or 96.04 to 99.96 within their margins.",
+  ]
 }

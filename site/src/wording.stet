@@ -41,6 +41,10 @@ pub fn with_unit(diagram: Diagram, units: Int) -> Text {
   "{units_text(units)} {diagram.unit}".trim()
 }
 
+pub fn range_with_unit(diagram: Diagram, bounds: Bounds) -> Text {
+  "{range_text(bounds)} {diagram.unit}".trim()
+}
+
 // Writes "A", "A and B" or "A, B and C".
 pub fn listed(items: [Text]) -> Text {
   last = items.last() else return ""

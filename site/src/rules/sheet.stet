@@ -175,10 +175,11 @@ fn with_distinct_names(take diagram: Diagram) -> Diagram {
 }
 
 fn amount_cells(finding: Finding) -> List<Int?> {
+  range = finding.figure.shown_range()
+  (least, most) = (range?.least.units, range?.most?.units)
   match finding.figure {
     :typed(units) => [units, none, none, none]
-    :deduced(units, _) => [none, units, none, none]
-    :open(bounds) => [none, none, bounds.least.units, bounds.most?.units]
-    :on_hold => [none, none, none, none]
+    :deduced(units, _) => [none, units, least, most]
+    :open(_) | :on_hold => [none, none, least, most]
   }
 }

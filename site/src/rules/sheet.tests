@@ -1,5 +1,5 @@
 import ./amount { Amount }
-import ./sketch { Sketch }
+import ./sketch { Sketch, sheet_at }
 
 fn kinds(text: Str) -> List<Text> {
   read_sheet(text).places.map((_, place) => "{place.name} {place.kind.name}")
@@ -161,4 +161,10 @@ test "any reading can be typed into any row of a written sheet" (
       expect typed_flows(opened) == typed_flows(expected)
     }
   }
+}
+
+test "a written sheet has a deduced flow's range, unless that's one value" {
+  diagram = sheet_at(2, "Well,Tank,100\nTank,Hall\nRain,Pond,0\nPond,Drain")
+  rows = csv.rows(write_sheet(Study(diagram)), ',').map(row => row[..7].join("|"))
+  expect rows[2] == "Tank|Hall||100|98|102|Deduced" and rows[4] == "Pond|Drain||0|||Deduced"
 }

@@ -103,6 +103,11 @@ pub fn Figure.range(self) -> Bounds? {
   }
 }
 
+// A deduced flow's range is only worth showing if it's wider than one value.
+pub fn Figure.shown_range(self) -> Bounds? {
+  if self is :deduced(units, range) and range.allow_only(units) { none } else { @range() }
+}
+
 pub fn Figure.units(self) -> Int? {
   claim if self is :typed(units) | :deduced(units, _) { result == units } else { result is none }
 

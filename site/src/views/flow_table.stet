@@ -33,7 +33,7 @@ fn rows_of(study: Study) -> List<Row> {
       amount: finding.figure.units(),
       accuracy: accuracies[flow].units,
       status: finding.status.label,
-      range: if finding.figure is :open(bounds) { range_text(bounds) } else { "" },
+      range: finding.figure.shown_range().map(range_text) else "",
     }
   })
 }

@@ -1,5 +1,5 @@
 import test_tabs { BrowserTab, css, open_tab }
-import ../helpers { amount, enter, open_rows }
+import ../helpers { amount, enter, open_rows, open_rows_at }
 
 with test_tabs
 
@@ -68,4 +68,14 @@ test "amounts sort as numbers, whether typed or deduced" {
   tab.click(css("th button", text: "Amount"))
   expect tab.texts(css("tbody tr:has(input)"))
     == ["Tank Hall Typed", "Tank Yard Deduced", "Well Tank Typed"]
+}
+
+test "a deduced flow shows its range in the table and its details, unless that's one value" {
+  tab = open_rows_at("2", "Well,Tank,100\nTank,Hall,99\nHall,Drain\nRain,Pond,0\nPond,Drain")
+  tab.click("Amount of Hall → Drain")
+  expect tab.texts(css(".verdict"))
+    == ["The readings make it 99. Within their margins, it could be 98 to 100.98."]
+  tab.click("Table")
+  expect tab.texts(css("tbody tr:has(input.deduced)"))
+    == ["Hall Drain Deduced 98 to 100.98", "Pond Drain Deduced"]
 }
