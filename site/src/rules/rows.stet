@@ -2,19 +2,27 @@
 // in two ways, since a typed amount is never altered.
 import csv
 import unicode
+import ./accuracy { Accuracy, read_accuracy }
 import ./amount { Amount, is_digits, read_amount }
 import ./study { Status }
 
 pub data BadRow { number: Int, reason: Text }
 
 // `number` is the one that a spreadsheet shows beside the row.
-pub data Entry { number: Int, from: Text, to: Text, typed: Amount? }
+pub data Entry { number: Int, from: Text, to: Text, typed: Amount?, accuracy: Accuracy? }
 
 data Row { number: Int, cells: List<Text> }
 data Reading { separator: csv.Separator, rows: List<Row> }
 
-// Only the page's own table has a column for `status`.
-data Columns { separator: csv.Separator, count: Size = 3, amount: Size = 2, status: Size? = none }
+// Only the page's own table has a column for `status`. There's none for `amount` if the third and
+// last has the accuracies.
+data Columns {
+  separator: csv.Separator,
+  count: Size = 3,
+  amount: Size? = 2,
+  accuracy: Size? = none,
+  status: Size? = none,
+}
 
 const separators: List<csv.Separator> = [',', ';', '|']
 
@@ -117,10 +125,19 @@ fn columns_under(first: Row, rest: [Row], separator: csv.Separator) -> Columns {
     )
   }
 
+  if headings.count(heading => heading == "accuracy") > 1 {
+    fail first.refusal(
+      "It isn't clear which column has the accuracies. Give just that one the heading Accuracy."
+    )
+  }
+
+  accuracy = headings.find("accuracy")
+  headed = headings.find_where(is_amount_heading)
   is_own_table = headings.starts_with(table_headings.map(it => unicode.name_key(it)))
   Columns {
     ..columns,
-    amount: headings.find_where(is_amount_heading) else columns.amount,
+    amount: if headed is none and accuracy != columns.amount { columns.amount } else { headed },
+    accuracy,
     status: if is_own_table { headings.find("status") } else { none },
   }
 }
@@ -133,9 +150,9 @@ fn starts_with_headings(rows: [Row]) -> Bool {
 
 fn Row.headings(self) -> List<Text> { @cells.map(cell => unicode.name_key(cell)) }
 
-// A row may leave off its last cells.
-fn Row.cell(self, column: Size) -> Str {
-  if column < @cells.size { unicode.trim(@cells[column]) } else { "" }
+// A row may leave off its last cells, and a sheet may have no such column.
+fn Row.cell(self, column: Size?) -> Str {
+  if column is some(at) and at < @cells.size { unicode.trim(@cells[at]) } else { "" }
 }
 
 // Empty cells at the end of a row don't count.
@@ -158,7 +175,19 @@ fn Row.entry(self, columns: Columns) -> Entry {
     from: csv.unescape_formula(@cell(0)),
     to: csv.unescape_formula(@cell(1)),
     typed,
+    accuracy: @accuracy(columns),
   }
+}
+
+fn Row.accuracy(self, columns: Columns) -> Accuracy? {
+  cell = @cell(columns.accuracy)
+  if not cell.is_empty() and not cell.ends_with("%") {
+    fail @refusal(
+      "“{cell}” stands under Accuracy, but has no % sign. Write it like 2%, since 0.02 could mean 2% too."
+    )
+  }
+
+  read_accuracy(cell) catch mistake { fail @refusal(mistake.message) }
 }
 
 fn is_status(cell: Str) -> Bool {
@@ -167,14 +196,17 @@ fn is_status(cell: Str) -> Bool {
 
 fn Row.doubt_about_amount(self, columns: Columns) -> Text? {
   // A comma in the amount would have pushed the status out of its column.
-  is_trusted = columns.status is some(column) and is_status(@cell(column))
+  is_trusted = is_status(@cell(columns.status))
   if not is_trusted and @has_more_cells_than(columns.count) {
     return "It has a comma in its amount, or too many cells. Take out that comma, or give every column a heading, such as From, To, Amount and Note."
   }
 
   amount = @cell(columns.amount)
-  next = @cells.get(columns.amount + 1) else ""
+  next_column = (try columns.amount) + 1
+  next = @cells.get(next_column) else ""
+  is_before_accuracy = columns.accuracy == next_column and @cell(next_column).ends_with("%")
   if not is_trusted
+      and not is_before_accuracy
       and columns.separator == ','
       and is_digits(amount)
       and starts_with_number(next) {

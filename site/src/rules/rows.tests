@@ -22,6 +22,7 @@ table Extra | heading: Str | cell: Str {
   note      | "Note"       | "read by eye; twice, on 2 days"
   date      | "Date"       | "2027-01-08"
   year      | "Year"       | "2026"
+  accuracy  | "Accuracy"   | "2%"
 }
 
 // How 1200.5 is written: 1200.5, 1,200.5, 1200,5 or 1.200,5.
@@ -125,7 +126,9 @@ test "a plainly written sheet is read exactly, whatever its columns and separato
     and sheet.headings is some(headings)
     and headings.after.first() == Extra.year
     and sheet.lines.any(line => line.fills_extras and line.figure?.tenths == 0)
-  if is_unclear {
+  has_two_accuracies = sheet.headings is some(headings)
+    and (headings.before + headings.after).count(it => it == :accuracy) > 1
+  if is_unclear or has_two_accuracies {
     expect reading(sheet.text(:plain)) fails BadRow { .. }
   } else {
     expect reading(sheet.text(:plain)) == sheet.meaning()
@@ -283,4 +286,50 @@ test "an amount that runs into a number is refused with the advice to paste it, 
   expect refusal(text).starts_with("2: “120,2026” could be one amount or two cells.")
   expect refusal(text).ends_with("Pasting the cells from the spreadsheet also works.")
   expect amounts(text.replace(",", "\t")) == [some(120)]
+}
+
+// ## Accuracies
+
+fn accuracies(text: Str) -> List<Int?> { read_entries(text).map(it => it.accuracy?.units) }
+
+test "a column headed Accuracy gives flows their own, wherever it stands" {
+  text = each(
+    "From,To,Amount,Accuracy\nWell,Tank,120,2%\nTank,Hall,45,\nTank,Yard,,10%",
+    "From,To, ACCURACY ,Amount\nWell,Tank,2 %,120\nTank,Hall,,45\nTank,Yard,10.00%",
+    "From,To,Amount,Accuracy,Year\nWell,Tank,120,2%,2026\nTank,Hall,45\nTank,Yard,,10%,2026",
+  ).replace(",", each(Mark.all).text)
+  expect amounts(text) == [some(120), some(45), none]
+  expect accuracies(text) == [some(200), none, some(1000)]
+}
+
+test "a cell under Accuracy has to be empty, or a percentage with its sign" {
+  start = "From,To,Amount,Accuracy\nWell,Tank"
+  expect refusal("{start},1,200").starts_with("2: “1,200” could be one amount or two cells.")
+  expect refusal("{start},120.5,0.02")
+    .starts_with("2: “0.02” stands under Accuracy, but has no % sign.")
+  expect refusal("{start},120,{each("101%", "-1%", "0.125%", "%", "200%")}")
+    .starts_with("2: An accuracy is from 0 to 100%")
+  expect refusal("{start},{each("1,200,2%", "120,2,5%")}")
+    .starts_with("2: It has a comma in its amount")
+}
+
+test "a percentage only settles a comma if it stands under Accuracy" {
+  expect refusal("From,To,Amount,{each("Note", "Note,Accuracy")}\nWell,Tank,120,2%")
+    .starts_with("2: “120,2%” could be one amount or two cells.")
+}
+
+test "accuracies are never taken for amounts, or guessed from two columns" {
+  expect amounts("From,To,Accuracy\nWell,Tank,2%") == [none]
+  expect accuracies("From,To,Accuracy\nWell,Tank,2%") == [some(200)]
+  expect amounts("From,To,Accuracy\nWell,Tank,2") fails BadRow { number: 2, .. }
+  expect amounts("From,To,Amount,Accuracy,Accuracy\nWell,Tank,5,1%,2%") fails BadRow {
+    number: 1,
+    ..,
+  }
+}
+
+test "a trusted row's accuracy is read as strictly as any other" {
+  start = "{own_table.replace("Status", "Status,Accuracy")}\nTank,Hall,118,120,,,Deduced"
+  expect accuracies("{start},0.5%") == [none, some(50)]
+  expect accuracies("{start},{each("0.02", "2,5%", "by eye")}") fails BadRow { number: 3, .. }
 }

@@ -1,6 +1,7 @@
 // Reads and writes a diagram as a spreadsheet's rows: from, to and amount.
 import csv
 import unicode
+import ./accuracy { accuracy_text }
 import ./amount { units_text }
 import ./diagram { Diagram, Kind, Place, PlaceId, Route }
 import ./rows { BadRow, Entry, read_entries, table_headings }
@@ -39,7 +40,8 @@ fn diagram_of(entries: [Entry]) -> Diagram {
   diagram
 }
 
-// Whether there's one flow for each entry, with its amount, between the places that it names.
+// Whether there's one flow for each entry, with its amount and accuracy, between the places that it
+// names.
 pub spec fn draws_just(diagram: Diagram, entries: [Entry]) -> Bool {
   diagram.flows.size == entries.size
     and every i, route in diagram.flows.keys() { draws(diagram, route, entries[i]) }
@@ -48,6 +50,7 @@ pub spec fn draws_just(diagram: Diagram, entries: [Entry]) -> Bool {
 spec fn draws(diagram: Diagram, route: Route, entry: Entry) -> Bool {
   diagram.flows.get(route) is some(flow)
     and flow.typed == entry.typed
+    and flow.accuracy == entry.accuracy
     and is_named(diagram, route.from, entry.from)
     and is_named(diagram, route.to, entry.to)
 }
@@ -96,6 +99,7 @@ fn add_entry(edit diagram: Diagram, entry: Entry) {
 
   diagram.join(route)
   diagram.type_amount(route, entry.typed)
+  diagram.set_own_accuracy(route, entry.accuracy)
 }
 
 fn place_named(edit diagram: Diagram, name: Str) -> PlaceId {
@@ -141,8 +145,10 @@ fn mark_ends(edit diagram: Diagram) {
 pub fn write_sheet(study: Study) -> Text {
   named = with_distinct_names(study.diagram)
   var writer = csv.Writer.for_people(',')
-  writer.write_row(table_headings)
-  for finding in study.findings {
+  accuracies = named.flows.map((_, flow) => named.accuracy_of(flow))
+  has_accuracies = named.has_accuracies()
+  writer.write_row(if has_accuracies { table_headings + ["Accuracy"] } else { table_headings })
+  for flow, finding in study.findings {
     writer.write_cell(named.place(finding.route.from).name)
     writer.write_cell(named.place(finding.route.to).name)
     for units in amount_cells(finding) {
@@ -150,6 +156,7 @@ pub fn write_sheet(study: Study) -> Text {
     }
 
     writer.write_cell(finding.status.label)
+    if has_accuracies { writer.write_cell(accuracy_text(accuracies[flow])) }
     writer.end_row()
   }
 

@@ -1,5 +1,5 @@
 import ./amount { Amount }
-import ./sketch { Sketch, sheet_at }
+import ./sketch { Meters, Sketch, sheet_at }
 
 fn kinds(text: Str) -> List<Text> {
   read_sheet(text).places.map((_, place) => "{place.name} {place.kind.name}")
@@ -167,4 +167,20 @@ test "a written sheet has a deduced flow's range, unless that's one value" {
   diagram = sheet_at(2, "Well,Tank,100\nTank,Hall\nRain,Pond,0\nPond,Drain")
   rows = csv.rows(write_sheet(Study(diagram)), ',').map(row => row[..7].join("|"))
   expect rows[2] == "Tank|Hall||100|98|102|Deduced" and rows[4] == "Pond|Drain||0|||Deduced"
+}
+
+test "a written sheet has accuracies just if a flow's is above zero and they read back" (
+  sketch: Sketch,
+  meters: Meters,
+) {
+  original = sketch.diagram_with(meters)
+  written = write_sheet(Study(original))
+  expected = original.flows.map((_, flow) => flow.accuracy else original.accuracy)
+  has_column = expected.any(accuracy => accuracy > 0)
+  expect csv.rows(written, ',').all(row => row.size == if has_column { 8 } else { 7 })
+
+  opened = read_sheet(written)
+  expect opened.accuracy == 0 and typed_flows(opened) == typed_flows(original)
+  expect opened.flows.map((_, flow) => flow.accuracy)
+    == expected.map(it => if has_column { some(it) } else { none })
 }

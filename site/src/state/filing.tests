@@ -1,5 +1,5 @@
 import test_tabs { BrowserTab, css, open_blank_tab, open_tab, role }
-import ../helpers { amount, enter, open_rows, pick }
+import ../helpers { amount, diagram_accuracy, enter, open_rows, pick }
 
 with test_tabs
 
@@ -268,4 +268,38 @@ test "typed amounts come back exactly, however their diagram is kept, downloaded
   paste_rows(tab, rows)
   take_trip(tab, each(Trip.all))
   for i, text in typed { expect tab.value("Amount of Well → Hall {i}") == text }
+}
+
+fn downloaded_table(tab: BrowserTab) -> List<Text> {
+  tab.click("Table")
+  tab.click("Download CSV")
+  sheet = tab.downloads().last()?.body.utf8_lossy() else panic("it was downloaded")
+  sheet.replace("\u{feff}", "").lines().map(line => "{line}")
+}
+
+const metered_rows = "From,To,Amount,Accuracy\nWell,Tank,120,2%\nTank,Hall,45,\nTank,Yard,,10%"
+
+test "a sheet gives its flows their own accuracies, and leaves the diagram's at zero" {
+  tab = open_tab("/")
+  enter(tab, diagram_accuracy, "5")
+  paste_rows(tab, metered_rows)
+  expect tab.value(diagram_accuracy) == "0%" and amount(tab, "Tank → Yard") == "= 75"
+  tab.click("Table")
+  expect tab.texts(css("tbody tr:has(input.deduced)")) == ["Tank Yard Deduced 72.6 to 77.4"]
+}
+
+test "accuracies come back, however their diagram is kept, downloaded or reopened" {
+  set_time_limit(3m)
+  trip = each(Trip.all)
+  tab = open_tab("/")
+  paste_rows(tab, metered_rows)
+  enter(tab, diagram_accuracy, "1")
+  take_trip(tab, trip)
+  expect tab.value(diagram_accuracy) == if trip == :downloaded_table { "0%" } else { "1%" }
+  expect downloaded_table(tab) == [
+    "From,To,Typed,Deduced,At least,At most,Status,Accuracy",
+    "Well,Tank,120,,,,Typed,2%",
+    "Tank,Hall,45,,,,Typed,1%",
+    "Tank,Yard,,75,72.15,77.85,Deduced,10%",
+  ]
 }

@@ -63,7 +63,8 @@ pub view OpenDialog(on.close) {
           }
         ></textarea>
         <small>
-          "Give each flow a row: where it's from, where it goes, and its amount if you know it."
+          "Give each flow a row: where it's from, where it goes, and its amount if you know it. "
+          "Under the headings From, To, Amount and Accuracy, a row can end with its meter's, such as 2%."
         </small>
       </label>
       if @problem is some(message) { <p class="alert danger" role="alert">{message}</p> }
