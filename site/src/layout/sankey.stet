@@ -1,4 +1,5 @@
-// Lays out the chart, in which each ribbon is as thick as its amount.
+// Lays out the chart, in which each ribbon is as thick as its amount, or else as the least that it
+// can be.
 import ../rules/diagram { PlaceId, Route }
 import ../rules/study { Study }
 import ./labels { Label, place_labels }
@@ -22,7 +23,7 @@ pub data Ribbon { thickness: F64, outline: Text, spine: Text, label_at: Point }
 pub data Sankey { bars: List<Bar>, ribbons: List<Ribbon>, width: F64, height: F64 }
 
 pub fn Sankey.new(study: Study, label_widths: [F64]) -> Sankey {
-  frame = Frame(study)
+  frame = Frame(study, label_widths)
   bars = frame.layers.cell_of.map((id, cell) => Bar {
     id,
     corner: frame.corner(cell),

@@ -62,7 +62,12 @@ test "any diagram fits its chart, in proportion and with no bar on another" (
     expect below.all(it => it.corner.y > bar.corner.y + bar.height)
   }
 
-  units = Study(diagram).findings.map(finding => F64(finding.figure.units() else 0))
+  units = Study(diagram).findings.map(finding => match finding.figure {
+    :typed(amount) | :deduced(amount, _) => F64(amount)
+    :open(range) => F64(range.least.units)
+    :on_hold => 0.0
+  })
+
   scale = chart.ribbons.sum(ribbon => ribbon.thickness) / max(units.sum(), 1.0)
   for flow, ribbon in chart.ribbons {
     (top, bottom) = mouth_of(ribbon.outline)

@@ -26,18 +26,25 @@ type Frame {
   lefts: List<F64> = [],
 }
 
-fn Frame.new(study: Study) -> Frame {
+fn Frame.new(study: Study, label_widths: [F64]) -> Frame {
   var frame = Frame {
     layers: Layers(study.diagram, aligns_ends: true),
     routes: study.findings.map(finding => finding.route),
-    units: study.findings.map(finding => finding.figure.units()),
+    units: study.findings.map(finding => finding.figure.width()),
   }
 
   frame.find_returns()
   frame.attach_flows()
   frame.size_cells()
   frame.stack_cells()
-  frame.space_columns(study.diagram.longest_name(:junction))
+
+  // A junction's name has to fit between two columns, and so does an unknown flow's range.
+  var widest = letter_width * F64(study.diagram.longest_name(:junction))
+  for flow, finding in study.findings {
+    if finding.status == :unknown { widest = max(widest, label_widths[flow]) }
+  }
+
+  frame.space_columns(widest)
   frame
 }
 
@@ -96,10 +103,9 @@ fn Frame.stack_cells(edit self) {
 }
 
 // Each column has room at its sides for the returning flows that turn there.
-fn Frame.space_columns(edit self, longest_name: Int) {
+fn Frame.space_columns(edit self, widest_words: F64) {
   hops = F64(max(Int(@layers.columns.size) - 1, 1))
-  for_names = letter_width * F64(longest_name)
-  gap = max(max(least_column_gap, for_names), max(least_total_gap, @floor()) / hops)
+  gap = max(max(least_column_gap, widest_words), max(least_total_gap, @floor()) / hops)
   var x = 0.0
   for column in 0..@layers.columns.size {
     x += @lanes_width(route => @column(route.to) == column)

@@ -117,6 +117,11 @@ pub fn Figure.units(self) -> Int? {
   }
 }
 
+// How wide a flow's ribbon is. An unknown flow only has one if its least is above zero.
+pub fn Figure.width(self) -> Int? {
+  if self is :open(range) and range.least.units > 0 { range.least.units } else { @units() }
+}
+
 pub fn solve(links: [Link]) -> Solution {
   claim result.links == links
 

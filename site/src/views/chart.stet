@@ -4,7 +4,7 @@ import ../layout/sankey { Bar, Ribbon, Sankey, bar_width, letter_width }
 import ../rules/diagram { Kind, PlaceId }
 import ../rules/study { Finding, Study }
 import ../state/selection
-import ../wording { figure_text, total_text }
+import ../wording { figure_text, range_text, total_text }
 
 const colors: List<Literal> = [
   "#2f8fd0", "#27a7b8", "#5f7fe0", "#e0a030", "#45ad7c", "#9a78dc", "#c9803f", "#8aa63c",
@@ -14,7 +14,9 @@ const slate: Literal = "#64748b"
 const alarm: Literal = "#e0443e"
 const least_margin = 138.0
 const heading_height = 52.0
-const legend_height = 76.0
+const legend_gap = 44.0
+const legend_height = 32.0
+const legend_row = 24.0
 
 fn color_of(id: PlaceId) -> Literal { colors[(id - 1) % colors.size] }
 
@@ -28,6 +30,19 @@ table anchor_for(kind: Kind) -> Literal {
 fn width_of(text: Str) -> F64 {
   capitals = text.chars.list().count(unicode.is_upper)
   letter_width * (F64(unicode.display_width(text)) + 0.25 * F64(capitals))
+}
+
+// A pale ribbon is for an unknown flow that's sure to carry something.
+fn is_pale(finding: Finding) -> Bool {
+  finding.status == :unknown and finding.figure.width() is not none
+}
+
+fn label_of(finding: Finding) -> Text {
+  if is_pale(finding) and finding.figure is :open(range) {
+    range_text(range)
+  } else {
+    figure_text(finding.figure)
+  }
 }
 
 // The room that the places' names and totals need, to the left and the right of the ribbons.
@@ -47,12 +62,14 @@ fn margins_for(study: Study, chart: Sankey) -> (F64, F64) {
 }
 
 pub view Chart(study: Study) {
-  live label_widths = study.findings.map(it => letter_width * F64(figure_text(it.figure).size + 1))
+  live label_widths = study.findings.map(it => letter_width * F64(label_of(it).size + 1))
   live chart = Sankey(study, @label_widths)
   live margins = margins_for(study, @chart)
   live heading_width = 58.0 + 1.4 * width_of(study.diagram.title) + width_of(study.diagram.unit)
   live width = max(@margins.0 + @chart.width + @margins.1, max(@heading_width, 640.0))
-  live height = heading_height + @chart.height + legend_height
+  live has_pale = study.findings.any(is_pale)
+  live legend_top = heading_height + @chart.height + legend_gap
+  live height = @legend_top + legend_height + if @has_pale { legend_row } else { 0.0 }
 
   <svg
     id="chart"
@@ -92,8 +109,8 @@ pub view Chart(study: Study) {
         }
       </g>
     </g>
-    <g font-size="13" transform="translate(24 {@height - 32.0})">
-      <Legend has_disputes={study.count(:disputed) > 0}/>
+    <g font-size="13" transform="translate(24 {@legend_top})">
+      <Legend has_disputes={study.count(:disputed) > 0} has_pale={@has_pale}/>
     </g>
   </svg>
 }
@@ -131,8 +148,10 @@ view RibbonShape(finding: Finding, ribbon: Ribbon, ...g) {
   live color = if finding.status == :disputed { alarm } else { color_of(finding.route.from) }
 
   <g role="presentation" class="ribbon {finding.status.name}" ...>
-    <title>"{finding.label}: {figure_text(finding.figure)}"</title>
-    if finding.figure.units() is none {
+    <title>"{finding.label}: {label_of(finding)}"</title>
+    if is_pale(finding) {
+      <PaleShape outline={ribbon.outline}/>
+    } else if finding.figure.units() is none {
       <path d={ribbon.spine} fill="none" stroke={slate} stroke-width="1.5" stroke-dasharray="5 4"/>
     } else {
       <path class="outline" d={ribbon.outline} fill={@color} fill-opacity="0.5"/>
@@ -147,6 +166,18 @@ view RibbonShape(finding: Finding, ribbon: Ribbon, ...g) {
   </g>
 }
 
+// It has the gray and the dashes of any unknown flow, so that it can't pass for a known one.
+view PaleShape(outline: Str) {
+  <path
+    class="pale"
+    d={outline}
+    fill={slate}
+    fill-opacity="0.12"
+    stroke={slate}
+    stroke-dasharray="5 4"
+  />
+}
+
 view RibbonLabel(finding: Finding, ribbon: Ribbon) {
   <text
     class="ribbon-label"
@@ -155,7 +186,7 @@ view RibbonLabel(finding: Finding, ribbon: Ribbon) {
     text-anchor="middle"
     font-style={if finding.status == :deduced { "italic" } else { "normal" }}
   >
-    {figure_text(finding.figure)}
+    {label_of(finding)}
   </text>
 }
 
@@ -195,7 +226,7 @@ view PlaceBar(study: Study, bar: Bar) {
   </g>
 }
 
-view Legend(has_disputes: Bool) {
+view Legend(has_disputes: Bool, has_pale: Bool) {
   <rect width="30" height="14" fill={slate} fill-opacity="0.5"/>
   <text x="38" y="12">"Typed"</text>
   <rect x="104" width="30" height="14" fill={slate} fill-opacity="0.5"/>
@@ -206,5 +237,13 @@ view Legend(has_disputes: Bool) {
   if has_disputes {
     <rect x="452" width="30" height="14" fill={alarm} fill-opacity="0.5"/>
     <text x="490" y="12">"Disputed"</text>
+  }
+  if has_pale {
+    <g transform="translate(0 {legend_row})">
+      <PaleShape outline="M 0,0 h 30 v 14 h -30 Z"/>
+      <text x="38" y="12">
+        "Unknown, drawn as wide as the least that it can be, and labelled with its range"
+      </text>
+    </g>
   }
 }

@@ -75,7 +75,7 @@ fn adds_up(typed: [Int?], total: Int) -> Bool {
 
 // An outline begins at the top of a ribbon's mouth, and ends at the bottom of it.
 fn thickness(tab: BrowserTab, ribbon: Int) -> F64 {
-  outline = tab.attribute(css(".ribbon:nth-child({ribbon}) .outline"), "d") else ""
+  outline = tab.attribute(css(".ribbon:nth-child({ribbon}) :is(.outline, .pale)"), "d") else ""
   heights = outline.words().list().filter_map(word => word.cut(',').1?.to_float())
   (heights[heights.size - 1] - heights[0]).round()
 }
@@ -86,6 +86,40 @@ test "ribbons are in proportion, and only the deduced ones are hatched" {
   expect [1, 2, 3].map(ribbon => thickness(tab, ribbon)) == [300.0, 100.0, 200.0]
   expect tab.count(css(".outline")) == 3
   expect tab.count(css(".hatched")) == 1 and tab.count(css(".ribbon:nth-child(3) .hatched")) == 1
+}
+
+const pale_key = "Unknown, drawn as wide as the least that it can be, and labelled with its range"
+
+test "an unknown flow is a pale ribbon as wide as its least, which the key explains" {
+  tab = open_rows_at("2", "Well,Tank,100\nTank,Hall,97\nHall,Drain")
+  tab.click("Chart")
+  expect tab.texts(css(".ribbon-label")) == ["100", "97", "98 to 98.94"]
+  expect [1, 2, 3].map(ribbon => thickness(tab, ribbon)) == [300.0, 291.0, 294.0]
+  expect tab.count(css(".ribbon .pale")) == 1
+    and tab.count(css(".ribbon.unknown :is(.outline, .hatched)")) == 0
+  expect tab.is_visible(pale_key) and downloaded_words(tab).contains("|98 to 98.94|")
+}
+
+test "it needs no accuracy, and no top to its range" {
+  tab = open_rows("Well,Tank,10\nTank,Hall\nHall,Tank\nHall,Drain")
+  tab.click("Chart")
+  expect tab.texts(css(".ribbon-label")) == ["10", "10 or more", "?", "= 10"]
+  expect thickness(tab, 2) == thickness(tab, 1) and tab.count(css(".ribbon .pale")) == 1
+}
+
+test "a long range has room between its ribbon's two bars" {
+  tab = open_rows_at("2", "A,B,12345678.9\nB,C,12000000.1234\nC,D\nD,E\nE,F\nF,G\nG,H")
+  tab.click("Chart")
+  label = tab.bounding_boxes(css(".ribbon-label"))[2]
+  expect tab.texts(css(".ribbon-label"))[2] == "12,098,765.322 to 12,240,000.1258"
+  expect tab.bounding_boxes(css(".bar rect")).all(bar => not bar.overlaps(label))
+}
+
+test "an unknown flow that could be nothing stays a dashed line" {
+  tab = open_rows_at("2", "Well,Tank,100\nTank,Hall,101\nTank,Leak")
+  tab.click("Chart")
+  expect tab.texts(css(".ribbon-label")) == ["100", "101", "?"]
+  expect tab.count(css(".pale")) == 0 and not tab.is_visible(pale_key)
 }
 
 test "the chart says where the figures disagree" {
@@ -109,11 +143,13 @@ test "a junction in a gap has that for its total, on the chart and in its downlo
   expect downloaded_words(tab).contains("|{totals}|") and tab.count(css(".ribbon.disputed")) == 0
 }
 
-test "the junctions of one group share its gap" {
+test "the dairy's boilers share a gap, with a pale ribbon between them" {
   tab = open_rows_at("2", dairy)
   tab.click("Chart")
   expect tab.texts(css(".bar", showing: "gap")).map(it => it.replace(" ", ""))
     == ["Sitemaingap145", "Ironfiltergap35", "Boilerfeedtanksharedgap20", "Boilerssharedgap20"]
+  expect tab.texts(css(".ribbon-label"))[11] == "3,978.8 to 4,120.8"
+  expect tab.count(css(".ribbon:nth-child(12) .pale")) == 1
 }
 
 test "beside a contradiction nothing is deduced, and away from it the hatching is as usual" {
@@ -173,6 +209,7 @@ test "no lettering is cut off, however long the words and amounts are" {
       "A,{long},1",
       "{long},B,1\nB,{long}",
       "A,B,99999999999.9999\nA,C,99999999999.9999\nB,D\nC,D",
+      "A,B,99999999999.9999\nB,C\nB,D\nD,E,1.2345\nF,D",
     )
   )
   enter(tab, "Title", "WATER BALANCE OF THE WEST WORKS AND WAREHOUSES, MARCH 2027")
