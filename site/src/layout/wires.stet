@@ -1,5 +1,5 @@
 // Runs a wire for each flow between the cards of the drawing, wherever they've been put.
-import ../rules/diagram { Diagram, PlaceId, Route, Spot }
+import ../rules/diagram { Diagram, PlaceId, Route }
 import ./labels { Label, place_labels }
 import ./shapes { Area, Curve, Point }
 
@@ -9,15 +9,26 @@ pub const card_height = 56.0
 const field_width = 72.0
 const field_height = 34.0
 const least_run = 30.0
+const arrow_room = 18.0
+
+// This fits between the rows of a tidied drawing, even one that was saved before cards could grow.
+const tallest_card = 170.0
 
 pub data Wire { curve: Curve, field_at: Point }
 
-pub fn card_at(spot: Spot) -> Area {
-  Area { middle: Point(F64(spot.x), F64(spot.y)), width: card_width, height: card_height }
+// A card grows taller when the arrowheads that enter it need the room.
+pub fn card_of(diagram: Diagram, id: PlaceId) -> Area {
+  spot = diagram.place(id).spot
+  arrows = diagram.flows.count((route, _) => route.to == id)
+  Area {
+    middle: Point(F64(spot.x), F64(spot.y)),
+    width: card_width,
+    height: (arrow_room * F64(arrows)).clamp(card_height, tallest_card),
+  }
 }
 
 pub fn cards_of(diagram: Diagram) -> List<Area> {
-  diagram.places.map((_, place) => card_at(place.spot))
+  diagram.places.map((id, _) => card_of(diagram, id))
 }
 
 // The wires are in the order of the diagram's flows.
@@ -42,48 +53,48 @@ pub fn extent_of(diagram: Diagram) -> Area? {
   Area.around(cards_of(diagram) + fields)
 }
 
-fn middle_of(diagram: Diagram, id: PlaceId) -> Point { card_at(diagram.place(id).spot).middle }
-
 // The shapes that a wire could take, plainest first.
 fn candidates(diagram: Diagram, routes: [Route], route: Route) -> List<Curve> {
-  (from, to) = (middle_of(diagram, route.from), middle_of(diagram, route.to))
-  if from.x - to.x > card_width + least_run {
+  (from, to) = (card_of(diagram, route.from), card_of(diagram, route.to))
+  if from.middle.x - to.middle.x > card_width + least_run {
     return [56.0, -56.0, 170.0, -170.0, 290.0, -290.0, 410.0, -410.0].map(
       depth => loop_back(from, to, depth)
     )
   }
 
-  if to.x - from.x <= card_width + least_run { return [upright(from, to)] }
+  if to.middle.x - from.middle.x <= card_width + least_run { return [upright(from, to)] }
 
   leaving = routes.filter(it => it.from == route.from).map(it => it.to)
   entering = routes.filter(it => it.to == route.to).map(it => it.from)
   level = Curve.level(
-    from.moved(card_width / 2.0, fan_out(diagram, leaving, route.to)),
-    to.moved(-card_width / 2.0, fan_out(diagram, entering, route.from)),
+    from.middle.moved(card_width / 2.0, from.height * fan_out(diagram, leaving, route.to)),
+    to.middle.moved(-card_width / 2.0, to.height * fan_out(diagram, entering, route.from)),
   )
   [0.0, 70.0, -70.0, 140.0, -140.0].map(sag => level.sagging(sag))
 }
 
-// Spreads the wires down a card's side, in the order of the places at their other ends.
+// Spreads the wires down a card's side, in the order of the places at their other ends. Returns a
+// share of the card's height.
 fn fan_out(diagram: Diagram, ends: [PlaceId], end: PlaceId) -> F64 {
   rank = ends.sorted_by(id => diagram.place(id).spot.y).find(end) else panic("the end is listed")
-  card_height * ((F64(rank) + 0.5) / F64(ends.size) - 0.5) * 0.85
+  ((F64(rank) + 0.5) / F64(ends.size) - 0.5) * 0.85
 }
 
 // A wire that runs from right to left goes under its two cards, or over them if `depth` is
 // negative.
-fn loop_back(from: Point, to: Point, depth: F64) -> Curve {
-  edge = if depth > 0.0 { card_height / 2.0 } else { -card_height / 2.0 }
-  y = depth + if depth > 0.0 { max(from.y, to.y) } else { min(from.y, to.y) }
-  (start, end) = (from.moved(-card_width / 8.0, edge), to.moved(card_width / 8.0, edge))
-  Curve { start, first_pull: Point(start.x, y + edge), second_pull: Point(end.x, y + edge), end }
+fn loop_back(from: Area, to: Area, depth: F64) -> Curve {
+  down = if depth > 0.0 { 1.0 } else { -1.0 }
+  start = from.middle.moved(-card_width / 8.0, down * from.height / 2.0)
+  end = to.middle.moved(card_width / 8.0, down * to.height / 2.0)
+  y = depth + if depth > 0.0 { max(start.y, end.y) } else { min(start.y, end.y) }
+  Curve { start, first_pull: Point(start.x, y), second_pull: Point(end.x, y), end }
 }
 
 // Wires down and up keep to different sides, so that a pair of them can be told apart.
-fn upright(from: Point, to: Point) -> Curve {
-  down = if to.y >= from.y { 1.0 } else { -1.0 }
-  start = from.moved(down * card_width / 3.0, down * card_height / 2.0)
-  end = to.moved(down * card_width / 3.0, -down * card_height / 2.0)
+fn upright(from: Area, to: Area) -> Curve {
+  down = if to.middle.y >= from.middle.y { 1.0 } else { -1.0 }
+  start = from.middle.moved(down * card_width / 3.0, down * from.height / 2.0)
+  end = to.middle.moved(down * card_width / 3.0, -down * to.height / 2.0)
   reach = down * max((end.y - start.y).abs() / 2.0, least_run)
   Curve { start, first_pull: start.moved(0.0, reach), second_pull: end.moved(0.0, -reach), end }
 }

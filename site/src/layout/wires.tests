@@ -1,5 +1,8 @@
 import ../examples { Example }
+import ../rules/diagram { Spot }
 import ../rules/sheet { read_sheet }
+import ../rules/sketch { dairy }
+import ./tidy { tidy_up }
 
 fn drawn(rows: Str, spots: [(F64, F64)]) -> Diagram {
   var diagram = read_sheet(rows)
@@ -37,4 +40,31 @@ test "no field in an example hides another" {
 test "neither field sits where two wires cross" {
   wires = wires_of(drawn("A,B\nC,D", [(0.0, 0.0), (400.0, 300.0), (0.0, 300.0), (400.0, 0.0)]))
   expect wires.all(wire => (wire.field_at.y - 150.0).abs() > field_height / 2.0)
+}
+
+test "the dairy's eight arrowheads each have room on the side of its Effluent plant" {
+  var diagram = read_sheet(dairy)
+  tidy_up(edit diagram)
+  plant = diagram.places.keys().first_where(id => diagram.place(id).name == "Effluent plant")
+    else panic("it's there")
+  card = card_of(diagram, plant)
+  wires = wires_of(diagram)
+  var tips = List<F64>()
+  for flow, route in diagram.flows.keys() {
+    if route.to == plant { tips.push(wires[flow].curve.end.y) }
+  }
+
+  // An arrowhead is 12 wide.
+  tips.sort()
+  expect tips.size == 8 and tips.all(tip => (tip - card.middle.y).abs() <= card.height / 2.0 - 6.0)
+  for i in 1..tips.size { expect tips[i] - tips[i - 1] > 14.0 }
+}
+
+test "no card grows so tall that it covers another in a tidied drawing" {
+  var rows = ""
+  for well in 0..20 { rows += "Well {well},North\nWell {well},South\n" }
+  var diagram = read_sheet(rows)
+  tidy_up(edit diagram)
+  cards = cards_of(diagram)
+  expect cards.all(card => cards.count(other => other.overlaps(card)) == 1)
 }

@@ -3,7 +3,7 @@ import widgets/floating
 import widgets/toasts
 import ../layout/shapes { Point }
 import ../layout/tidy { column_pitch, free_spot }
-import ../layout/wires { card_at }
+import ../layout/wires { card_of }
 import ../rules/diagram { Kind, Place, PlaceId, Route }
 import ./camera
 import ./selection
@@ -46,8 +46,8 @@ pub fn offer_places(event: PointerEvent, from: PlaceId? = none) {
 
 // Offers everywhere that a flow could go from a place, for someone who can't drag.
 pub fn offer_flows(from: PlaceId) {
-  place = work.diagram.places.get(from) else return
-  at = card_at(place.spot).middle.moved(column_pitch, 0.0)
+  if not work.diagram.places.has(from) { return }
+  at = card_of(work.diagram, from).middle.moved(column_pitch, 0.0)
   @offer = Offer { anchor: :element("#handle-{from}"), at, from, lists_places: true }
 }
 

@@ -1,7 +1,7 @@
 // A drag that moves a card, or draws a flow out of it. The diagram only changes when it's let go,
 // so a drag that's interrupted leaves nothing behind.
 import ../layout/shapes { Curve, Point }
-import ../layout/wires { card_at, card_width }
+import ../layout/wires { card_of, card_width }
 import ../rules/diagram { Diagram, PlaceId, Route, Spot }
 import ./building
 import ./camera
@@ -26,8 +26,8 @@ pub live is_pressed = @drag is not none
 pub live preview = moved(work.diagram, @drag)
 
 pub live loose_wire: Curve? = if @drag is some(Drag { purpose: :join, id, now: some(now), .. })
-    and work.diagram.places.get(id) is some(place) {
-  Curve.level(card_at(place.spot).middle.moved(card_width / 2.0, 0.0), now)
+    and work.diagram.places.has(id) {
+  Curve.level(card_of(work.diagram, id).middle.moved(card_width / 2.0, 0.0), now)
 } else {
   none
 }
@@ -80,8 +80,7 @@ pub fn finish(event: PointerEvent) {
 
 fn drop_wire(held: Drag, event: PointerEvent) {
   end = held.now else return
-  target =
-    work.diagram.places.keys().last_where(id => card_at(work.diagram.place(id).spot).has(end))
+  target = work.diagram.places.keys().last_where(id => card_of(work.diagram, id).has(end))
   match target {
     some(to) => if to != held.id { building.join(Route { from: held.id, to }) }
     none => building.offer_places(event, from: held.id)

@@ -4,7 +4,7 @@ import page
 import extra/gestures
 import ../layout/shapes { path_along }
 import ../layout/tidy { tidy_up }
-import ../layout/wires { wires_of }
+import ../layout/wires { card_of, wires_of }
 import ../rules/diagram { Kind }
 import ../rules/study { Study }
 import ../state/building
@@ -38,7 +38,7 @@ pub view Board(study: Study) {
         if dragging.loose_wire is some(curve) { <path class="loose" d={path_along([curve])}/> }
       </svg>
       for id, place in dragging.preview.places key id {
-        <Card study={study} id={id} place={place}/>
+        <Card study={study} id={id} place={place} area={card_of(dragging.preview, id)}/>
       }
       for flow, finding in study.findings { <WireField finding={finding} wire={@wires[flow]}/> }
     </div>

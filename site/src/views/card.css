@@ -19,7 +19,8 @@
 }
 
 .face span { display: -webkit-box; -webkit-box-orient: vertical; -webkit-line-clamp: 2; overflow: hidden; overflow-wrap: anywhere }
-.place.in-gap { --edge: var(--gap); --face: color-mix(in srgb, var(--gap) 9%, var(--card)) }
+.place.in-gap { --edge: var(--gap) }
+.in-gap .face { border-width: 2.5px; border-style: dashed }
 .place.witness { --edge: var(--deduced); --face: color-mix(in srgb, var(--deduced) 16%, var(--card)) }
 .place.contradicted { --edge: var(--disputed); --face: color-mix(in srgb, var(--disputed) 14%, var(--card)) }
 .chosen .face { outline: 3px solid var(--typed); outline-offset: 3px }
@@ -42,9 +43,9 @@
 
 .name {
   position: absolute;
-  inset: 10px 6px;
+  inset: calc(50% - 18px) 6px;
   width: calc(100% - 12px);
-  height: calc(100% - 20px);
+  height: 36px;
   min-height: 0;
   padding: 0 4px;
   background: var(--card);

@@ -1,7 +1,7 @@
 // A place in the drawing.
 import browser
 import icons { Icon }
-import ../layout/wires { card_at, card_height, card_width }
+import ../layout/shapes { Area }
 import ../rules/diagram { Place, PlaceId }
 import ../rules/study { Study }
 import ../state/building
@@ -12,7 +12,7 @@ import ../state/work
 import ../wording { total_text }
 import ./entry_field { EntryField }
 
-pub view Card(study: Study, id: PlaceId, place: Place) {
+pub view Card(study: Study, id: PlaceId, place: Place, area: Area) {
   <div
     class="place {place.kind.name}"
     class.chosen={selection.chosen == some(:place(id))}
@@ -20,11 +20,11 @@ pub view Card(study: Study, id: PlaceId, place: Place) {
     class.witness={selection.witnesses.has(id)}
     class.contradicted={study.is_contradicted(id)}
     class.in-gap={study.gap_at(id) is not none}
-    style.left="{place.spot.x}px"
-    style.top="{place.spot.y}px"
-    style.width="{card_width}px"
-    style.height="{card_height}px"
-    on.focusin={if not dragging.is_pressed { camera.bring_into_view(card_at(place.spot).middle) }}
+    style.left="{area.middle.x}px"
+    style.top="{area.middle.y}px"
+    style.width="{area.width}px"
+    style.height="{area.height}px"
+    on.focusin={if not dragging.is_pressed { camera.bring_into_view(area.middle) }}
   >
     <Face id={id} place={place}/>
     if study.gap_at(id) is not none { <span class="gap-tag">{total_text(study, id)}</span> }
