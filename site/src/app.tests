@@ -55,6 +55,10 @@ test "the help opens and closes" {
   tab = open_tab("/")
   tab.click("Help")
   expect tab.is_visible("Rename the chosen place")
+  for topic in ["accuracy", "margin", "metering gap", "pale ribbon", "Accuracy column"] {
+    expect tab.has_text(css("dialog[aria-label='How it works']"), topic)
+  }
+
   tab.click("Got it")
   expect not tab.is_visible("Rename the chosen place")
 }
