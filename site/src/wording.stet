@@ -71,7 +71,11 @@ fn size_of(study: Study, found: Mismatch) -> Int {
 
 pub fn mismatch_text(study: Study, found: Mismatch) -> Text {
   (entering, leaving) = (side_of(study, found.group, :enters), side_of(study, found.group, :leaves))
-  mismatch = Side { units: size_of(study, found), has_blank: entering.has_blank or leaving.has_blank }
+  mismatch = Side {
+    units: size_of(study, found),
+    has_blank: entering.has_blank or leaving.has_blank,
+  }
+
   margins = margin_total(study.solution.links, found.group)
   allowance = if margins == 0 { "" } else { " Their margins add up to {units_text(margins)}." }
 

@@ -1,5 +1,5 @@
 // Finds the groups of junctions whose typed totals disagree by more than their margins.
-import ./group { Crossing, Group, crossing, falls_short }
+import ./group { Crossing, Group, crossing, falls_short, is_short }
 import ./network { Link, Node, are_joined_by, balances, is_filling, node_count, surplus }
 import ./trial { Trial }
 
@@ -27,7 +27,7 @@ pub spec fn are_all_the_contradictions(
 ) -> Bool {
   is_filling(links, example)
     and every found in mismatches { are_joined_by(:loose_flows, links, found.group) }
-    and every found in mismatches { falls_short(links, found.group, found.short) }
+    and every found in mismatches { is_short(links, found.group, found.short) }
     and every junction in 1..node_count {
       balances(links, example, junction) or names(mismatches, junction)
     }

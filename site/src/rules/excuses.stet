@@ -1,8 +1,6 @@
 // The solver asks its questions of altered copies of a network, in which the readings have no
 // margins, or some junctions needn't balance. This says what carries over. Nothing in it runs.
-import ./group {
-  Crossing, a_figure_crosses_if_short, crossing, falls_short, typed_total, margin_total,
-}
+import ./group { Crossing, a_figure_crosses_if_short, crossing, is_short, leeway }
 import ./network {
   Link, Node, are_joined_by, balances, is_balanced, is_filling, node_count, outside,
 }
@@ -98,13 +96,11 @@ pub proof fn still_falls_short(
   way: Crossing,
 ) {
   require excuses(relaxed, links, is_excused) and not group.has(outside)
-  require are_joined_by(:loose_flows, relaxed, group) and falls_short(relaxed, group, way)
-  claim are_joined_by(:loose_flows, links, group) and falls_short(links, group, way)
+  require are_joined_by(:loose_flows, relaxed, group) and is_short(relaxed, group, way)
+  claim are_joined_by(:loose_flows, links, group) and is_short(links, group, way)
 
   a_figure_crosses_if_short(relaxed, group, way)
   no_member_is_excused(relaxed, links, is_excused, group)
   prove every i, link in links { crossing(group, link) == crossing(group, relaxed[i]) }
-  prove typed_total(links, group, way) == typed_total(relaxed, group, way)
-  prove typed_total(links, group, way.opposite()) == typed_total(relaxed, group, way.opposite())
-  prove margin_total(links, group) == margin_total(relaxed, group)
+  prove leeway(links, group, way) == leeway(relaxed, group, way)
 }

@@ -53,8 +53,22 @@ pub fn shortfall(links: [Link], group: [Node], way: Crossing) -> Int {
 
 // Whether too little crosses the group's edge this way, and no margin or blank could make it up.
 pub fn falls_short(links: [Link], group: [Node], way: Crossing) -> Bool {
+  claim result == is_short(links, group, way)
+
   shortfall(links, group, way) > margin_total(links, group)
     and not links.any(link => is_blank_across(group, link, way))
+}
+
+pub spec fn is_short(links: [Link], group: [Node], way: Crossing) -> Bool {
+  leeway(links, group, way) < 0 and every link in links { not is_blank_across(group, link, way) }
+}
+
+// What's left of the margins at the group's edge, once they've made up the shortfall this way.
+pub spec fn leeway(links: [Link], group: [Node], way: Crossing) -> Int {
+  flows = range_list(0, links.size)
+  flows.sum(i => margin_across(group, links[i]))
+    + flows.sum(i => typed_across(group, links[i], way))
+    - flows.sum(i => typed_across(group, links[i], way.opposite()))
 }
 
 // Whether all the other flows carry the most that they can across the group's edge this way, and

@@ -2,14 +2,14 @@ part of group
 
 // A group that falls short can't be balanced, whatever the blanks are.
 pub proof fn no_filling_if_short(links: [Link], group: [Node], way: Crossing, amounts: [Int]) {
-  require falls_short(links, group, way)
+  require is_short(links, group, way)
   claim not allows(links, group, amounts)
 
   if allows(links, group, amounts) { margins_left_over(links, group, amounts, way) }
 }
 
 pub proof fn a_figure_crosses_if_short(links: [Link], group: [Node], way: Crossing) {
-  require falls_short(links, group, way)
+  require is_short(links, group, way)
   claim any link in links {
     link.typed is not none and group.has(link.from) != group.has(link.to)
   }
@@ -65,7 +65,7 @@ spec fn unused(group: [Node], link: Link, amount: Int, way: Crossing) -> Int {
 proof fn margins_left_over(links: [Link], group: [Node], amounts: [Int], way: Crossing) {
   require allows(links, group, amounts)
   claim range_list(0, links.size).sum(i => unused(group, links[i], amounts[i], way))
-    == margin_total(links, group) - shortfall(links, group, way)
+    == leeway(links, group, way)
 
   group_balances(links, group, amounts)
   unused_margins(links, group, amounts, way, links.size)
@@ -81,9 +81,7 @@ proof fn blank_leaves_the_rest(
   require allows(links, group, amounts) and blank < links.size
   claim range_list(0, links.size)
       .sum(i => if i == blank { 0 } else { unused(group, links[i], amounts[i], way) })
-    == margin_total(links, group)
-      - shortfall(links, group, way)
-      - unused(group, links[blank], amounts[blank], way)
+    == leeway(links, group, way) - unused(group, links[blank], amounts[blank], way)
 
   margins_left_over(links, group, amounts, way)
   sum_differs_at(

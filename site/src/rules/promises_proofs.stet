@@ -103,8 +103,21 @@ proof fn a_mismatch_is_named_or_held(solved: Solution, index: Size, junction: No
   spec group = solved.mismatches[index].group
   only_blanks_are_loose(solved.exact, solved.links, group)
   doubt_is_shared(solved.links, solved.is_doubtful, group)
-  prove group.size == 1 or any link in solved.links {
-    (link.from == junction or link.to == junction) and link.typed is none
+  if group.size > 1 { every_member_has_a_blank(solved.links, group) }
+}
+
+proof fn every_member_has_a_blank(links: [Link], group: [Node]) {
+  require are_joined_by(:blanks, links, group) and group.size > 1
+  claim every i in 0..group.size {
+    any link in links {
+      link.typed is none and (link.from == group[i] or link.to == group[i])
+    }
+  }
+
+  prove any link in links {
+    link.typed is none
+      and (link.from == group[1] or link.to == group[1])
+      and (link.from == group[0] or link.to == group[0])
   }
 }
 

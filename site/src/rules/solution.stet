@@ -3,10 +3,10 @@ import ./bounds { Bounds }
 import ./contradiction { Mismatch, are_all_the_contradictions, find_contradictions, names }
 import ./doubt { doubt_is_shared, doubtful_junctions, marks_the_doubt }
 import ./excuses {
-  balances_all_but, drops_the_margins, excuses, margins_change_no_balance, one_balance,
-  only_blanks_are_loose, still_falls_short, the_rest_must_balance,
+  balances_all_but, drops_the_margins, excuses, one_balance, only_blanks_are_loose,
+  still_falls_short, the_rest_must_balance,
 }
-import ./group { falls_short }
+import ./group { falls_short, is_short }
 import ./network { Link, Node, Units, are_joined_by, balances, is_filling, node_count }
 import ./survey { Survey }
 import ./trial { Trial }
@@ -128,13 +128,31 @@ pub fn solve(links: [Link]) -> Solution {
   exact = links.map(link => link.as_typed())
   first = Trial(exact)
   mismatches = find_contradictions(exact, first)
+  prove every found in mismatches { are_joined_by(:loose_flows, links, found.group) } by {
+    only_blanks_are_loose(exact, links, found.group)
+  }
+
   (contradictions, example) = beyond_the_margins(links, mismatches)
-  gaps = mismatches.filter(it => not it.group.any(junction => names(contradictions, junction)))
+  gaps = gaps_among(mismatches, contradictions)
 
   is_doubtful = doubtful_junctions(links, contradictions)
   is_unsolved = List.filled_by(node_count, node => is_doubtful[node] or names(gaps, node))
-  as_typed = Survey(exact.map(link => link.excusing(is_unsolved)), first.amounts)
-  trusted = links.map(link => link.excusing(is_doubtful))
+
+  // A mismatch that isn't a gap is held together by blanks, so it's all in doubt.
+  prove every found in mismatches {
+    every junction in found.group { is_unsolved[junction] }
+  } by {
+    only_blanks_are_loose(exact, links, found.group)
+    doubt_is_shared(links, is_doubtful, found.group)
+  }
+
+  solvable = excusing(exact, is_unsolved)
+  proof the_rest_must_balance(solvable, exact, is_unsolved, first.amounts)
+  as_typed = Survey(solvable, first.amounts)
+
+  // With no margins, a second survey would only repeat the first.
+  trusted = excusing(links, is_doubtful)
+  proof the_rest_must_balance(trusted, links, is_doubtful, example)
   within_margins = if trusted == as_typed.links { copy as_typed } else { Survey(trusted, example) }
 
   var figures = List<Figure>()
@@ -171,9 +189,36 @@ fn beyond_the_margins(links: [Link], mismatches: [Mismatch]) -> (List<Mismatch>,
 
   plain = mismatches.filter(it => falls_short(links, it.group, it.short))
   is_named = List.filled_by(node_count, node => names(plain, node))
-  rest = links.map(link => link.excusing(is_named))
+  rest = excusing(links, is_named)
   trial = Trial(rest)
-  (plain + find_contradictions(rest, trial), trial.amounts)
+  others = find_contradictions(rest, trial)
+
+  prove every found in others {
+    are_joined_by(:loose_flows, links, found.group) and is_short(links, found.group, found.short)
+  } by {
+    still_falls_short(rest, links, is_named, found.group, found.short)
+  }
+
+  prove every junction in 1..node_count {
+    balances(links, trial.amounts, junction) or names(plain, junction) or names(others, junction)
+  } by {
+    one_balance(rest, links, is_named, trial.amounts, junction)
+  }
+
+  (plain + others, trial.amounts)
+}
+
+fn gaps_among(mismatches: [Mismatch], contradictions: [Mismatch]) -> List<Mismatch> {
+  claim are_the_gaps(result, mismatches, contradictions)
+
+  mismatches.filter(it => not it.group.any(junction => names(contradictions, junction)))
+}
+
+fn excusing(links: [Link], is_excused: [Bool]) -> List<Link> {
+  require is_excused.size == node_count
+  claim excuses(result, links, is_excused)
+
+  links.map(link => link.excusing(is_excused))
 }
 
 fn deduce(only_value: Int?, range: Bounds) -> Figure {
