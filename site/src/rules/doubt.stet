@@ -79,6 +79,7 @@ pub fn doubtful_junctions(links: [Link], contradictions: [Mismatch]) -> List<Boo
       if casts_doubt(links, contradictions, earlier) { is_doubtful[earlier] }
     }
 
+    // Nothing is marked without a reason.
     invariant all_have_cause(links, contradictions, is_doubtful)
 
     if casts_doubt(links, contradictions, junction) {

@@ -29,11 +29,6 @@ pub proof fn margins_change_no_balance(exact: [Link], links: [Link], amounts: [I
   }
 }
 
-pub proof fn only_blanks_are_loose(exact: [Link], links: [Link], group: [Node]) {
-  require drops_the_margins(exact, links) and are_joined_by(:loose_flows, exact, group)
-  claim are_joined_by(:blanks, links, group) and are_joined_by(:loose_flows, links, group)
-}
-
 pub proof fn the_rest_must_balance(
   relaxed: [Link],
   links: [Link],
@@ -54,7 +49,7 @@ pub proof fn the_rest_must_balance(
   }
 }
 
-pub proof fn one_balance(
+proof fn one_balance(
   relaxed: [Link],
   links: [Link],
   is_excused: [Bool],
@@ -84,8 +79,6 @@ pub proof fn no_member_is_excused(
   require are_joined_by(:loose_flows, relaxed, group)
   require any link in relaxed { group.has(link.from) or group.has(link.to) }
   claim every member in group { not is_excused[member] }
-
-  every_member_has_a_flow(relaxed, group)
 }
 
 pub proof fn still_falls_short(

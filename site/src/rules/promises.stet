@@ -5,7 +5,7 @@ import ./diagram { Diagram, Kind, PlaceId, Route }
 import ./doubt { doubt_is_shared, is_disputed }
 import ./excuses {
   balances_all_but, every_member_has_a_flow, excuses, margins_change_no_balance,
-  no_member_is_excused, only_blanks_are_loose, the_rest_must_balance,
+  no_member_is_excused, the_rest_must_balance,
 }
 import ./group { Crossing, a_figure_crosses_if_short, no_filling_if_short }
 import ./network {
@@ -82,6 +82,7 @@ pub proof fn bounds_apply_to_all_that_is_possible(solved: Solution, flow: Size, 
     solved.as_typed.bounds[flow].apply_to(solved.as_typed.links, amounts)
   }
 
+  // Each kind of possible filling is one that balances all of its survey's network.
   the_rest_must_balance(solved.within_margins.links, solved.links, solved.is_doubtful, amounts)
   the_rest_must_balance(solved.as_typed.links, solved.exact, solved.is_unsolved, amounts)
 }
@@ -131,7 +132,6 @@ pub proof fn a_blank_with_only_one_value_is_filled(solved: Solution, flow: Size,
 
   spec found = solved.as_typed.bounds[flow]
   some_filling_is_possible(solved)
-  prove solved.as_typed.example[flow] == units
   a_limit_is_possible(solved.as_typed, solved.exact, solved.is_unsolved, flow, found.least)
   match found.most {
     some(most) => a_limit_is_possible(solved.as_typed, solved.exact, solved.is_unsolved, flow, most)
@@ -215,7 +215,6 @@ pub proof fn a_gap_balances_only_within_its_margins(solved: Solution, index: Siz
   claim allows(solved.links, gap.group, solved.example)
   claim every junction in gap.group { not names(solved.contradictions, junction) }
 
-  prove solved.mismatches.has(gap)
   no_filling_if_short(solved.exact, gap.group, gap.short, amounts)
 }
 
@@ -225,8 +224,6 @@ pub proof fn exact_readings_leave_no_gap(solved: Solution, amounts: [Int]) {
   require every link in solved.links { link.margin == 0 }
   claim solved.gaps.is_empty()
   claim solved.is_possible(amounts) == solved.is_possible_as_typed(amounts)
-
-  prove solved.exact == solved.links
 
   if not solved.gaps.is_empty() {
     a_gap_balances_only_within_its_margins(solved, 0, solved.example)

@@ -22,7 +22,6 @@ proof fn nothing_rests_on_an_excuse(survey: Survey, links: [Link], is_excused: [
     if found.rest_on(node) { node != outside and not is_excused[node] }
   }
 
-  prove found.are_local(survey.links, flow)
   if not found.least.group.is_empty() {
     no_member_is_excused(survey.links, links, is_excused, found.least.group)
   }
@@ -47,7 +46,6 @@ proof fn a_limit_is_possible(
     balances_all_but(links, is_excused, it.amounts) and it.amounts[flow] == limit.units
   }
 
-  prove survey.bounds[flow].are_met(survey.links, flow, survey.example)
   prove every other: List<Units> {
     if is_as_good(survey.links, other, survey.example) {
       allows(survey.links, limit.group, other) and balances_all_but(links, is_excused, other)
@@ -72,7 +70,6 @@ proof fn any_top_is_passed(
     balances_all_but(links, is_excused, it.amounts) and it.amounts[flow] > top
   }
 
-  prove survey.bounds[flow].are_met(survey.links, flow, survey.example)
   prove every ring: List<Step> {
     if is_loop_from(survey.links, ring, flow) {
       any it: Filling {
@@ -101,7 +98,6 @@ proof fn a_mismatch_is_named_or_held(solved: Solution, index: Size, junction: No
     }
 
   spec group = solved.mismatches[index].group
-  only_blanks_are_loose(solved.exact, solved.links, group)
   doubt_is_shared(solved.links, solved.is_doubtful, group)
   if group.size > 1 { every_member_has_a_blank(solved.links, group) }
 }
@@ -112,12 +108,6 @@ proof fn every_member_has_a_blank(links: [Link], group: [Node]) {
     any link in links {
       link.typed is none and (link.from == group[i] or link.to == group[i])
     }
-  }
-
-  prove any link in links {
-    link.typed is none
-      and (link.from == group[1] or link.to == group[1])
-      and (link.from == group[0] or link.to == group[0])
   }
 }
 

@@ -3,8 +3,7 @@ import ./bounds { Bounds }
 import ./contradiction { Mismatch, are_all_the_contradictions, find_contradictions, names }
 import ./doubt { doubt_is_shared, doubtful_junctions, marks_the_doubt }
 import ./excuses {
-  balances_all_but, drops_the_margins, excuses, one_balance, only_blanks_are_loose,
-  still_falls_short, the_rest_must_balance,
+  balances_all_but, drops_the_margins, excuses, still_falls_short, the_rest_must_balance,
 }
 import ./group { falls_short, is_short }
 import ./network { Link, Node, Units, are_joined_by, balances, is_filling, node_count }
@@ -128,9 +127,7 @@ pub fn solve(links: [Link]) -> Solution {
   exact = links.map(link => link.as_typed())
   first = Trial(exact)
   mismatches = find_contradictions(exact, first)
-  prove every found in mismatches { are_joined_by(:loose_flows, links, found.group) } by {
-    only_blanks_are_loose(exact, links, found.group)
-  }
+  prove every found in mismatches { are_joined_by(:loose_flows, links, found.group) }
 
   (contradictions, example) = beyond_the_margins(links, mismatches)
   gaps = gaps_among(mismatches, contradictions)
@@ -142,7 +139,6 @@ pub fn solve(links: [Link]) -> Solution {
   prove every found in mismatches {
     every junction in found.group { is_unsolved[junction] }
   } by {
-    only_blanks_are_loose(exact, links, found.group)
     doubt_is_shared(links, is_doubtful, found.group)
   }
 
@@ -150,9 +146,11 @@ pub fn solve(links: [Link]) -> Solution {
   proof the_rest_must_balance(solvable, exact, is_unsolved, first.amounts)
   as_typed = Survey(solvable, first.amounts)
 
-  // With no margins, a second survey would only repeat the first.
+  // Every named junction is in doubt, so the example balances all the rest.
   trusted = excusing(links, is_doubtful)
   proof the_rest_must_balance(trusted, links, is_doubtful, example)
+
+  // With no margins, a second survey would only repeat the first.
   within_margins = if trusted == as_typed.links { copy as_typed } else { Survey(trusted, example) }
 
   var figures = List<Figure>()
@@ -201,8 +199,6 @@ fn beyond_the_margins(links: [Link], mismatches: [Mismatch]) -> (List<Mismatch>,
 
   prove every junction in 1..node_count {
     balances(links, trial.amounts, junction) or names(plain, junction) or names(others, junction)
-  } by {
-    one_balance(rest, links, is_named, trial.amounts, junction)
   }
 
   (plain + others, trial.amounts)
