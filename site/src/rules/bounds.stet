@@ -38,7 +38,9 @@ pub fn Bounds.allow_only(self, units: Int) -> Bool {
   @least.units == units and @most?.units == units
 }
 
-pub fn Bounds.contain(self, units: Int) -> Bool {
+pub fn Bounds.allow(self, units: Int) -> Bool {
+  claim result == @contain(units)
+
   @least.units <= units and (@most?.units else units) >= units
 }
 
@@ -100,6 +102,10 @@ pub spec fn Bounds.rest_on(self, junction: Node) -> Bool {
 pub spec fn Bounds.apply_to(self, links: [Link], amounts: [Int]) -> Bool {
   allows(links, @least.group, amounts)
     and if @most is some(most) { allows(links, most.group, amounts) }
+}
+
+pub spec fn Bounds.contain(self, units: Int) -> Bool {
+  @least.units <= units and if @most is some(most) { units <= most.units }
 }
 
 pub proof fn bounds_hold(links: [Link], bounds: Bounds, blank: Size, amounts: [Int]) {

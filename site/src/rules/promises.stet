@@ -43,9 +43,7 @@ pub proof fn a_blank_is_filled_with_its_only_value(solved: Solution, flow: Size,
 
 pub proof fn a_deduced_amount_is_in_its_range(solved: Solution, flow: Size) {
   require flow < solved.links.size
-  claim if solved.figures[flow] is :deduced(units, range) {
-    range.least.units <= units and if range.most is some(most) { units <= most.units }
-  }
+  claim if solved.figures[flow] is :deduced(units, range) { range.contain(units) }
 }
 
 pub proof fn a_range_leaves_out_no_possible_value(solved: Solution, flow: Size, amounts: [Int]) {
@@ -53,8 +51,7 @@ pub proof fn a_range_leaves_out_no_possible_value(solved: Solution, flow: Size, 
 
   spec links = solved.within_margins.links
   claim if solved.figures[flow].range() is some(range) and range.apply_to(links, amounts) {
-    range.least.units <= amounts[flow]
-      and if range.most is some(most) { amounts[flow] <= most.units }
+    range.contain(amounts[flow])
   }
 
   if solved.figures[flow].range() is some(range) and range.apply_to(links, amounts) {

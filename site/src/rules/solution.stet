@@ -96,6 +96,8 @@ pub fn Solution.refused_value(self, flow: Size) -> Int? {
 }
 
 pub fn Figure.range(self) -> Bounds? {
+  claim if self is :deduced(_, range) | :open(range) { result == range } else { result is none }
+
   match self {
     :deduced(_, range) | :open(range) => some(range)
     :typed(_) | :on_hold => none
@@ -218,7 +220,7 @@ fn excusing(links: [Link], is_excused: [Bool]) -> List<Link> {
 }
 
 fn deduce(only_value: Int?, range: Bounds) -> Figure {
-  if only_value is some(units) and range.contain(units) {
+  if only_value is some(units) and range.allow(units) {
     :deduced(units, range)
   } else {
     :open(range)

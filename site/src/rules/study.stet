@@ -121,6 +121,8 @@ pub fn Study.dead_ends(self) -> List<DeadEnd> {
 // How much passes through a place, if all its flows on one side are known. A junction that's in
 // doubt may not balance, so there both sides have to be known and agree. One in a gap has no total.
 pub fn Study.throughput(self, id: PlaceId) -> Int? {
+  claim if @gap_at(id) is not none { result is none }
+
   if @gap_at(id) is not none { return none }
   (entering, leaving) = (@total(id, :enters), @total(id, :leaves))
   if @solution.is_doubtful[id] and entering != leaving { return none }
