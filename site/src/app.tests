@@ -1,5 +1,5 @@
 import test_tabs { css, open_tab }
-import ./helpers { amount, card, enter, open_rows }
+import ./helpers { amount, card, enter, open_rows, open_rows_at }
 
 with test_tabs
 
@@ -86,6 +86,18 @@ test "the largest diagram, with the largest amounts, adds up exactly" {
   tab = open_rows(rows)
   expect tab.texts(css(".summary li")) == ["152 typed", "148 deduced"]
   expect amount(tab, "Header → Out") == "= 14,699,999,999,999.9853"
+}
+
+test "the largest diagram, with the largest amounts and margins, has exact ranges" {
+  set_time_limit(2m)
+  var rows = "Header,Out\nIn,Out,0\nIn,Header,0\nT0,T1,0\nT1,T2,0\nT2,T0,0"
+  for tank in 0..147 { rows += "\nIn,T{tank},99999999999.9999\nT{tank},Header" }
+  tab = open_rows_at("100", rows)
+  expect tab.texts(css(".summary li")) == ["152 typed", "148 deduced"]
+  tab.focus("Amount of Header → Out")
+  expect tab.texts(css(".verdict")) == [
+    "The readings make it 14,699,999,999,999.9853. Within their margins, it could be 0 to 29,399,999,999,999.9706.",
+  ]
 }
 
 test "random use never breaks the page" {
