@@ -63,6 +63,13 @@ test "the help opens and closes" {
   expect not tab.is_visible("Rename the chosen place")
 }
 
+test "the help opens at its start, though it's taller than the window" {
+  tab = open_tab("/")
+  tab.resize(each(1280, 360), 640)
+  tab.click("Help")
+  expect tab.bounding_box(css("dialog h2", text: "How it works")).y > 0.0
+}
+
 test "a damaged save is reported" {
   tab = open_tab("/")
   tab.store(:unsent, "diagram", "nonsense")

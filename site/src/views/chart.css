@@ -6,4 +6,7 @@ svg { display: block; width: 100%; font-family: inherit }
 .ribbon { cursor: pointer }
 .ribbon:hover .outline { fill-opacity: 0.9 }
 
-@media (prefers-color-scheme: dark) { .outline { fill-opacity: 0.7 } }
+@media (prefers-color-scheme: dark) {
+  .outline { fill-opacity: 0.7 }
+  .pale { fill-opacity: 0.25 }
+}

@@ -4,7 +4,8 @@ import ../commands { commands }
 
 pub view Help(on.close) {
   <dialog.Dialog aria-label="How it works" on.close={on.close()}>
-    <h2>"How it works"</h2>
+    // Otherwise the button at the end would take the focus, and scroll the start out of view.
+    <h2 tabindex="-1" autofocus>"How it works"</h2>
     <ol>
       <li>
         <b>"Draw the site. "</b>
