@@ -39,6 +39,9 @@ pub table Refusal    | message: Str {
   too_many_flows     | "A diagram can have up to 300 flows."
 }
 
+// `both_typed` has the two flows that would become one: the departing place's, and the other's own.
+pub type MergeRefusal = no_such_place | into_itself | both_typed(Route, Route)
+
 pub type Diagram {
   pub title: Text = "",
   pub unit: Text = "",
@@ -56,8 +59,8 @@ pub type Diagram {
   }
   claim @flows.size <= max_flows
   // Only typing changes an amount. Any other method leaves each flow with the one that it had, and
-  // a new flow blank.
-  claim every method except [type_amount] {
+  // a new flow blank. A merge changes flows' routes, so it has its own claims to that effect.
+  claim every method except [type_amount, merge] {
     every route, flow in @flows { flow.typed == (old @flows).get(route)?.typed }
   }
 
@@ -76,6 +79,10 @@ pub fn Route.touches(self, id: PlaceId) -> Bool {
   claim result == [@from, @to].has(id)
 
   @from == id or @to == id
+}
+
+fn Route.replacing(self, end: PlaceId, by: PlaceId) -> Route {
+  Route { from: if @from == end { by } else { @from }, to: if @to == end { by } else { @to } }
 }
 
 pub fn Diagram.place(self, id: PlaceId) -> read Place {
@@ -183,6 +190,35 @@ pub fn Diagram.remove_place(edit self, id: PlaceId) {
   @places.retain((other, _) => other != id)
 }
 
+// The place that's `kept` takes over the flows of the one that's `gone`.
+pub fn Diagram.merge(edit self, gone: PlaceId, kept: PlaceId) {
+  gone_kind = @places.get(gone)?.kind else fail MergeRefusal.no_such_place
+  if not @places.has(kept) { fail MergeRefusal.no_such_place }
+  if gone == kept { fail MergeRefusal.into_itself }
+
+  var flows = Map<Route, Flow>()
+  for route, flow in @flows {
+    if route.touches(gone) and route.touches(kept) { continue }
+    moved = route.replacing(gone, kept)
+    if route.touches(gone) and @flows.get(moved) is some(own) {
+      // Neither their sum nor just one of them is what was typed.
+      if flow.typed is not none and own.typed is not none {
+        fail MergeRefusal.both_typed(route, moved)
+      }
+
+      continue
+    }
+
+    repeat = route.replacing(kept, gone)
+    typed = if flow.typed is none { @flows.get(repeat)?.typed } else { flow.typed }
+    flows[moved] = Flow { ..flow, typed }
+  }
+
+  @flows = flows
+  @places.retain((id, _) => id != gone)
+  if @places[kept].kind != gone_kind { @places[kept].kind = :junction }
+}
+
 pub fn Diagram.refusal_to_join(self, route: Route) -> Refusal? {
   from = @places.get(route.from) else return some(:no_such_place)
   to = @places.get(route.to) else return some(:no_such_place)
@@ -233,7 +269,7 @@ pub fn Diagram.remove_flow(edit self, route: Route) {
   @flows.retain((other, _) => other != route)
 }
 
-// This is the only function that writes an amount.
+// This is the only function that's given an amount to write.
 pub fn Diagram.type_amount(edit self, route: Route, amount: Amount?) {
   claim every other, flow in old @flows {
     @flows.get(other) == if other == route { Flow { ..flow, typed: amount } } else { flow }
