@@ -39,3 +39,10 @@ pub fn amount(tab: BrowserTab, flow: Str) -> Text {
 }
 
 pub fn card(name: Str) -> Text { css(".place .face", text: name) }
+
+pub fn downloaded_table(tab: BrowserTab) -> List<Text> {
+  tab.click("Table")
+  tab.click("Download CSV")
+  sheet = tab.downloads().last()?.body.utf8_lossy() else panic("it was downloaded")
+  sheet.replace("\u{feff}", "").lines().map(line => "{line}")
+}

@@ -2,7 +2,7 @@
 import ./rules/amount { units_text }
 import ./rules/bounds { Bounds }
 import ./rules/contradiction { Mismatch }
-import ./rules/diagram { Diagram, PlaceId }
+import ./rules/diagram { Diagram, MergeRefusal, PlaceId, Refusal }
 import ./rules/group { Crossing, margin_total, shortfall, typed_total }
 import ./rules/network { Node }
 import ./rules/solution { Figure }
@@ -49,6 +49,38 @@ pub fn range_with_unit(diagram: Diagram, bounds: Bounds) -> Text {
 pub fn listed(items: [Text]) -> Text {
   last = items.last() else return ""
   if items.size == 1 { last } else { "{items[..items.size - 1].join(", ")} and {last}" }
+}
+
+pub fn merge_refusal_text(diagram: Diagram, refusal: MergeRefusal) -> Text {
+  match refusal {
+    :no_such_place => Refusal.no_such_place.message
+    :into_itself => "A place can't be merged into itself."
+    :both_typed(first, own) => "Nothing was merged. {diagram.label(first)} and {diagram.label(own)} would become one flow, but both have typed amounts. Clear one, and type the whole amount in the other."
+  }
+}
+
+// A merge drops the flows between its two places, and a reading shouldn't go unnoticed with them.
+pub fn dropped_readings_text(diagram: Diagram, gone: PlaceId, kept: PlaceId) -> Text? {
+  readings = diagram.flows.filter_map((route, flow) => {
+    if not (route.touches(gone) and route.touches(kept)) { return none }
+    "{diagram.label(route)} (typed {with_unit(diagram, (try flow.typed).units)})"
+  })
+
+  if readings.is_empty() { return none }
+  "The merge removed {listed(readings)}, between the two places. Undo takes it back."
+}
+
+// A typed flow that a merge joins to a blank one keeps its amount, which may be just part of the two.
+pub fn widened_readings_text(diagram: Diagram, gone: PlaceId, kept: PlaceId) -> Text? {
+  labels = diagram.flows.filter_map((route, flow) => {
+    moved = route.replacing(gone, kept)
+    if (flow.typed is none) == ((try diagram.flows.get(moved)).typed is none) { return none }
+    diagram.label(moved)
+  })
+
+  if labels.is_empty() { return none }
+  named = if labels.size > 4 { labels[..3] + ["{labels.size - 3} more"] } else { labels }
+  "A typed flow and a blank one became one, for {listed(named)}. Check that the amount covers both."
 }
 
 pub fn group_names(diagram: Diagram, group: [Node]) -> Text {

@@ -81,7 +81,7 @@ pub fn Route.touches(self, id: PlaceId) -> Bool {
   @from == id or @to == id
 }
 
-fn Route.replacing(self, end: PlaceId, by: PlaceId) -> Route {
+pub fn Route.replacing(self, end: PlaceId, by: PlaceId) -> Route {
   Route { from: if @from == end { by } else { @from }, to: if @to == end { by } else { @to } }
 }
 

@@ -1,10 +1,11 @@
-// Adds places and flows to the diagram, and says why when it can't.
+// Adds, joins and merges the diagram's places, and says why when it can't.
 import widgets/floating
 import widgets/toasts
 import ../layout/shapes { Point }
 import ../layout/tidy { column_pitch, free_spot }
 import ../layout/wires { card_of }
 import ../rules/diagram { Kind, Place, PlaceId, Route }
+import ../wording { dropped_readings_text, merge_refusal_text, widened_readings_text }
 import ./camera
 import ./selection
 import ./work
@@ -36,6 +37,21 @@ pub fn join(route: Route) {
 
   selection.choose(:flow(route))
   Window.focus("flow-{route.from}-{route.to}")
+}
+
+pub fn merge(gone: PlaceId, kept: PlaceId) {
+  before = work.change(diagram => {
+    was = copy diagram
+    diagram.merge(gone, kept)
+    was
+  }) catch refusal {
+    return toasts.show(merge_refusal_text(work.diagram, refusal), kind: :warning, duration: 12s)
+  }
+
+  if dropped_readings_text(before, gone, kept) is some(text) { toasts.show(text, duration: 12s) }
+  if widened_readings_text(before, gone, kept) is some(text) { toasts.show(text, duration: 12s) }
+  selection.choose(:place(kept))
+  Window.focus("details")
 }
 
 // Offers a new place under the pointer.

@@ -1,5 +1,5 @@
 import test_tabs { BrowserTab, css, open_blank_tab, open_tab, role }
-import ../helpers { amount, diagram_accuracy, enter, open_rows, pick }
+import ../helpers { amount, diagram_accuracy, downloaded_table, enter, open_rows, pick }
 
 with test_tabs
 
@@ -268,13 +268,6 @@ test "typed amounts come back exactly, however their diagram is kept, downloaded
   paste_rows(tab, rows)
   take_trip(tab, each(Trip.all))
   for i, text in typed { expect tab.value("Amount of Well → Hall {i}") == text }
-}
-
-fn downloaded_table(tab: BrowserTab) -> List<Text> {
-  tab.click("Table")
-  tab.click("Download CSV")
-  sheet = tab.downloads().last()?.body.utf8_lossy() else panic("it was downloaded")
-  sheet.replace("\u{feff}", "").lines().map(line => "{line}")
 }
 
 const metered_rows = "From,To,Amount,Accuracy\nWell,Tank,120,2%\nTank,Hall,45,\nTank,Yard,,10%"

@@ -11,6 +11,7 @@ import ./accuracy_field { OwnAccuracy }
 import ./entry_field { EntryField }
 import ./icon_button { IconButton }
 import ./ledger { Ledger }
+import ./merge_menu { MergeMenu }
 
 pub view Inspector(study: Study) {
   match selection.chosen {
@@ -92,6 +93,7 @@ view PlaceDetails(study: Study, id: PlaceId) {
         </select>
       </label>
     </div>
+    if study.diagram.places.size > 1 { <MergeMenu diagram={study.diagram} id={id}/> }
     <p>{balance_text(study, id)}</p>
     <Ledger study={study} places={[id]}/>
   </Details>
