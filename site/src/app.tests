@@ -55,7 +55,9 @@ test "the help opens and closes" {
   tab = open_tab("/")
   tab.click("Help")
   expect tab.is_visible("Rename the chosen place")
-  for topic in ["accuracy", "margin", "metering gap", "pale ribbon", "Accuracy column"] {
+  for topic in [
+    "accuracy", "margin", "metering gap", "pale ribbon", "Accuracy column", "Merge into",
+  ] {
     expect tab.has_text(css("dialog[aria-label='How it works']"), topic)
   }
 

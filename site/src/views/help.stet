@@ -12,6 +12,10 @@ pub view Help(on.close) {
         "Add sources, junctions and destinations. Drag a card's round arrow to another card to join them, or to an empty spot for a new place."
       </li>
       <li>
+        <b>"Merge two places that are really one. "</b>
+        "Choose Merge into, in the details of the one that should go. The other takes over its flows, and any between the two are removed. Two flows that would be repeats become one, but if both are typed, you have to clear one first."
+      </li>
+      <li>
         <b>"Type what you know. "</b>
         "Whatever enters a junction must leave it, and nothing flows backward. A blank is filled in, with an equals sign, when that leaves it just one value. On the chart, an unknown flow that must carry something is a pale ribbon, as wide as its least."
       </li>
