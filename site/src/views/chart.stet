@@ -17,6 +17,7 @@ const heading_height = 52.0
 const legend_gap = 44.0
 const legend_height = 32.0
 const legend_row = 24.0
+const gap_note_height = 42.0
 
 fn color_of(id: PlaceId) -> Literal { colors[(id - 1) % colors.size] }
 
@@ -69,7 +70,12 @@ pub view Chart(study: Study) {
   live width = max(@margins.0 + @chart.width + @margins.1, max(@heading_width, 640.0))
   live has_pale = study.findings.any(is_pale)
   live legend_top = heading_height + @chart.height + legend_gap
-  live height = @legend_top + legend_height + if @has_pale { legend_row } else { 0.0 }
+  live has_gaps = not study.solution.gaps.is_empty()
+  live gap_note_top = legend_row + if @has_pale { legend_row } else { 0.0 }
+  live height = @legend_top
+    + legend_height
+    + (if @has_pale { legend_row } else { 0.0 })
+    + (if @has_gaps { gap_note_height } else { 0.0 })
 
   <svg
     id="chart"
@@ -111,6 +117,7 @@ pub view Chart(study: Study) {
     </g>
     <g font-size="13" transform="translate(24 {@legend_top})">
       <Legend has_disputes={study.count(:disputed) > 0} has_pale={@has_pale}/>
+      if @has_gaps { <GapNote top={@gap_note_top}/> }
     </g>
   </svg>
 }
@@ -246,4 +253,10 @@ view Legend(has_disputes: Bool, has_pale: Bool) {
       </text>
     </g>
   }
+}
+
+// It takes two lines, since one wouldn't fit the narrowest chart.
+view GapNote(top: F64) {
+  <text y={top + 12.0}>"A gap is a mismatch within the meters' accuracy."</text>
+  <text y={top + 30.0}>"A shared gap counts once for its whole group of junctions."</text>
 }

@@ -143,6 +143,42 @@ test "a junction in a gap has that for its total, on the chart and in its downlo
   expect downloaded_words(tab).contains("|{totals}|") and tab.count(css(".ribbon.disputed")) == 0
 }
 
+const gap_key = [
+  "A gap is a mismatch within the meters' accuracy.",
+  "A shared gap counts once for its whole group of junctions.",
+]
+
+test "the key explains gaps while there's one, on the chart and in its download" {
+  tab = open_rows_at("2", "Well,Tank,100\nTank,Hall\nHall,Drain,99")
+  tab.click("Chart")
+  expect tab.texts(css(".bar text")).join("|")
+    == "Well|100|Tank|shared gap 1|Hall|shared gap 1|Drain|99"
+  expect gap_key.all(line => tab.is_visible(line))
+  expect downloaded_words(tab).ends_with("|{pale_key}|{gap_key.join("|")}")
+
+  // Neither a balance nor a contradiction is a gap.
+  for drained in ["100", "50"] {
+    tab.click("Drawing")
+    enter(tab, "Amount of Hall → Drain", drained)
+    tab.click("Chart")
+    expect not tab.has_text(css("#chart"), "gap") and not downloaded_words(tab).contains("gap")
+  }
+}
+
+test "the key's lines are clear of each other, and on the paper, with or without a pale ribbon" {
+  (rows, count) =
+    each(("Well,Tank,100\nTank,Hall\nHall,Drain,99", 6), ("Well,Tank,102\nTank,Drain,98", 5))
+  tab = open_rows_at("2", rows)
+  tab.click("Chart")
+  paper = tab.bounding_box(css("#chart > .paper"))
+  lines = tab.bounding_boxes(css("#chart > g:last-child text"))
+  expect lines.size == count and cut_off(tab) == []
+  for i, line in lines {
+    expect line.y + line.height <= paper.y + paper.height
+    expect lines[..i].all(earlier => not earlier.overlaps(line))
+  }
+}
+
 test "the dairy's boilers share a gap, with a pale ribbon between them" {
   tab = open_rows_at("2", dairy)
   tab.click("Chart")
