@@ -70,7 +70,8 @@ pub fn dropped_readings_text(diagram: Diagram, gone: PlaceId, kept: PlaceId) -> 
   "The merge removed {listed(readings)}, between the two places. Undo takes it back."
 }
 
-// A typed flow that a merge joins to a blank one keeps its amount, which may be just part of the two.
+// A typed flow that a merge joins to a blank one keeps its amount, which may be just part of the
+// two.
 pub fn widened_readings_text(diagram: Diagram, gone: PlaceId, kept: PlaceId) -> Text? {
   labels = diagram.flows.filter_map((route, flow) => {
     moved = route.replacing(gone, kept)
