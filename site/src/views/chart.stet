@@ -96,9 +96,13 @@ pub view Chart(study: Study) {
     </text>
     <g transform="translate({@margins.0} {heading_height})">
       for flow, finding in study.findings {
+        // A press may enter a half-typed amount, which redraws the chart. With both pointer
+        // handlers a ribbon holds on to the pointer, and so gets its click even if it has moved.
         <RibbonShape
           finding={finding}
           ribbon={@chart.ribbons[flow]}
+          on.pointerdown={}
+          on.pointermove={}
           on.click={selection.choose(:flow(finding.route))}
         />
       }

@@ -1,5 +1,5 @@
-import test_tabs { BrowserTab, css, open_tab }
-import ../helpers { enter, open_rows, open_rows_at }
+import test_tabs { BrowserTab, css, open_tab, wait }
+import ../helpers { enter, open_rows, open_rows_at, pick }
 import ../rules/amount { units_text }
 import ../rules/sketch { Meters, Sketch, dairy }
 
@@ -201,6 +201,30 @@ test "clicking a ribbon explains it" {
   tab.click("Chart")
   tab.click(css(".ribbon.deduced"))
   expect tab.is_visible("It has to be 30.")
+}
+
+test "a click reaches its ribbon, though it enters an amount that moves the ribbon away" {
+  tab = open_tab("/")
+  pick(tab, "Examples", "Hospital energy")
+  tab.click("Chart")
+  before = tab.bounding_box("Gas → CHP engine: 5,200")
+  tab.type("Figure of Gas → CHP engine", "0")
+  tab.click("Gas → CHP engine: 5,200")
+  expect tab.texts(css(".inspector h3")) == ["Gas → CHP engine"]
+  expect tab.bounding_box("Gas → CHP engine: 0") != before
+}
+
+test "dragging a ribbon pans the chart, and doesn't choose it" {
+  tab = open_rows("Well,Tank,30")
+  tab.click("Chart")
+  tab.click("Zoom in")
+  wait(1s)
+  before = tab.bounding_box(css(".ribbon"))
+  tab.point_at(css(".poster"), 450.0, 300.0)
+  tab.pointer_down()
+  for x in [430.0, 400.0] { tab.point_at(css(".poster"), x, 300.0) }
+  tab.pointer_up()
+  expect tab.bounding_box(css(".ribbon")).x < before.x - 20.0 and tab.count(css(".inspector")) == 0
 }
 
 test "bars are as tall as their totals, and each amount is written on its own ribbon" {
