@@ -45,3 +45,45 @@ README.md allows each of these, or doesn't rule it out, but each could hurt some
 - **Should a heading that's nearly right pass without a word?** Pasted with tabs, a fourth column headed `Accuracy %` is ignored, so 100 in and 99 out at 2% is a contradiction. `From,To,Accuracy (%) / Well,Tank,2` types an amount of 2, and `From,To,Year / Well,Tank,2026` one of 2,026. The headings `Source,Destination,2026` become a flow of 2,026.
 - **Should ditto marks be refused?** Pasted with tabs, `Well,Tank,100 / Tank,Hall,50 / ",Yard,20 / ",Leak,30` has its last two rows read as one flow of 30, from a place called "Yard 20".
 - **Two misreadings that README.md names do happen, with no message.** A pasted `1.200` is 1.2, and `Well,Tank,1,200,,,Typed` under the table's headings is 1.
+
+## 2027-01-08, a second review, of 699f358
+
+The code is the same as above, so those four bugs stand. The slash and "the tank" mean the same here, and all this was seen in the release build, in Chromium.
+
+### What was tried
+
+- About 490 random diagrams of up to six junctions, with amounts of up to fifteen digits, were compared with a separate calculation. 100 had a gap and 53 a contradiction. This covered what the first review left out: every status, deduced amount and range beside those, and each named group and its totals. The sums in flows' details added up, and about 190 lists of suggested measurements, with no gap, settled the rest. Nothing differed.
+- Leaving the tab in the middle of an entry, right-to-left names, drags that end off the drawing, a phone's taps and turning it, and killing the browser a second after a change.
+- Opening the page's own files, with names that look like formulas, and files that were cut short, edited, in UTF-16, or a meter's log of 300,000 rows. About 30 more odd sheets were pasted.
+- A tangled diagram of 297 flows opened in under two seconds. Holding an arrow key on one of its cards for 3 seconds kept the page busy for 15.
+
+### Bugs, worst first
+
+**5. A look at another tab in the middle of an amount changes the amount.**
+
+In the tank, click the amount of Tank → Yard and type `2.`. Go to another browser tab, as if to check the next digit, come back, type `5` and press Enter.
+
+The amount should be 2.5, as it is without leaving, since SPEC.md says that typed amounts are never altered. README.md lets the page enter the `2.` when it's hidden, but the field still has the cursor, and its point has been taken out. So the amount is **25**, Tank → Leak is "= 15", and "Every flow is known". Likewise `0.0` and then `5` gives **5**, for 0.05. There's no message, and both outlast a reload.
+
+**6. With Hebrew or Arabic names, the side panel shows flows backward.**
+
+Paste `באר,מיכל,100 / מיכל,קירור / קירור,מיכל / קירור,ביוב`. In English that's `Well,Tank,100 / Tank,Cooling / Cooling,Tank / Cooling,Sewer`.
+
+Measure next wants Tank → Cooling, which the drawing numbers 1, so its arrow should point at Cooling's name. On the screen it has Cooling's name on the left, Tank's on the right, and an arrow that points right. That's the return pipe, so she's sent to the wrong meter. Its reading of 400, typed there, becomes the supply, and the return is "= 300", where they should be 500 and 400. There's no contradiction to warn her. "Also settles" and the heading of a flow's details are backward too, and Arabic names do the same in Measure next.
+
+**7. Backspace after a look at another tab deletes the place that was being renamed.**
+
+In the tank, double-click the Tank card and type `Main tanj`. Go to another browser tab, come back, and press Backspace to mend the last letter.
+
+That should take off the j, or do nothing. Instead the place goes, with all four flows and their readings, and there's no message. Undo brings them back, but not after a reload. This is the same harm as bug 2, with no table or search.
+
+**8. A flow that's let go over the side panel joins a card that's hidden behind it.** This one is minor.
+
+In the tank, drag the desk to the right until Yard is wholly behind the side panel. Drag Well's round arrow onto the panel, and let go where Yard would be. No card is showing there, so no flow should be drawn. Well → Yard is added.
+
+### For the owner to decide
+
+- **Should a sheet warn when a place that both gives and takes back becomes a junction?** A river or a power grid is often both. In `River,Plant,100 / Plant,River / Plant,Evaporation`, River has to balance, so Plant → Evaporation is "= 0" and "Every flow is known". Typing the real 80 for Plant → River gives "River doesn't balance". README.md gives this rule, but the page doesn't hint that River should be two places, and its kind can't be changed until a flow is deleted.
+- **Should the page say when the diagram's accuracy applies to no flow?** In `Well,Tank,100 / Tank,Hall,97`, give the first flow its own 1%, download the table, and open that. Setting the meters' accuracy to 5% now leaves the contradiction, though it cleared it before, since Tank → Hall has come back with its own 0%.
+- **Should a sheet say when it takes two spellings for one place?** In `Furnace,CO,30 / Co,Furnace,100 / Furnace,Alloy`, carbon monoxide and cobalt become one junction, with a contradiction.
+- **Should each arrow key on a card be a step for Undo?** Undo keeps 200 steps, which README.md doesn't say. After deleting Leak in the tank and nudging a card 201 times, Undo can't bring Leak back. A held key would do that in about seven seconds.
