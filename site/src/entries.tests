@@ -1,8 +1,8 @@
 // Text that's in a field, and hasn't yet been entered.
 import json
 import test_tabs { BrowserTab, css }
-import ./helpers { amount, card, open_rows, pick }
-import ./rules/diagram { Diagram, Route }
+import ./helpers { amount, card, open_rows, pick, saved_diagram }
+import ./rules/diagram { Route }
 
 with test_tabs
 
@@ -39,10 +39,6 @@ table Box    | label: Str {
 }
 
 type Ending = enter | tap_elsewhere | turn_the_screen | reload | switch_apps | escape
-
-fn saved_diagram(tab: BrowserTab) -> Diagram {
-  json.decode<Diagram>(tab.stored(:unsent, "diagram") else panic("it has been saved"))
-}
 
 test "however an entry ends, just what was typed is saved, unless it's by Escape" {
   set_time_limit(5m)

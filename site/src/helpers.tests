@@ -2,7 +2,10 @@
 import json
 import test_tabs { BrowserTab, css, open_tab }
 import ./layout/tidy { tidy_up }
+import ./rules/diagram { Diagram }
 import ./rules/sheet { read_sheet }
+
+pub const tank = "Well,Tank,100\nTank,Hall,60\nTank,Yard\nTank,Leak"
 
 // Opens the page on a saved diagram, which is written as rows of from, to and amount.
 pub fn open_rows(rows: Str) -> BrowserTab {
@@ -25,11 +28,31 @@ pub fn enter(tab: BrowserTab, field: Str, text: Str) {
   tab.press("enter")
 }
 
+pub fn press_keys(tab: BrowserTab, keys: Str) {
+  for key in keys.words() { tab.press(key) }
+}
+
+pub fn select_all_in(tab: BrowserTab, field: Str) {
+  tab.click(field)
+  tab.press("ctrl+a")
+}
+
+pub const search_box = css(".sheet input[type=search]")
 pub const diagram_accuracy = "Meters are accurate to"
 
 pub fn pick(tab: BrowserTab, menu: Str, item: Str) {
   tab.click(menu)
   tab.click(css("[role=menuitem]", showing: item))
+}
+
+pub fn paste_rows(tab: BrowserTab, rows: Str) {
+  pick(tab, "File", "Open a file")
+  tab.paste("Or paste rows", rows)
+  tab.click("Draw these rows")
+}
+
+pub fn saved_diagram(tab: BrowserTab) -> Diagram {
+  json.decode<Diagram>(tab.stored(:unsent, "diagram") else panic("it has been saved"))
 }
 
 // What a flow's field shows, whether it was typed or not.
