@@ -20,11 +20,18 @@ pub const commands: List<Command<Action>> = [
   Command { id: :help, label: "Show this help", keys: "?" },
 ]
 
+// What a key would do outside a field.
+pub fn action_for(key: KeyEvent) -> Action? {
+  keys = try shortcuts.keys_of(key)
+  commands.first_where(command => command.keys == keys)?.id
+}
+
 pub fn run(wanted: Action) {
   dragging.cancel()
   match wanted {
     :undo | :redo => {
       if wanted == :undo { work.undo() } else { work.redo() }
+      if selection.chosen is none { selection.stop_renaming() }
       camera.fit_unless_chosen()
     }
     :delete => selection.delete()

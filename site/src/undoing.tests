@@ -1,11 +1,15 @@
 // Ctrl+Z and Ctrl+Shift+Z, while the cursor is in a field.
 import test_tabs { css }
+import ./commands { action_for }
 import ./helpers {
-  amount, card, enter, open_rows, paste_rows, press_keys, saved_diagram, search_box, select_all_in,
-  tank,
+  amount, card, enter, open_rows, paste_rows, pick, press_keys, saved_diagram, search_box,
+  select_all_in, tank,
 }
 
 with test_tabs
+
+// On a Hebrew keyboard, the Z key types another letter.
+expect action_for(KeyEvent { key: "ז", code: "KeyZ", ctrl: true }) == :undo
 
 test "with no typing to drop, Ctrl+Z takes back the last change, and Ctrl+Shift+Z brings it back" {
   tab = open_rows(tank)
@@ -52,6 +56,19 @@ test "Ctrl+Z in the search box leaves the amounts alone" {
   tab.click(search_box)
   press_keys(tab, "ctrl+z enter")
   expect amount(tab, "Tank → Hall") == "60" and tab.is_focused(search_box)
+}
+
+test "Ctrl+Z in the search box or the paste box takes back just what was typed there" {
+  tab = open_rows(tank)
+  tab.click("Table")
+  enter(tab, "Amount of Tank → Yard", "25")
+  box = each(search_box, "Or paste rows")
+  if box != search_box { pick(tab, "File", "Open a file") }
+  tab.click(box)
+  press_keys(tab, "a ctrl+z ctrl+z ctrl+z")
+  expect tab.value(box) == "" and tab.is_focused(box)
+  tab.press("escape")
+  expect amount(tab, "Tank → Yard") == "25"
 }
 
 test "Ctrl+Z in a pasted diagram brings back the old one, and carries no amount between them" {
