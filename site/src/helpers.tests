@@ -37,6 +37,20 @@ pub fn select_all_in(tab: BrowserTab, field: Str) {
   tab.press("ctrl+a")
 }
 
+pub type Elsewhere = window | tab
+
+// A browser tells the focused element of a look elsewhere, though it keeps the focus. `hide` alone
+// doesn't.
+pub fn look_at(tab: BrowserTab, elsewhere: Elsewhere) {
+  for event in ["change", "blur"] { tab.fire_event(css(":focus"), event) }
+  if elsewhere == :tab {
+    tab.hide()
+    tab.show()
+  }
+
+  if tab.count(css(":focus")) > 0 { tab.fire_event(css(":focus"), "focus") }
+}
+
 pub const search_box = css(".sheet input[type=search]")
 pub const diagram_accuracy = "Meters are accurate to"
 
