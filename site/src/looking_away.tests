@@ -1,7 +1,8 @@
 // A look at another tab or window, in the middle of an entry.
 import test_tabs { css }
 import ./helpers {
-  Elsewhere, amount, diagram_accuracy, look_at, open_rows, press_keys, select_all_in, tank,
+  Elsewhere, amount, card, diagram_accuracy, look_at, open_rows, press_keys, saved_diagram,
+  search_box, select_all_in, tank,
 }
 
 with test_tabs
@@ -38,4 +39,48 @@ test "an amount that ends in a point is saved by a reload" {
   tab.type("Amount of Tank → Yard", "2.")
   tab.reload()
   expect amount(tab, "Tank → Yard") == "2"
+}
+
+// An entry would take the last two fields off the page.
+test "in any field, a look elsewhere after each key makes no difference to the entry" {
+  set_time_limit(5m)
+  tab = open_rows(tank)
+  before = saved_diagram(tab)
+  for (field, text) in [
+    ("Title", "A b"),
+    ("Unit", "t a"),
+    ("New name", "A b"),
+    ("Name", "A b"),
+    (diagram_accuracy, "1.05"),
+    ("Own accuracy of Tank → Yard", "0.5%"),
+    ("Amount of Well → Tank", "1,020.05"),
+    ("Figure of Tank → Hall", "0.05"),
+    ("Reading of Tank → Yard", "2.05"),
+    ("Amount of Tank → Leak", "2.05"),
+  ] {
+    match field {
+      "New name" => tab.double_click(card("Tank"))
+      "Name" => tab.click(card("Tank"))
+      "Own accuracy of Tank → Yard" => tab.click("Amount of Tank → Yard")
+      "Amount of Tank → Leak" => {
+        tab.click("Table")
+        tab.type(search_box, "Unknown")
+      }
+      else => {}
+    }
+
+    tab.press_in(field, "ctrl+a")
+    for at in 0..text.size {
+      tab.press(if text[at] == ' ' { "space" } else { text[at..at + 1] })
+      look_at(tab, Elsewhere.all[at % 2])
+      expect tab.is_focused(field) and tab.value(field) == text[..at + 1]
+    }
+
+    tab.press("enter")
+    after = saved_diagram(tab)
+    tab.click("Undo")
+    expect after != before and saved_diagram(tab) == before and tab.is_disabled("Undo")
+  }
+
+  expect tab.count(css(".toast")) == 0
 }

@@ -1,7 +1,9 @@
 // Long runs of keys in the page's fields, compared with a plain model of what each key should do.
 import random
 import test_tabs { BrowserTab, css }
-import ./helpers { diagram_accuracy, open_rows, pick, saved_diagram, search_box, tank }
+import ./helpers {
+  Elsewhere, diagram_accuracy, look_at, open_rows, pick, saved_diagram, search_box, tank,
+}
 import ./rules/diagram { Diagram, Route }
 import ./rules/field { Field, enter_text }
 
@@ -26,6 +28,7 @@ data Model {
   future: List<Diagram> = [],
   at: Size = 0,
   typing: Text? = none,
+  typing_at_last_look: Text? = none,
 }
 
 fn Model.with_entry(self, text: Str) -> Diagram {
@@ -78,9 +81,9 @@ test "whatever keys are pressed, the diagram has just what was typed and entered
   tab.click("Table")
   var model = Model { diagram: saved_diagram(tab) }
   tab.focus(fields[0].0)
-  for _ in 0..100 {
+  for _ in 0..120 {
     label = fields[model.at].0
-    match rng.below(12) {
+    match rng.below(14) {
       0 | 1 => {
         at = rng.below(fields.size)
         if at != model.at { model.enter() }
@@ -98,6 +101,10 @@ test "whatever keys are pressed, the diagram has just what was typed and entered
         if is_pasting { tab.click("Cancel") }
         tab.focus(label)
       }
+      3 | 4 => {
+        look_at(tab, Elsewhere.all[rng.below(2)])
+        model.typing_at_last_look = model.typing
+      }
       else => {
         key = keys[rng.below(keys.size)]
         model.press(key, tab.value(label))
@@ -107,6 +114,14 @@ test "whatever keys are pressed, the diagram has just what was typed and entered
     }
 
     expect_fields(tab, model)
-    expect saved_diagram(tab) == model.diagram
+
+    // A page that's out of sight may be closed with no warning, so a look saves the typing too.
+    if model.typing is none { model.typing_at_last_look = none }
+    expect saved_diagram(tab)
+      == if model.typing_at_last_look is some(text) {
+        model.with_entry(text)
+      } else {
+        model.diagram
+      }
   }
 }
