@@ -1,13 +1,14 @@
 // A look at another tab or window, in the middle of an entry.
-import test_tabs { css }
+import test_tabs { css, open_tab }
 import ./helpers {
-  Elsewhere, amount, card, diagram_accuracy, look_at, open_rows, press_keys, saved_diagram,
-  search_box, select_all_in, tank,
+  Elsewhere, amount, card, diagram_accuracy, enter, look_at, open_rows, paste_rows, press_keys,
+  saved_diagram, search_box, select_all_in, tank,
 }
 
 with test_tabs
 
 test "an amount can be typed on after a look elsewhere" {
+  set_time_limit(2m)
   tab = open_rows(tank)
   elsewhere = each(Elsewhere.all)
   for (flow, before, after, typed, leak) in [
@@ -60,7 +61,7 @@ test "in any field, a look elsewhere after each key makes no difference to the e
   ] {
     match field {
       "New name" => tab.double_click(card("Tank"))
-      "Name" => tab.click(card("Tank"))
+      "Name" | "Figure of Tank → Hall" => tab.click(card("Tank"))
       "Own accuracy of Tank → Yard" => tab.click("Amount of Tank → Yard")
       "Amount of Tank → Leak" => {
         tab.click("Table")
@@ -83,4 +84,62 @@ test "in any field, a look elsewhere after each key makes no difference to the e
   }
 
   expect tab.count(css(".toast")) == 0
+}
+
+test "typing that a look has saved can still be entered, dropped or refused" {
+  tab = open_rows(tank)
+  for (keys, kept) in [("escape", "60"), ("ctrl+z", "60"), ("x enter", "60"), ("enter", "2")] {
+    tab.type("Amount of Tank → Hall", "2.")
+    look_at(tab, :tab)
+    press_keys(tab, keys)
+    expect amount(tab, "Tank → Hall") == kept and tab.is_disabled("Undo") == (kept == "60")
+    tab.reload()
+    expect amount(tab, "Tank → Hall") == kept
+  }
+}
+
+test "typing can go on after another tab has changed something else" {
+  tab = open_rows(tank)
+  tab.type("Amount of Tank → Yard", "2.")
+  tab.hide()
+  other = open_tab("/")
+  enter(other, "Amount of Tank → Hall", "50")
+  tab.show()
+  press_keys(tab, "5 enter")
+  expect amount(tab, "Tank → Yard") == "2.5" and amount(other, "Tank → Leak") == "= 47.5"
+}
+
+test "typing that was left doesn't replace another tab's, or get into another diagram" {
+  set_time_limit(2m)
+  tab = open_rows(tank)
+
+  // The other tab's change takes the second of these off the page.
+  tab.type(each("Amount of Tank → Yard", "Reading of Tank → Yard"), "2.")
+  tab.hide()
+  other = open_tab("/")
+  if each(true, false) {
+    enter(other, "Amount of Tank → Yard", "30")
+  } else {
+    paste_rows(other, "Gas,Boiler,500\nBoiler,Heat\nBoiler,Flue")
+  }
+
+  theirs = saved_diagram(other)
+  tab.show()
+  tab.press("enter")
+  expect saved_diagram(tab) == theirs
+}
+
+test "nor does it if its tab hasn't heard of the other's save" {
+  tab = open_rows(tank)
+  before = tab.stored(:unsent, "diagram")
+  tab.type("Amount of Tank → Yard", "2.")
+  tab.hide()
+  tab.store(:unsent, "diagram", before, is_heard: false)
+  if each(true, false) {
+    tab.show()
+    tab.press("enter")
+  }
+
+  tab.reload()
+  expect tab.stored(:unsent, "diagram") == before
 }

@@ -8,15 +8,19 @@ import ../rules/study { Study }
 
 var history = History<Diagram>.new(max_steps: 200)
 
+// The diagram that's showing, while the saved one also has typing that isn't yet entered.
+var before_early_save: Diagram? = none
+
 // Undo mustn't erase what another tab has done.
 live saved = storage.slot(
   "diagram",
   Example.brewery.diagram(),
   area: :unsent,
-  on.outside_change: @history.clear(),
+  on.outside_change: forget_the_past(),
 )
 
-pub live diagram = @saved.value
+pub live as_saved = @saved.value
+pub live diagram = @before_early_save else @as_saved
 pub live study = Study(@diagram)
 pub live is_save_unreadable = @saved.is_unreadable
 pub live can_undo = @history.can_undo()
@@ -29,8 +33,15 @@ task catch_up {
   @saved.read_again()
 }
 
+fn forget_the_past() {
+  @history.clear()
+  @before_early_save = none
+}
+
+// Typing that has been saved early counts as entered, once another change is made on top of it.
 fn newest() -> Diagram {
   @saved.read_again()
+  if @before_early_save.take() is some(before) { @history.record(before) }
   @diagram
 }
 
@@ -44,6 +55,23 @@ pub fn change<R: Owned, E>(make_change: fn(edit Diagram) -> R fails E) -> R fail
   }
 
   outcome
+}
+
+// Saves a change without showing it, in place of the last such one. To show it could remove the
+// very field that's being typed in, as under Measure next.
+pub fn save_early<E>(make_change: fn(edit Diagram) fails E) fails E {
+  take_back_early_save()
+  var next = copy @diagram
+  make_change(edit next)
+  if next != @diagram {
+    @before_early_save = copy @diagram
+    @saved.set(next)
+  }
+}
+
+pub fn take_back_early_save() {
+  @saved.read_again()
+  if @before_early_save.take() is some(before) { @saved.set(before) }
 }
 
 pub fn undo() {

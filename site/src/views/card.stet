@@ -98,7 +98,7 @@ view NameField(id: PlaceId, name: Str) {
       await next_draw()  // The field doesn't have its text until then.
       element.select()
     }
-    on.blur={if selection.renaming == id { selection.stop_renaming() }}
+    on.leave={if selection.renaming == id { selection.stop_renaming() }}
     on.keydown.enter.prevent={finish()}
     on.keydown.escape={finish()}
   />

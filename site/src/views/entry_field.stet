@@ -3,8 +3,12 @@
 import browser
 import widgets/toasts
 import ../commands { action_for, run }
+import ../rules/diagram { Diagram }
 import ../rules/field { Field, enter_text }
 import ../state/work
+
+// Typing that isn't yet entered. It's saved early if she looks away, in case she never comes back.
+data Draft { text: Text, is_saved: Bool = false }
 
 // The browser's own undo replays old keystrokes into whatever a field holds by now. It can start
 // from a menu or from any other field, but it always asks the field that it's about to change.
@@ -13,40 +17,77 @@ fn refuse_browsers_undo(handle: EventHandle) {
   if input.input_type is "historyUndo" | "historyRedo" { input.prevent_default() }
 }
 
-pub view EntryField(field: Field, text: Str, ...input) {
-  var draft: Text? = none
+// A look at another tab or window also blurs a field, but the cursor is there when she comes back.
+fn keeps_the_cursor(blur: EventHandle) -> Bool {
+  browser.event_of(blur)?.target?.as<Element>() == document.active_element
+}
+
+pub view EntryField(field: Field, text: Str, on.leave, ...input) {
+  var draft: Draft? = none
+
+  // Another tab may since have typed over the saved draft, or opened a different diagram.
+  live is_overtaken = @draft is some(held) and held.is_saved and would_change(work.as_saved, held.text)
+
+  fn drop_draft() {
+    if @draft.take() is not none { work.take_back_early_save() }
+  }
 
   fn finish() {
-    typed = @draft.take() else return
+    if @is_overtaken { return drop_draft() }
+    typed = copy @draft?.text else return
+    drop_draft()
     work.change(diagram => enter_text(edit diagram, field, typed)) catch mistake {
       toasts.show("“{typed}” wasn't entered. {mistake.message}", kind: :error, duration: 8s)
     }
   }
 
+  // Text that can't be read yet, such as "1,", is no mistake until it's entered.
+  fn save_draft() {
+    some(Draft { text: typed, is_saved: false }) = copy @draft else return
+    work.save_early(diagram => enter_text(edit diagram, field, typed)) catch _ {}
+    @draft = Draft { text: typed, is_saved: true }
+  }
+
+  fn would_change(diagram: Diagram, typed: Str) -> Bool {
+    var entered = copy diagram
+    enter_text(edit entered, field, typed) catch _ { return false }
+    entered != diagram
+  }
+
   fn press(key: KeyEvent) {
+    if key.key == "Enter" { return finish() }
     some(wanted) = action_for(key) else return
     if wanted is not :undo | :redo { return }
     key.prevent_default()
-    if @draft is none { run(wanted) } else if wanted == :undo { @draft = none }
+    if @draft is none { run(wanted) } else if wanted == :undo { drop_draft() }
   }
 
-  // The browser sends no change for a field that's removed, or whose page is left.
-  task finish_on_leaving {
+  // The browser sends no blur for a field that's removed, or whose page is left.
+  task follow_page {
     on_exit(() => finish())
     loop {
       await Window.wait_for(["pagehide", "visibilitychange"])
-      finish()
+      save_draft()
     }
   }
 
+  task give_way {
+    run while @is_overtaken
+
+    drop_draft()
+  }
+
   <input
-    value={@draft else text}
+    value={@draft?.text else text}
     on.beforeinput={refuse_browsers_undo(event.handle)}
-    on.input={@draft = value}
-    on.change={finish()}
-    on.blur={finish()}
+    on.input={@draft = Draft { text: value }}
+    on.blur={
+      if keeps_the_cursor(event.handle) { return save_draft() }
+      finish()
+      on.leave()
+    }
     on.keydown={press(event)}
-    on.keydown.escape={@draft = none}
+    on.keydown.escape={drop_draft()}
     ...
   />
 }
