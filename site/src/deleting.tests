@@ -1,7 +1,8 @@
 // When Backspace and Delete delete what's chosen, and what the page then says.
 import test_tabs { BrowserTab, css }
 import ./helpers {
-  amount, card, enter, look_at, open_rows, press_keys, saved_diagram, search_box, tank,
+  amount, card, diagram_accuracy, enter, pick, look_at, open_rows, press_keys, saved_diagram,
+  search_box, tank,
 }
 
 with test_tabs
@@ -54,4 +55,94 @@ test "deleting a place says which readings went with it, and one Undo brings it 
   )
   tab.click("Undo")
   expect saved_diagram(tab) == before
+}
+
+// Each is a way to go on from typing without choosing anything.
+const endings: List<Text> = [
+  "enter", "enter enter", "enter space", "enter f2 escape", "escape", "ctrl+z", "tab", "shift+tab",
+  "click", "look", "enter look", "escape look",
+]
+
+test "after typing in any field, however that ends, the keys delete nothing" {
+  set_time_limit(5m)
+  (chosen, field) = each(
+    (card("Tank"), "Title"),
+    (card("Tank"), "New name"),
+    (card("Leak"), "New name"),
+    (card("Tank"), "Name"),
+    (card("Tank"), diagram_accuracy),
+    (card("Tank"), "Reading of Tank → Yard"),
+    ("Amount of Well → Tank", "Amount of Well → Tank"),
+    ("Amount of Tank → Yard", "Own accuracy of Tank → Yard"),
+  )
+  tab = open_rows(tank)
+  before = tab.stored(:unsent, "diagram")
+  for ending in endings {
+    tab.click(chosen)
+    if field == "New name" { tab.press("f2") }
+    tab.type(field, "7")
+    for step in ending.words() {
+      match step {
+        "click" => tab.click(css("h1"))
+        "look" => look_at(tab, :tab)
+        else => tab.press(step)
+      }
+    }
+
+    press_keys(tab, "backspace delete")
+    expect (ending, places_and_flows(tab)) == (ending, (5, 4))
+    tab.click(css("h1"))
+    tab.store(:unsent, "diagram", before)
+  }
+}
+
+test "nor do they back in the drawing, after typing in the search box or the paste box" {
+  tab = open_rows(tank)
+  tab.click(card("Tank"))
+  if each(true, false) {
+    tab.click("Table")
+    tab.type(search_box, "Yard")
+  } else {
+    pick(tab, "File", "Open a file")
+    tab.type("Or paste rows", "Rain")
+    tab.click("Cancel")
+  }
+
+  tab.click("Drawing")
+  press_keys(tab, "backspace delete")
+  expect places_and_flows(tab) == (5, 4)
+}
+
+test "once something has been chosen again, in any way, either key deletes it" {
+  set_time_limit(3m)
+  key = each("backspace", "delete")
+  tab = open_rows(tank)
+  before = tab.stored(:unsent, "diagram")
+  for (way, left) in [
+    ("card", (4, 0)), ("keyboard", (4, 0)), ("wire", (5, 3)), ("amount", (5, 3)),
+    ("ribbon", (5, 3)), ("new place", (5, 4)), ("new flow", (5, 4)),
+  ] {
+    tab.double_click(card("Tank"))
+    enter(tab, "New name", "Vat")
+    match way {
+      "card" => tab.click(card("Vat"))
+      "keyboard" => press_keys(tab, "tab shift+tab")
+      "wire" => tab.fire_event(css(".wire:first-child"), "click")
+      "amount" => tab.click("Amount of Vat → Hall")
+      "ribbon" => {
+        tab.click("Chart")
+        tab.click("Vat → Hall: 60")
+        tab.click("Drawing")
+      }
+      "new place" => {
+        tab.click("Add a source")
+        tab.press("enter")
+      }
+      else => tab.drag("Add a flow from Well", card("Hall"))
+    }
+
+    tab.press_in("Drawing", key)
+    expect (way, places_and_flows(tab)) == (way, left)
+    tab.store(:unsent, "diagram", before)
+  }
 }
