@@ -8,6 +8,7 @@ import ./commands { commands, run }
 import ./rules/diagram { Diagram }
 import ./rules/field { enter_text }
 import ./rules/sheet { read_sheet }
+import ./state/selection
 import ./state/stage { Tab }
 import ./state/work
 import ./views/board { Board }
@@ -51,7 +52,14 @@ task report_unreadable_save {
 view Page() {
   var keys = shortcuts.Listener()
 
-  <div class="app" on.keydown={if @keys.press(event, commands) is some(wanted) { run(wanted) }}>
+  <div
+    class="app"
+    on.beforeinput={selection.note_typing()}
+    on.keydown={
+      selection.note_key(event)
+      if @keys.press(event, commands) is some(wanted) { run(wanted) }
+    }
+  >
     <TopBar/>
     if @is_narrow {
       <Stage/>

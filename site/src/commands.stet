@@ -13,7 +13,7 @@ pub const commands: List<Command<Action>> = [
   Command { id: :redo, label: "Redo", keys: "mod+shift+z" },
   Command { id: :rename, label: "Rename the chosen place", keys: "f2" },
   Command { id: :details, label: "Go to the details of what's chosen", keys: "mod+enter" },
-  Command { id: :delete, label: "Delete what's chosen", keys: "delete" },
+  Command { id: :delete, label: "Delete what's chosen in the drawing", keys: "delete" },
   Command { id: :delete, label: "Delete it, on a Mac", keys: "backspace" },
   Command { id: :let_go, label: "Cancel a drag, an entry or a choice", keys: "escape" },
   Command { id: :show_all, label: "Show the whole drawing", keys: "f" },
@@ -34,7 +34,7 @@ pub fn run(wanted: Action) {
       if selection.chosen is none { selection.stop_renaming() }
       camera.fit_unless_chosen()
     }
-    :delete => selection.delete()
+    :delete => if stage.shown == :drawing and not selection.has_typed { selection.delete() }
     :rename => if stage.shown == :drawing and selection.chosen is some(:place(id)) {
       selection.start_renaming(id)
     }

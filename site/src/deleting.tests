@@ -57,6 +57,33 @@ test "deleting a place says which readings went with it, and one Undo brings it 
   expect saved_diagram(tab) == before
 }
 
+test "the Delete button says what went too, but only if a reading did" {
+  tab = open_rows("Well,Tank,100\nTank,Hall,0\nTank,Yard\nTank,Leak")
+  enter(tab, "Unit", "kg")
+  for target in [card("Leak"), "Amount of Tank → Yard", "Amount of Tank → Hall", card("Well")] {
+    tab.focus(target)
+    tab.click("Delete")
+  }
+
+  expect places_and_flows(tab) == (3, 0)
+  expect tab.texts(css(".toast")).sorted() == [
+    "Deleted Tank → Hall, with its reading of 0 kg. Undo brings it back. ×",
+    "Deleted Well and its flow, with the reading of Well → Tank (100 kg). Undo brings it all back. ×",
+  ]
+}
+
+test "deleting the busiest place of the largest diagram names a few readings, and counts the rest" {
+  set_time_limit(2m)
+  var rows = "In,Out\nT0,T1\nT1,T2\nT2,T3"
+  for i in 0..148 { rows += "\nIn,T{i},{i}\nT{i},Out" }
+  tab = open_rows(rows)
+  tab.press_in(card("In"), "delete")
+  expect places_and_flows(tab) == (149, 151)
+  expect tab.is_visible(
+    "Deleted In and its 149 flows, with the readings of In → T0 (0), In → T1 (1), In → T2 (2) and 145 more. Undo brings it all back."
+  )
+}
+
 // Each is a way to go on from typing without choosing anything.
 const endings: List<Text> = [
   "enter", "enter enter", "enter space", "enter f2 escape", "escape", "ctrl+z", "tab", "shift+tab",

@@ -2,7 +2,7 @@
 import ./rules/amount { units_text }
 import ./rules/bounds { Bounds }
 import ./rules/contradiction { Mismatch }
-import ./rules/diagram { Diagram, MergeRefusal, PlaceId, Refusal }
+import ./rules/diagram { Diagram, MergeRefusal, PlaceId, Refusal, Route }
 import ./rules/group { Crossing, margin_total, shortfall, typed_total }
 import ./rules/network { Node }
 import ./rules/solution { Figure }
@@ -49,6 +49,26 @@ pub fn range_with_unit(diagram: Diagram, bounds: Bounds) -> Text {
 pub fn listed(items: [Text]) -> Text {
   last = items.last() else return ""
   if items.size == 1 { last } else { "{items[..items.size - 1].join(", ")} and {last}" }
+}
+
+// These two are given the diagram from before. They're none if no reading went.
+pub fn deleted_place_text(diagram: Diagram, id: PlaceId) -> Text? {
+  readings = diagram.flows.filter_map((route, flow) => {
+    if not route.touches(id) { return none }
+    "{diagram.label(route)} ({with_unit(diagram, (try flow.typed).units)})"
+  })
+
+  if readings.is_empty() { return none }
+  flows = diagram.flows.count((route, _) => route.touches(id))
+  its_flows = if flows == 1 { "its flow" } else { "its {flows} flows" }
+  noun = if readings.size == 1 { "reading" } else { "readings" }
+  named = if readings.size > 4 { readings[..3] + ["{readings.size - 3} more"] } else { readings }
+  "Deleted {diagram.place(id).name} and {its_flows}, with the {noun} of {listed(named)}. Undo brings it all back."
+}
+
+pub fn deleted_flow_text(diagram: Diagram, route: Route) -> Text? {
+  reading = with_unit(diagram, (try diagram.flows.get(route)?.typed).units)
+  "Deleted {diagram.label(route)}, with its reading of {reading}. Undo brings it back."
 }
 
 pub fn merge_refusal_text(diagram: Diagram, refusal: MergeRefusal) -> Text {

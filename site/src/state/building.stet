@@ -26,6 +26,7 @@ pub fn add_place(kind: Kind, near: Point, fed_by: PlaceId? = none) {
   }
 
   camera.hold_still()
+  selection.choose(:place(added))
   selection.start_renaming(added)
 }
 

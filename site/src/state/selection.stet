@@ -1,7 +1,9 @@
 // The place or the flow that's chosen, and the changes that act on it.
+import widgets/toasts
 import ../reasons { reasons_for }
 import ../rules/diagram { PlaceId, Route }
 import ../rules/network { Node }
+import ../wording { deleted_flow_text, deleted_place_text }
 import ./work
 
 pub type Choice = place(PlaceId) | flow(Route)
@@ -10,6 +12,12 @@ var latest: Choice? = none
 
 // The place whose name is being typed on its card.
 pub var renaming: PlaceId? = none
+
+// From when she types until she next chooses something, Backspace and Delete are for mending text.
+pub var has_typed = false
+
+// Whether it's the Tab key that's moving the focus.
+var is_tabbing = false
 
 // Undo, or another tab, may have taken away what was chosen.
 pub live chosen: Choice? = match @latest {
@@ -26,7 +34,23 @@ pub live witnesses: List<Node> = if @chosen is some(:flow(route))
   []
 }
 
-pub fn choose(choice: Choice) { @latest = choice }
+pub fn choose(choice: Choice) {
+  @latest = choice
+  @has_typed = false
+}
+
+// The focus also comes back by itself, after a renaming or a look at another tab. That's no choice
+// of hers.
+pub fn follow_focus(choice: Choice) {
+  if @is_tabbing { choose(choice) } else { @latest = choice }
+}
+
+pub fn note_key(key: KeyEvent) { @is_tabbing = key.key == "Tab" and not (key.ctrl or key.alt or key.meta) }
+
+pub fn note_typing() {
+  @has_typed = true
+  @is_tabbing = false
+}
 
 pub fn clear() {
   @latest = none
@@ -34,18 +58,25 @@ pub fn clear() {
 }
 
 pub fn delete() {
-  match @chosen {
-    some(:place(id)) => work.change(diagram => diagram.remove_place(id))
-    some(:flow(route)) => work.change(diagram => diagram.remove_flow(route))
-    none => {}
-  }
+  choice = @chosen else return
+  notice = work.change(diagram => {
+    was = copy diagram
+    match choice {
+      :place(id) => {
+        diagram.remove_place(id)
+        deleted_place_text(was, id)
+      }
+      :flow(route) => {
+        diagram.remove_flow(route)
+        deleted_flow_text(was, route)
+      }
+    }
+  })
 
+  if notice is some(text) { toasts.show(text, duration: 12s) }
   clear()
 }
 
-pub fn start_renaming(id: PlaceId) {
-  choose(:place(id))
-  @renaming = id
-}
+pub fn start_renaming(id: PlaceId) { @renaming = id }
 
 pub fn stop_renaming() { @renaming = none }

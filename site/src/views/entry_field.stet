@@ -5,6 +5,7 @@ import widgets/toasts
 import ../commands { action_for, run }
 import ../rules/diagram { Diagram }
 import ../rules/field { Field, enter_text }
+import ../state/selection
 import ../state/work
 
 // Typing that isn't yet entered. It's saved early if she looks away, in case she never comes back.
@@ -36,6 +37,9 @@ pub view EntryField(field: Field, text: Str, on.leave, ...input) {
     if @is_overtaken { return drop_draft() }
     typed = copy @draft?.text else return
     drop_draft()
+
+    // A Tab that ends an entry is part of the typing, though it may land on a card.
+    selection.note_typing()
     work.change(diagram => enter_text(edit diagram, field, typed)) catch mistake {
       toasts.show("“{typed}” wasn't entered. {mistake.message}", kind: :error, duration: 8s)
     }

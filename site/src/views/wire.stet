@@ -37,9 +37,10 @@ pub view WireField(finding: Finding, wire: Wire) {
       id="flow-{finding.route.from}-{finding.route.to}"
       finding={finding}
       on.focus={
-        selection.choose(:flow(finding.route))
+        selection.follow_focus(:flow(finding.route))
         camera.bring_into_view(wire.field_at)
       }
+      on.click={selection.choose(:flow(finding.route))}
     />
     if finding.step is some(number) {
       <span class="step" data-tip="Suggested measurement">{number}</span>
