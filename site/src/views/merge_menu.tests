@@ -18,6 +18,10 @@ fn saved(tab: BrowserTab) -> Text {
   tab.stored(:unsent, "diagram") else panic("it has been saved")
 }
 
+fn refusal(first: Str, own: Str) -> Text {
+  "Nothing was merged. {first} and {own} would become one flow, but a typed amount stands for just one pipe. Delete one of them, or clear their amounts."
+}
+
 fn table_rows(tab: BrowserTab) -> List<Text> { downloaded_table(tab)[1..].map(row => copy row) }
 
 test "a stray source and a stray destination become one junction, until Undo" {
@@ -118,14 +122,36 @@ test "the page says which typed amounts went with the flows between the two" {
   expect table_rows(tab) == ["Well,Tank,9,,,,Typed", "Tank,Drain,,9,,,Deduced"]
 }
 
-test "a typed flow that's joined to a blank one keeps its amount, and the page asks for a check" {
-  tab = open_rows("Well,Tank,70\nBore,Tank\nTank,Drain")
-  (gone, kept) = each(("Bore", "Well"), ("Well", "Bore"))
-  merge(tab, gone, kept)
-  expect tab.is_visible(
-    "A typed flow and a blank one became one, for {kept} → Tank. Check that the amount covers both."
+test "a merge that would join a typed flow to a blank one is refused, until the amount is cleared" {
+  tab = open_rows("Well,Tank,70\nBore,Tank\nTank,Hall,100")
+  before = saved(tab)
+  for (gone, kept) in [("Bore", "Well"), ("Well", "Bore")] {
+    merge(tab, gone, kept)
+    expect saved(tab) == before and tab.is_disabled("Undo")
+    expect tab.is_visible(refusal("{gone} → Tank", "{kept} → Tank"))
+    expect amount(tab, "Bore → Tank") == "= 30"
+  }
+
+  enter(tab, "Amount of Well → Tank", "")
+  merge(tab, "Bore", "Well")
+  expect amount(tab, "Well → Tank") == "= 100"
+}
+
+test "once the blank one is deleted, the typed one is merged with its own accuracy" {
+  tab = open_rows(
+    "From,To,Amount,Accuracy\nWell,Tank,,\nBore,Tank,70,10%\nTank,Hall,50,\nTank,Drain,,"
   )
-  expect table_rows(tab) == ["{kept},Tank,70,,,,Typed", "Tank,Drain,,70,,,Deduced"]
+  merge(tab, "Bore", "Well")
+  tab.click("Amount of Tank → Drain")
+  expect tab.texts(css(".verdict")) == ["It could be 13 or more."]
+  expect tab.is_visible(refusal("Bore → Tank", "Well → Tank"))
+
+  tab.click("Amount of Well → Tank")
+  tab.click("Delete")
+  merge(tab, "Bore", "Well")
+  expect table_rows(tab)
+    == ["Well,Tank,70,,,,Typed,10%", "Tank,Hall,50,,,,Typed,0%", "Tank,Drain,,20,13,27,Deduced,0%"]
+  expect tab.value("Accuracy of Well → Tank") == "10%"
 }
 
 test "the keyboard can look through the places, back out, merge and undo" {
