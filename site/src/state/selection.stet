@@ -45,7 +45,9 @@ pub fn follow_focus(choice: Choice) {
   if @is_tabbing { choose(choice) } else { @latest = choice }
 }
 
-pub fn note_key(key: KeyEvent) { @is_tabbing = key.key == "Tab" and not (key.ctrl or key.alt or key.meta) }
+pub fn note_key(key: KeyEvent) {
+  @is_tabbing = key.key == "Tab" and not (key.ctrl or key.alt or key.meta)
+}
 
 pub fn note_typing() {
   @has_typed = true

@@ -50,7 +50,11 @@ view Face(id: PlaceId, place: Place) {
     aria-label="{place.name}, a {place.kind.name}"
     on.focus={selection.follow_focus(:place(id))}
     on.click={
-      if event.click_count == 0 { selection.follow_focus(:place(id)) } else { selection.choose(:place(id)) }
+      if event.click_count == 0 {
+        selection.follow_focus(:place(id))
+      } else {
+        selection.choose(:place(id))
+      }
     }
     on.pointerdown={dragging.begin(:move, id, event)}
     on.pointermove={dragging.follow(event)}

@@ -27,7 +27,8 @@ pub view EntryField(field: Field, text: Str, on.leave, ...input) {
   var draft: Draft? = none
 
   // Another tab may since have typed over the saved draft, or opened a different diagram.
-  live is_overtaken = @draft is some(held) and held.is_saved and would_change(work.as_saved, held.text)
+  live is_overtaken =
+    @draft is some(held) and held.is_saved and would_change(work.as_saved, held.text)
 
   fn drop_draft() {
     if @draft.take() is not none { work.take_back_early_save() }
