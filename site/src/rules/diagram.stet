@@ -283,6 +283,17 @@ pub fn Diagram.merge(edit self, gone: PlaceId, kept: PlaceId) {
     }
   }
 
+  // A reading that's left stands for the same one pipe as before, with the same accuracy.
+  claim if succeeds {
+    every route, flow in before {
+      now = rerouted(route, gone, kept)
+      flow.typed is none
+        or is_between(route, gone, kept)
+        or (@flows.get(now) == flow
+          and every other, _ in before { other == route or rerouted(other, gone, kept) != now })
+    }
+  }
+
   gone_kind = @places.get(gone)?.kind else fail MergeRefusal.no_such_place
   if not @places.has(kept) { fail MergeRefusal.no_such_place }
   if gone == kept { fail MergeRefusal.into_itself }
