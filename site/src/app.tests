@@ -56,7 +56,13 @@ test "the help opens and closes" {
   tab.click("Help")
   expect tab.is_visible("Rename the chosen place")
   for topic in [
-    "accuracy", "margin", "metering gap", "pale ribbon", "Accuracy column", "Merge into",
+    "accuracy",
+    "margin",
+    "metering gap",
+    "pale ribbon",
+    "Accuracy column",
+    "Merge into",
+    "delete one of them, or clear their amounts",
   ] {
     expect tab.has_text(css("dialog[aria-label='How it works']"), topic)
   }

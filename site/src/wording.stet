@@ -75,7 +75,7 @@ pub fn merge_refusal_text(diagram: Diagram, refusal: MergeRefusal) -> Text {
   match refusal {
     :no_such_place => Refusal.no_such_place.message
     :into_itself => "A place can't be merged into itself."
-    :both_typed(first, own) => "Nothing was merged. {diagram.label(first)} and {diagram.label(own)} would become one flow, but both have typed amounts. Clear one, and type the whole amount in the other."
+    :typed_repeat(first, own) => "Nothing was merged. {diagram.label(first)} and {diagram.label(own)} would become one flow, but a typed amount stands for just one pipe. Delete one of them, or clear their amounts."
   }
 }
 
@@ -88,20 +88,6 @@ pub fn dropped_readings_text(diagram: Diagram, gone: PlaceId, kept: PlaceId) -> 
 
   if readings.is_empty() { return none }
   "The merge removed {listed(readings)}, between the two places. Undo takes it back."
-}
-
-// A typed flow that a merge joins to a blank one keeps its amount, which may be just part of the
-// two.
-pub fn widened_readings_text(diagram: Diagram, gone: PlaceId, kept: PlaceId) -> Text? {
-  labels = diagram.flows.filter_map((route, flow) => {
-    moved = route.replacing(gone, kept)
-    if (flow.typed is none) == ((try diagram.flows.get(moved)).typed is none) { return none }
-    diagram.label(moved)
-  })
-
-  if labels.is_empty() { return none }
-  named = if labels.size > 4 { labels[..3] + ["{labels.size - 3} more"] } else { labels }
-  "A typed flow and a blank one became one, for {listed(named)}. Check that the amount covers both."
 }
 
 pub fn group_names(diagram: Diagram, group: [Node]) -> Text {

@@ -39,8 +39,9 @@ pub table Refusal    | message: Str {
   too_many_flows     | "A diagram can have up to 300 flows."
 }
 
-// `both_typed` has the two flows that would become one: the departing place's, and the other's own.
-pub type MergeRefusal = no_such_place | into_itself | both_typed(Route, Route)
+// `typed_repeat` has the two flows that would become one: the departing place's, and the other's
+// own.
+pub type MergeRefusal = no_such_place | into_itself | typed_repeat(Route, Route)
 
 pub type Diagram {
   pub title: Text = "",
@@ -216,8 +217,7 @@ spec fn keeps_its_row(flows: Map<Route, Flow>, route: Route, gone: PlaceId, kept
 
 // What a merge makes of the two places' flows to a third, or of their flows from it.
 spec fn combined(taken_over: Flow?, own: Flow?) -> Flow? {
-  flow = own else return taken_over
-  if flow.typed is none { Flow { ..flow, typed: taken_over?.typed } } else { flow }
+  if own is none { taken_over } else { own }
 }
 
 // The place that's `kept` takes over the flows of the one that's `gone`.
@@ -225,8 +225,7 @@ pub fn Diagram.merge(edit self, gone: PlaceId, kept: PlaceId) {
   spec before = old @flows
   spec has_typed_repeats = any route, flow in before {
     repeats(before, route, gone, kept)
-      and flow.typed is not none
-      and before.get(rerouted(route, gone, kept))?.typed is not none
+      and (flow.typed is not none or before.get(rerouted(route, gone, kept))?.typed is not none)
   }
 
   claim succeeds
@@ -321,17 +320,15 @@ pub fn Diagram.merge(edit self, gone: PlaceId, kept: PlaceId) {
     if route.touches(gone) and route.touches(kept) { continue }
     moved = route.replacing(gone, kept)
     if route.touches(gone) and @flows.get(moved) is some(own) {
-      // Neither their sum nor just one of them is what was typed.
-      if flow.typed is not none and own.typed is not none {
-        fail MergeRefusal.both_typed(route, moved)
+      // A reading is of one pipe, and would come to stand for both.
+      if flow.typed is not none or own.typed is not none {
+        fail MergeRefusal.typed_repeat(route, moved)
       }
 
       continue
     }
 
-    repeat = route.replacing(kept, gone)
-    typed = if flow.typed is none { @flows.get(repeat)?.typed } else { flow.typed }
-    flows[moved] = Flow { ..flow, typed }
+    flows[moved] = flow
   }
 
   @flows = flows

@@ -1,5 +1,4 @@
 import json
-import ./amount { Amount }
 import ./diagram { Diagram, Flow, MergeRefusal, PlaceId, Route }
 import ./sheet { read_sheet }
 import ./sketch { Meters, Sketch }
@@ -18,26 +17,25 @@ fn rows(diagram: Diagram) -> List<(Text, Flow)> {
   diagram.flows.map((route, flow) => (diagram.label(route), flow))
 }
 
-test "repeats have the row, accuracy and mark of the chosen place's own, and either's amount" {
-  (first, own) = each(("", ""), ("7", ""), ("", "7"))
-  typed: Amount? = if first == own { none } else { some(7) }
+test "blank repeats have the row, accuracy and mark of the chosen place's own" {
   var diagram = read_sheet(
-    "From,To,Amount,Accuracy\nWell,Tanks,{first},1%\nRain,Pond,,\nWell,Tank,{own},\nTank,Hall,{own},2%\nPond,Hall,,\nTanks,Hall,{first},3%"
+    "From,To,Amount,Accuracy\nWell,Tanks,,1%\nRain,Pond,,\nWell,Tank,,\nTank,Hall,,2%\nPond,Hall,,\nTanks,Hall,,3%"
   )
   diagram.set_hard_to_measure(diagram.flows.key_at(0), true)
   diagram.set_hard_to_measure(diagram.flows.key_at(3), true)
   expect rows(merged(diagram, "Tanks", "Tank")) == [
     ("Rain → Pond", Flow {}),
-    ("Well → Tank", Flow { typed }),
-    ("Tank → Hall", Flow { typed, accuracy: some(2), is_hard_to_measure: true }),
+    ("Well → Tank", Flow {}),
+    ("Tank → Hall", Flow { accuracy: some(2), is_hard_to_measure: true }),
     ("Pond → Hall", Flow {}),
   ]
 }
 
-test "two typed repeats are refused, even if they're equal or one is zero" {
-  var diagram = read_sheet("Bore,Pond,1\nWell,Tank,70\nBore,Tank,{each(30, 70, 0)}")
+test "repeats are refused if either is typed, even if they're equal or one is zero" {
+  (first, own) = each(("30", "70"), ("70", "70"), ("0", "70"), ("7", ""), ("", "7"), ("0", ""))
+  var diagram = read_sheet("Bore,Pond,1\nWell,Tank,{own}\nBore,Tank,{first}")
   before = json.encode(diagram)
-  expect diagram.merge(1, 3) fails MergeRefusal.both_typed(
+  expect diagram.merge(1, 3) fails MergeRefusal.typed_repeat(
     Route { from: 1, to: 4 },
     Route { from: 3, to: 4 },
   )
@@ -62,7 +60,8 @@ test "a place can't be merged with itself, or with one that's gone" {
   expect diagram == read_sheet("Well,Tank")
 }
 
-// Makes the merge by hand, as the ticket words it. It's none if a typed amount would be lost.
+// Makes the merge by hand, as the ticket words it. It's none if a typed flow would be joined to
+// another.
 fn redrawn(take diagram: Diagram, gone: PlaceId, kept: PlaceId) -> Diagram? {
   before = diagram.flows.map((route, flow) => (route, flow))
   is_alike = diagram.place(gone).kind == diagram.place(kept).kind
@@ -71,21 +70,21 @@ fn redrawn(take diagram: Diagram, gone: PlaceId, kept: PlaceId) -> Diagram? {
   for route in own_routes { diagram.remove_flow(route) }
   if not is_alike { diagram.set_kind(kept, :junction) }
 
-  var readings = List<(Route, Flow)>()
+  var pipes = Map<Route, List<Flow>>()
   for (was, flow) in before {
     [from, to] = [was.from, was.to].map(id => if id == gone { kept } else { id }) else panic("two")
     if from == to { continue }
     route = Route { from, to }
-    if flow.typed is not none { readings.push((route, flow)) }
+    pipes.get_or_insert(route, []).push(flow)
     if route != was and own_routes.has(route) { continue }
     diagram.join(route)
+    diagram.type_amount(route, flow.typed)
     diagram.set_own_accuracy(route, flow.accuracy)
     diagram.set_hard_to_measure(route, flow.is_hard_to_measure)
   }
 
-  for (route, flow) in readings {
-    if diagram.flows[route].typed is not none { return none }
-    diagram.type_amount(route, flow.typed)
+  if pipes.any((_, joined) => joined.size > 1 and joined.any(it => it.typed is not none)) {
+    return none
   }
 
   diagram
@@ -106,7 +105,7 @@ test "any merge gives what redrawing and retyping would" (
         after.merge(gone, kept)
         expect json.encode(after) == json.encode(wanted)
       } else {
-        expect after.merge(gone, kept) fails MergeRefusal.both_typed(_, _)
+        expect after.merge(gone, kept) fails MergeRefusal.typed_repeat(_, _)
         expect json.encode(after) == json.encode(diagram)
       }
     }

@@ -5,7 +5,7 @@ import ../layout/shapes { Point }
 import ../layout/tidy { column_pitch, free_spot }
 import ../layout/wires { card_of }
 import ../rules/diagram { Kind, Place, PlaceId, Route }
-import ../wording { dropped_readings_text, merge_refusal_text, widened_readings_text }
+import ../wording { dropped_readings_text, merge_refusal_text }
 import ./camera
 import ./selection
 import ./work
@@ -50,7 +50,6 @@ pub fn merge(gone: PlaceId, kept: PlaceId) {
   }
 
   if dropped_readings_text(before, gone, kept) is some(text) { toasts.show(text, duration: 12s) }
-  if widened_readings_text(before, gone, kept) is some(text) { toasts.show(text, duration: 12s) }
   selection.choose(:place(kept))
   Window.focus("details")
 }

@@ -13,7 +13,7 @@ pub view Help(on.close) {
       </li>
       <li>
         <b>"Merge two places that are really one. "</b>
-        "Choose Merge into, in the details of the one that should go. The other takes over its flows, and any between the two are removed. Two flows that would be repeats become one, but if both are typed, you have to clear one first."
+        "Choose Merge into, in the details of the one that should go. The other takes over its flows, and any between the two are removed. Two blank flows that would be repeats become one. If either is typed, the merge is refused, since a reading stands for just one pipe. To go on, delete one of them, or clear their amounts."
       </li>
       <li>
         <b>"Type what you know. "</b>

@@ -98,18 +98,17 @@ test "repeats become one in the chosen place's row, and the flow between the two
     == ["Well,Washer,10,,,,Typed", "Mains,Washer,20,,,,Typed", "Washer,Drain,,30,,,Deduced"]
 }
 
-test "a merge that would lose one of two typed amounts says so, and goes ahead once one is cleared" {
+test "a merge that would lose one of two typed amounts says so, and goes ahead once both are cleared" {
   tab = open_rows("Well,Tank,70\nBore,Tank,30\nTank,Drain")
   before = saved(tab)
   merge(tab, "Bore", "Well")
-  expect tab.is_visible(
-    "Nothing was merged. Bore → Tank and Well → Tank would become one flow, but both have typed amounts. Clear one, and type the whole amount in the other."
-  )
+  expect tab.is_visible(refusal("Bore → Tank", "Well → Tank"))
   expect saved(tab) == before and tab.is_disabled("Undo") and tab.texts(title) == ["Bore"]
 
   enter(tab, "Amount of Well → Tank", "")
-  enter(tab, "Amount of Bore → Tank", "100")
+  enter(tab, "Amount of Bore → Tank", "")
   merge(tab, "Bore", "Well")
+  enter(tab, "Amount of Well → Tank", "100")
   expect table_rows(tab) == ["Well,Tank,100,,,,Typed", "Tank,Drain,,100,,,Deduced"]
 }
 
@@ -206,7 +205,7 @@ test "a merge is judged by what another tab has saved, even if this one hasn't h
   reason = if is_deleted {
     "That place is no longer in the diagram."
   } else {
-    "both have typed amounts"
+    refusal("Bore → Tank", "Well → Tank")
   }
 
   expect tab.has_text(css(".toast"), reason) and saved(tab) == json.encode(newer)
@@ -215,13 +214,20 @@ test "a merge is judged by what another tab has saved, even if this one hasn't h
 test "the largest diagram lists every other place, and merges the two that have the most flows" {
   set_time_limit(2m)
   var rows = "Bore,Well\nT0,T1\nT1,T2\nT2,T3"
-  for tank in 0..148 { rows += "\nBore,T{tank},99999999999.9999\nWell,T{tank}" }
+  for tank in 0..148 {
+    rows += if tank % 2 == 0 {
+      "\nBore,T{tank}\nWell,T{tank}"
+    } else {
+      "\nBore,T{tank},99999999999.9999\nT{tank},Well"
+    }
+  }
+
   tab = open_rows(rows)
   tab.focus(card("Bore"))
   tab.click("Merge into")
   expect tab.count(item) == 149
   tab.click(css("[role=menuitem]", text: "Well"))
-  expect tab.has_text(css(".toast"), "for Well → T0, Well → T1, Well → T2 and 145 more.")
+  expect tab.count(css(".toast")) == 0
   flows = json.decode<Diagram>(saved(tab)).flows
-  expect flows.size == 151 and flows.count((_, flow) => flow.typed == 99999999999.9999) == 148
+  expect flows.size == 225 and flows.count((_, flow) => flow.typed == 99999999999.9999) == 74
 }
