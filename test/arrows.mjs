@@ -86,7 +86,7 @@ async function checkReturnPipe(run, names) {
 
 // Whatever the page is showing, each arrow on it has to run along one of the flows.
 async function checkEveryArrow(run, written) {
-  const names = written.map(name => name.replace(/\p{Cf}/gu, ""))
+  const names = written.map(name => name.replace(/\p{Cf}/gu, "").replace("\u2029", " "))
   const flows = [[0, 1, 100], [1, 2, 60], [1, 3, ""], [1, 4, ""]]
   async function expectArrowsIn(part) {
     assert.notDeepEqual(await run(arrowsOnScreen, `${part} *`, names), [])
@@ -101,7 +101,7 @@ async function checkEveryArrow(run, written) {
   async function merge(gone, kept) {
     await run(click, `#place-${gone + 1}`)
     await run(click, ".inspector button", "Merge into")
-    await run(click, "[role=menuitem]", names[kept])
+    await run(click, "[role=menuitem]", written[kept])
   }
 
   await paste(run, flows.map(([from, to, amount]) => [written[from], written[to], amount]))

@@ -3,6 +3,7 @@ import ./rules/amount { units_text }
 import ./rules/bounds { Bounds }
 import ./rules/contradiction { Mismatch }
 import ./rules/diagram { Diagram, MergeRefusal, PlaceId, Refusal, Route }
+import ./rules/direction { isolated }
 import ./rules/group { Crossing, margin_total, shortfall, typed_total }
 import ./rules/network { Node }
 import ./rules/solution { Figure }
@@ -38,7 +39,7 @@ pub fn range_text(bounds: Bounds) -> Text {
 }
 
 pub fn with_unit(diagram: Diagram, units: Int) -> Text {
-  "{units_text(units)} {diagram.unit}".trim()
+  "{units_text(units)} {isolated(diagram.unit)}".trim()
 }
 
 pub fn range_with_unit(diagram: Diagram, bounds: Bounds) -> Text {
@@ -63,7 +64,7 @@ pub fn deleted_place_text(diagram: Diagram, id: PlaceId) -> Text? {
   its_flows = if flows == 1 { "its flow" } else { "its {flows} flows" }
   noun = if readings.size == 1 { "reading" } else { "readings" }
   named = if readings.size > 4 { readings[..3] + ["{readings.size - 3} more"] } else { readings }
-  "Deleted {diagram.place(id).name} and {its_flows}, with the {noun} of {listed(named)}. Undo brings it all back."
+  "Deleted {isolated(diagram.place(id).name)} and {its_flows}, with the {noun} of {listed(named)}. Undo brings it all back."
 }
 
 pub fn deleted_flow_text(diagram: Diagram, route: Route) -> Text? {

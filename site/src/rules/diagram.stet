@@ -2,6 +2,7 @@
 import json { Json }
 import ./accuracy { Accuracy }
 import ./amount { Amount }
+import ./direction { isolated }
 
 // These limits keep the page quick, since it solves the whole diagram after each change.
 pub const max_places = 150
@@ -92,8 +93,9 @@ pub fn Diagram.place(self, id: PlaceId) -> read Place {
 
 pub spec fn Diagram.kind_of(self, id: PlaceId) -> Kind? { @places.get(id)?.kind }
 
+// Every arrow between two names is written here. It's for showing, and not for a file.
 pub fn Diagram.label(self, route: Route) -> Text {
-  "{@place(route.from).name} → {@place(route.to).name}"
+  "{isolated(@place(route.from).name)} → {isolated(@place(route.to).name)}"
 }
 
 pub fn Diagram.accuracy_of(self, flow: Flow) -> Accuracy { flow.accuracy else @accuracy }
