@@ -87,3 +87,7 @@ In the tank, drag the desk to the right until Yard is wholly behind the side pan
 - **Should the page say when the diagram's accuracy applies to no flow?** In `Well,Tank,100 / Tank,Hall,97`, give the first flow its own 1%, download the table, and open that. Setting the meters' accuracy to 5% now leaves the contradiction, though it cleared it before, since Tank → Hall has come back with its own 0%.
 - **Should a sheet say when it takes two spellings for one place?** In `Furnace,CO,30 / Co,Furnace,100 / Furnace,Alloy`, carbon monoxide and cobalt become one junction, with a contradiction.
 - **Should each arrow key on a card be a step for Undo?** Undo keeps 200 steps, which README.md doesn't say. After deleting Leak in the tank and nudging a card 201 times, Undo can't bring Leak back. A held key would do that in about seven seconds.
+
+## Since those reviews
+
+Bugs 1, 2, 3, 5, 6 and 7 are mended, and a merge of a typed flow and a blank one is now refused. Bugs 4 and 8 stand. On the other questions, the owner has decided that the page stays as it is.
