@@ -19,10 +19,11 @@ function serve(request, response) {
 
 // Gives `use` a function that runs another in the page, with arguments, and returns its result.
 export async function withPage(use) {
-  const server = createServer(serve).listen(process.env.PORT, "127.0.0.1")
+  const server = createServer(serve).listen(0, "127.0.0.1")
+  await once(server, "listening")
   const profile = mkdtempSync(join(tmpdir(), "flows-"))
   const flags = ["--headless", "--no-sandbox", "--remote-debugging-pipe", "--window-size=1280,900"]
-  const chromium = spawn(process.env.CHROME_PATH ?? "chromium", [...flags, `--user-data-dir=${profile}`], {
+  const chromium = spawn(process.env.CHROME_PATH ?? process.env.CHROME ?? "chromium", [...flags, `--user-data-dir=${profile}`], {
     stdio: ["ignore", "ignore", "ignore", "pipe", "pipe"],
     timeout: 180_000,
   })
@@ -51,7 +52,7 @@ export async function withPage(use) {
       return (await send("Runtime.evaluate", options, sessionId)).result.value
     }
 
-    await send("Page.navigate", { url: process.env.URL }, sessionId)
+    await send("Page.navigate", { url: `http://127.0.0.1:${server.address().port}/` }, sessionId)
     while (!(await run(() => document.querySelector(".app") !== null))) await sleep(50)
     await use(run)
   } finally {
