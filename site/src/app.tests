@@ -1,5 +1,5 @@
 import test_tabs { css, open_tab }
-import ./helpers { amount, card, enter, open_rows, open_rows_at }
+import ./helpers { amount, card, enter, open_rows, open_rows_at, save_elsewhere }
 
 with test_tabs
 
@@ -80,7 +80,7 @@ test "the help opens at its start, though it's taller than the window" {
 
 test "a damaged save is reported" {
   tab = open_tab("/")
-  tab.store(:unsent, "diagram", "nonsense")
+  save_elsewhere(tab, "nonsense")
   tab.reload()
   expect tab.has_text(css(".toast"), "couldn't be read") and tab.value("Title") == "Brewery water"
 }
@@ -94,20 +94,22 @@ test "every view fits a phone" {
   }
 }
 
-test "the largest diagram, with the largest amounts, adds up exactly" {
-  set_time_limit(2m)
+fn largest_rows() -> Text {
   var rows = "Header,Out\nIn,Out,0\nIn,Header,0\nT0,T1,0\nT1,T2,0\nT2,T0,0"
   for tank in 0..147 { rows += "\nIn,T{tank},99999999999.9999\nT{tank},Header" }
-  tab = open_rows(rows)
+  rows
+}
+
+test "the largest diagram, with the largest amounts, adds up exactly" {
+  set_time_limit(2m)
+  tab = open_rows(largest_rows())
   expect tab.texts(css(".summary li")) == ["152 typed", "148 deduced"]
   expect amount(tab, "Header → Out") == "= 14,699,999,999,999.9853"
 }
 
 test "the largest diagram, with the largest amounts and margins, has exact ranges" {
   set_time_limit(2m)
-  var rows = "Header,Out\nIn,Out,0\nIn,Header,0\nT0,T1,0\nT1,T2,0\nT2,T0,0"
-  for tank in 0..147 { rows += "\nIn,T{tank},99999999999.9999\nT{tank},Header" }
-  tab = open_rows_at("100", rows)
+  tab = open_rows_at("100", largest_rows())
   expect tab.texts(css(".summary li")) == ["152 typed", "148 deduced"]
   tab.focus("Amount of Header → Out")
   expect tab.texts(css(".verdict")) == [

@@ -1,8 +1,8 @@
 // When Backspace and Delete delete what's chosen, and what the page then says.
 import test_tabs { BrowserTab, css }
 import ./helpers {
-  amount, card, diagram_accuracy, enter, pick, look_at, open_rows, press_keys, saved_diagram,
-  search_box, tank,
+  amount, card, diagram_accuracy, enter, look_at, open_rows, pick, press_keys, save_elsewhere,
+  saved_diagram, saved_text, search_box, tank,
 }
 
 with test_tabs
@@ -103,7 +103,7 @@ test "after typing in any field, however that ends, the keys delete nothing" {
     ("Amount of Tank → Yard", "Own accuracy of Tank → Yard"),
   )
   tab = open_rows(tank)
-  before = tab.stored(:unsent, "diagram")
+  before = saved_text(tab)
   for ending in endings {
     tab.click(chosen)
     if field == "New name" { tab.press("f2") }
@@ -119,7 +119,7 @@ test "after typing in any field, however that ends, the keys delete nothing" {
     press_keys(tab, "backspace delete")
     expect (ending, places_and_flows(tab)) == (ending, (5, 4))
     tab.click(css("h1"))
-    tab.store(:unsent, "diagram", before)
+    save_elsewhere(tab, before)
   }
 }
 
@@ -144,7 +144,7 @@ test "once something has been chosen again, in any way, either key deletes it" {
   set_time_limit(3m)
   key = each("backspace", "delete")
   tab = open_rows(tank)
-  before = tab.stored(:unsent, "diagram")
+  before = saved_text(tab)
   for (way, left) in [
     ("card", (4, 0)), ("keyboard", (4, 0)), ("wire", (5, 3)), ("amount", (5, 3)),
     ("ribbon", (5, 3)), ("new place", (5, 4)), ("new flow", (5, 4)),
@@ -170,6 +170,6 @@ test "once something has been chosen again, in any way, either key deletes it" {
 
     tab.press_in("Drawing", key)
     expect (way, places_and_flows(tab)) == (way, left)
-    tab.store(:unsent, "diagram", before)
+    save_elsewhere(tab, before)
   }
 }

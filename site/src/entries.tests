@@ -1,7 +1,7 @@
 // Text that's in a field, and hasn't yet been entered.
 import json
 import test_tabs { BrowserTab, css }
-import ./helpers { amount, card, open_rows, pick, saved_diagram }
+import ./helpers { amount, card, open_rows, pick, save_elsewhere, saved_diagram }
 import ./rules/diagram { Route }
 
 with test_tabs
@@ -55,7 +55,7 @@ test "however an entry ends, just what was typed is saved, unless it's by Escape
       :reading => after.type_amount(Route { from: 2, to: 3 }, some(1234.5))
     }
 
-    tab.store(:unsent, "diagram", json.encode(before))
+    save_elsewhere(tab, json.encode(before))
     tab.press_in(card("Tank"), "f2")
     tab.type(box.label, "1,234.5")
     match ending {

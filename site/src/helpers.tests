@@ -7,12 +7,26 @@ import ./rules/sheet { read_sheet }
 
 pub const tank = "Well,Tank,100\nTank,Hall,60\nTank,Yard\nTank,Leak"
 
+const slot = "diagram"
+
+// Unlike two Diagrams, two of these differ if their flows are in a different order.
+pub fn saved_text(tab: BrowserTab) -> Text {
+  tab.stored(:unsent, slot) else panic("it has been saved")
+}
+
+pub fn saved_diagram(tab: BrowserTab) -> Diagram { json.decode<Diagram>(saved_text(tab)) }
+
+// Saves as another tab would. A tab that's frozen, or kept for the Back button, doesn't hear of it.
+pub fn save_elsewhere(tab: BrowserTab, text: Str, is_heard: Bool = true) {
+  tab.store(:unsent, slot, text, is_heard)
+}
+
 // Opens the page on a saved diagram, which is written as rows of from, to and amount.
 pub fn open_rows(rows: Str) -> BrowserTab {
   var diagram = read_sheet(rows) catch _ { panic("the test's rows are valid") }
   tidy_up(edit diagram)
   tab = open_tab("/")
-  tab.store(:unsent, "diagram", json.encode(diagram))
+  save_elsewhere(tab, json.encode(diagram))
   tab.reload()
   tab
 }
@@ -63,10 +77,6 @@ pub fn paste_rows(tab: BrowserTab, rows: Str) {
   pick(tab, "File", "Open a file")
   tab.paste("Or paste rows", rows)
   tab.click("Draw these rows")
-}
-
-pub fn saved_diagram(tab: BrowserTab) -> Diagram {
-  json.decode<Diagram>(tab.stored(:unsent, "diagram") else panic("it has been saved"))
 }
 
 // What a flow's field shows, whether it was typed or not.

@@ -2,7 +2,7 @@
 import test_tabs { css, open_tab }
 import ./helpers {
   Elsewhere, amount, card, diagram_accuracy, enter, look_at, open_rows, paste_rows, press_keys,
-  saved_diagram, search_box, select_all_in, tank,
+  save_elsewhere, saved_diagram, saved_text, search_box, select_all_in, tank,
 }
 
 with test_tabs
@@ -131,15 +131,15 @@ test "typing that was left doesn't replace another tab's, or get into another di
 
 test "nor does it if its tab hasn't heard of the other's save" {
   tab = open_rows(tank)
-  before = tab.stored(:unsent, "diagram")
+  before = saved_text(tab)
   tab.type("Amount of Tank → Yard", "2.")
   tab.hide()
-  tab.store(:unsent, "diagram", before, is_heard: false)
+  save_elsewhere(tab, before, is_heard: false)
   if each(true, false) {
     tab.show()
     tab.press("enter")
   }
 
   tab.reload()
-  expect tab.stored(:unsent, "diagram") == before
+  expect saved_text(tab) == before
 }

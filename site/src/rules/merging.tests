@@ -60,8 +60,8 @@ test "a place can't be merged with itself, or with one that's gone" {
   expect diagram == read_sheet("Well,Tank")
 }
 
-// Makes the merge by hand, as the ticket words it. It's none if a typed flow would be joined to
-// another.
+// Makes the merge by hand, as README.md words it under "Merging two places". It's none if a typed
+// flow would be joined to another.
 fn redrawn(take diagram: Diagram, gone: PlaceId, kept: PlaceId) -> Diagram? {
   before = diagram.flows.map((route, flow) => (route, flow))
   is_alike = diagram.place(gone).kind == diagram.place(kept).kind

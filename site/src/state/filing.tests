@@ -1,17 +1,13 @@
 import test_tabs { BrowserTab, css, open_blank_tab, open_tab, role }
-import ../helpers { amount, diagram_accuracy, downloaded_table, enter, open_rows, pick }
+import ../helpers {
+  amount, diagram_accuracy, downloaded_table, enter, open_rows, paste_rows, pick, saved_text,
+}
 
 with test_tabs
 
 fn open_file(tab: BrowserTab, name: Str, bytes: [u8]) {
   tab.add_file(name, "", bytes)
   tab.drop_files(css(".drop-zone"), [name])
-}
-
-fn paste_rows(tab: BrowserTab, rows: Str) {
-  pick(tab, "File", "Open a file")
-  tab.type("Or paste rows", rows)
-  tab.click("Draw these rows")
 }
 
 test "each example is what its menu item says" {
@@ -170,10 +166,10 @@ fn replace_diagram(tab: BrowserTab, how: Replacement) {
 test "however diagrams are replaced, each can be reopened just as it was, in any tab" {
   set_time_limit(2m)
   tab = open_rows("Well,Tank,30\nTank,Drain")
-  var saves = Map<Text, Text?>()
+  var saves = Map<Text, Text>()
   for how in Replacement.all {
     enter(tab, "Title", how.name)
-    saves[how.name] = tab.stored(:unsent, "diagram")
+    saves[how.name] = saved_text(tab)
     replace_diagram(tab, how)
   }
 
@@ -181,7 +177,7 @@ test "however diagrams are replaced, each can be reopened just as it was, in any
   later = open_tab("/")
   for title, save in saves {
     pick(later, "File", "Reopen {title}")
-    expect later.stored(:unsent, "diagram") == save
+    expect saved_text(later) == save
   }
 }
 

@@ -1,15 +1,14 @@
 import json
 import test_tabs { BrowserTab }
-import ../helpers { amount, card, enter, open_rows }
+import ../helpers { amount, card, enter, open_rows, save_elsewhere, saved_diagram }
 import ../rules/diagram { Route }
 
 with test_tabs
 
-// A tab that's frozen, or kept for the Back button, isn't told of what other tabs save.
 fn type_unheard(tab: BrowserTab) {
-  var newer = json.decode<Diagram>(tab.stored(:unsent, "diagram") else panic("it has been saved"))
+  var newer = saved_diagram(tab)
   newer.type_amount(Route { from: 2, to: 3 }, some(9))
-  tab.store(:unsent, "diagram", json.encode(newer), is_heard: false)
+  save_elsewhere(tab, json.encode(newer), is_heard: false)
 }
 
 test "a tab that missed another's save doesn't erase it" {

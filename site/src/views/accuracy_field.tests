@@ -1,5 +1,5 @@
 import test_tabs { css }
-import ../helpers { diagram_accuracy, enter, open_rows }
+import ../helpers { diagram_accuracy, enter, open_rows, saved_text }
 
 with test_tabs
 
@@ -18,11 +18,11 @@ test "a field for an accuracy takes a percentage, and refuses anything else with
     expect tab.value(field) == shown
   }
 
-  saved = tab.stored(:unsent, "diagram")
+  saved = saved_text(tab)
   for typed in ["-1", "2,5", "0.125", "100.01"] {
     enter(tab, field, typed)
     expect tab.count(css(".toast", showing: "“{typed}” wasn't entered. An accuracy is")) == 1
-    expect tab.value(field) == "100%" and tab.stored(:unsent, "diagram") == saved
+    expect tab.value(field) == "100%" and saved_text(tab) == saved
   }
 
   enter(tab, field, "")

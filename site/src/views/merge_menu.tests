@@ -1,6 +1,8 @@
 import json
 import test_tabs { BrowserTab, css }
-import ../helpers { amount, card, downloaded_table, enter, open_rows }
+import ../helpers {
+  amount, card, downloaded_table, enter, open_rows, save_elsewhere, saved_diagram, saved_text,
+}
 
 with test_tabs
 
@@ -14,10 +16,6 @@ fn merge(tab: BrowserTab, gone: Str, kept: Str) {
   tab.click(css("[role=menuitem]", text: kept))
 }
 
-fn saved(tab: BrowserTab) -> Text {
-  tab.stored(:unsent, "diagram") else panic("it has been saved")
-}
-
 fn refusal(first: Str, own: Str) -> Text {
   "Nothing was merged. {first} and {own} would become one flow, but a typed amount stands for just one pipe. Delete one of them, or clear their amounts."
 }
@@ -26,7 +24,7 @@ fn table_rows(tab: BrowserTab) -> List<Text> { downloaded_table(tab)[1..].map(ro
 
 test "a stray source and a stray destination become one junction, until Undo" {
   tab = open_rows(misspelled)
-  before = saved(tab)
+  before = saved_text(tab)
   expect tab.is_visible("Tank, a destination") and tab.is_visible("Tanks, a source")
   tab.click(card("Tanks"))
   tab.click("Merge into")
@@ -34,8 +32,7 @@ test "a stray source and a stray destination become one junction, until Undo" {
   tab.click(css("[role=menuitem]", text: "Tank"))
   expect tab.texts(css(".face")) == ["Well", "Tank", "Hall", "Yard"]
   expect tab.texts(title) == ["Tank"] and tab.value("Kind") == "junction"
-  expect json.decode<Diagram>(saved(tab)).place(2).spot
-    == json.decode<Diagram>(before).place(2).spot
+  expect saved_diagram(tab).place(2).spot == json.decode<Diagram>(before).place(2).spot
   expect tab.count(css(".toast")) == 0
   table: List<Text> = [
     "From,To,Typed,Deduced,At least,At most,Status",
@@ -46,7 +43,7 @@ test "a stray source and a stray destination become one junction, until Undo" {
   expect downloaded_table(tab) == table
 
   tab.click("Undo")
-  expect saved(tab) == before and tab.is_disabled("Undo")
+  expect saved_text(tab) == before and tab.is_disabled("Undo")
   expect table_rows(tab)[2] == "Tanks,Yard,,,0,,Unknown"
   tab.click("Redo")
   tab.reload()
@@ -100,10 +97,10 @@ test "repeats become one in the chosen place's row, and the flow between the two
 
 test "a merge that would lose one of two typed amounts says so, and goes ahead once both are cleared" {
   tab = open_rows("Well,Tank,70\nBore,Tank,30\nTank,Drain")
-  before = saved(tab)
+  before = saved_text(tab)
   merge(tab, "Bore", "Well")
   expect tab.is_visible(refusal("Bore → Tank", "Well → Tank"))
-  expect saved(tab) == before and tab.is_disabled("Undo") and tab.texts(title) == ["Bore"]
+  expect saved_text(tab) == before and tab.is_disabled("Undo") and tab.texts(title) == ["Bore"]
 
   enter(tab, "Amount of Well → Tank", "")
   enter(tab, "Amount of Bore → Tank", "")
@@ -123,10 +120,10 @@ test "the page says which typed amounts went with the flows between the two" {
 
 test "a merge that would join a typed flow to a blank one is refused, until the amount is cleared" {
   tab = open_rows("Well,Tank,70\nBore,Tank\nTank,Hall,100")
-  before = saved(tab)
+  before = saved_text(tab)
   for (gone, kept) in [("Bore", "Well"), ("Well", "Bore")] {
     merge(tab, gone, kept)
-    expect saved(tab) == before and tab.is_disabled("Undo")
+    expect saved_text(tab) == before and tab.is_disabled("Undo")
     expect tab.is_visible(refusal("{gone} → Tank", "{kept} → Tank"))
     expect amount(tab, "Bore → Tank") == "= 30"
   }
@@ -155,19 +152,19 @@ test "once the blank one is deleted, the typed one is merged with its own accura
 
 test "the keyboard can look through the places, back out, merge and undo" {
   tab = open_rows(misspelled)
-  before = saved(tab)
+  before = saved_text(tab)
   tab.press_in(card("Tanks"), "ctrl+enter")
 
   // The menu comes after two buttons and two fields.
   for _ in 0..5 { tab.press("tab") }
   for key in ["enter", "down", "down", "delete", "escape"] { tab.press(key) }
-  expect tab.is_focused("Merge into") and saved(tab) == before
+  expect tab.is_focused("Merge into") and saved_text(tab) == before
 
   for key in ["enter", "t", "enter"] { tab.press(key) }
   expect amount(tab, "Tank → Yard") == "= 40"
   expect tab.texts(title) == ["Tank"] and tab.is_focused(title)
   tab.press("ctrl+z")
-  expect saved(tab) == before
+  expect saved_text(tab) == before
 }
 
 test "the places are in alphabetical order, whatever their capitals and accents" {
@@ -190,7 +187,7 @@ test "a place can be merged into its namesake, and then has nothing left to merg
 
 test "a merge is judged by what another tab has saved, even if this one hasn't heard" {
   tab = open_rows("Well,Tank,70\nBore,Tank")
-  var newer = json.decode<Diagram>(saved(tab))
+  var newer = saved_diagram(tab)
   is_deleted = each(true, false)
   if is_deleted {
     newer.remove_place(1)
@@ -200,7 +197,7 @@ test "a merge is judged by what another tab has saved, even if this one hasn't h
 
   tab.click(card("Bore"))
   tab.click("Merge into")
-  tab.store(:unsent, "diagram", json.encode(newer), is_heard: false)
+  save_elsewhere(tab, json.encode(newer), is_heard: false)
   tab.click(css("[role=menuitem]", text: "Well"))
   reason = if is_deleted {
     "That place is no longer in the diagram."
@@ -208,7 +205,7 @@ test "a merge is judged by what another tab has saved, even if this one hasn't h
     refusal("Bore → Tank", "Well → Tank")
   }
 
-  expect tab.has_text(css(".toast"), reason) and saved(tab) == json.encode(newer)
+  expect tab.has_text(css(".toast"), reason) and saved_text(tab) == json.encode(newer)
 }
 
 test "the largest diagram lists every other place, and merges the two that have the most flows" {
@@ -228,6 +225,6 @@ test "the largest diagram lists every other place, and merges the two that have 
   expect tab.count(item) == 149
   tab.click(css("[role=menuitem]", text: "Well"))
   expect tab.count(css(".toast")) == 0
-  flows = json.decode<Diagram>(saved(tab)).flows
+  flows = saved_diagram(tab).flows
   expect flows.size == 225 and flows.count((_, flow) => flow.typed == 99999999999.9999) == 74
 }
