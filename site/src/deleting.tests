@@ -34,6 +34,16 @@ test "the keys delete nothing in the chart or the table" {
   }
 }
 
+test "the keys delete nothing from the side panel, though nothing has been typed" {
+  tab = open_rows(tank)
+  tab.click(card("Tank"))
+  press_keys(tab, "ctrl+enter delete backspace")
+  expect tab.is_focused(css("#details")) and places_and_flows(tab) == (5, 4)
+  tab.click(card("Tank"))
+  tab.press("backspace")
+  expect places_and_flows(tab) == (4, 0)
+}
+
 test "Backspace after a mistyped name deletes nothing" {
   set_time_limit(2m)
   tab = open_rows(tank)
@@ -70,6 +80,18 @@ test "the Delete button says what went too, but only if a reading did" {
     "Deleted Tank → Hall, with its reading of 0 kg. Undo brings it back. ×",
     "Deleted Well and its flow, with the reading of Well → Tank (100 kg). Undo brings it all back. ×",
   ]
+}
+
+test "a deletion names four readings, but of five it names three and counts the rest" {
+  tab = open_rows("Well,Tank,10\nTank,A,1\nTank,B,2\nTank,C,3\nTank,D")
+  start = "Deleted Tank and its 5 flows, with the readings of Well → Tank (10), Tank → A (1), Tank → B (2)"
+  tab.press_in(card("Tank"), "delete")
+  expect tab.is_visible("{start} and Tank → C (3). Undo brings it all back.")
+  tab.click("Undo")
+  enter(tab, "Amount of Tank → D", "4")
+  tab.focus(card("Tank"))
+  tab.click("Delete")
+  expect tab.is_visible("{start} and 2 more. Undo brings it all back.")
 }
 
 test "deleting the busiest place of the largest diagram names a few readings, and counts the rest" {

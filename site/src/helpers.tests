@@ -7,6 +7,10 @@ import ./rules/sheet { read_sheet }
 
 pub const tank = "Well,Tank,100\nTank,Hall,60\nTank,Yard\nTank,Leak"
 
+// With meters that are accurate to 2%, it has a gap, a contradiction and a blank beside each.
+pub const mixed_site =
+  "Well,Tank,100\nTank,Hall\nHall,Drain,99\nRain,Pond,10\nPond,Ditch,5\nDitch,Sewer"
+
 const slot = "diagram"
 
 // Unlike two Diagrams, two of these differ if their flows are in a different order.

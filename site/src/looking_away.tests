@@ -98,6 +98,30 @@ test "typing that a look has saved can still be entered, dropped or refused" {
   }
 }
 
+test "a look at typing that can't be read takes back what an earlier look saved" {
+  tab = open_rows(tank)
+  field = "Amount of Tank → Hall"
+  select_all_in(tab, field)
+  tab.press("1")
+  look_at(tab, :tab)
+  press_keys(tab, ", 2")
+  look_at(tab, :tab)
+  expect tab.value(field) == "1,2"
+  tab.reload()
+  expect amount(tab, "Tank → Hall") == "60"
+}
+
+test "typing that a look has saved is one step for the Undo button" {
+  tab = open_rows("")
+  paste_rows(tab, tank)
+  tab.type("Amount of Tank → Yard", "2.")
+  look_at(tab, :tab)
+  tab.click("Undo")
+  expect amount(tab, "Tank → Hall") == "60" and amount(tab, "Tank → Yard") == "?"
+  tab.click("Redo")
+  expect amount(tab, "Tank → Yard") == "2" and amount(tab, "Tank → Leak") == "= 38"
+}
+
 test "typing can go on after another tab has changed something else" {
   tab = open_rows(tank)
   tab.type("Amount of Tank → Yard", "2.")

@@ -1,5 +1,5 @@
 import test_tabs { BrowserTab, css, open_tab, wait }
-import ../helpers { enter, open_rows, open_rows_at, pick }
+import ../helpers { card, enter, mixed_site, open_rows, open_rows_at, pick }
 import ../rules/amount { units_text }
 import ../rules/sketch { Meters, Sketch, dairy }
 
@@ -24,6 +24,15 @@ test "a total that was deduced is marked, on the chart and in its download, unti
   tab.click("Chart")
   expect tab.texts(css(".bar text")).join("|") == "Well|30|Tank|30|Hall|10|Yard|20"
   expect downloaded_words(tab).contains("|Well|30|Tank|30|Hall|10|Yard|20|")
+}
+
+test "a deduced total is in italics on the chart, but isn't marked in its place's details" {
+  tab = open_rows("Well,Tank\nTank,Hall\nHall,Drain,30")
+  tab.click(card("Tank"))
+  tab.click("Chart")
+  expect tab.texts(css(".bar text")).join("|") == "Well|= 30|Tank|= 30|Hall|30|Drain|30"
+  expect tab.texts(css(".bar [font-style=italic]")) == ["= 30", "= 30"]
+  expect tab.texts(css(".inspector p")) == ["It passes on 30."]
 }
 
 fn downloaded_words(tab: BrowserTab) -> Text {
@@ -165,18 +174,37 @@ test "the key explains gaps while there's one, on the chart and in its download"
   }
 }
 
+const key_text = css("#chart > g:last-child text")
+
+fn expect_a_clear_key(tab: BrowserTab) {
+  paper = tab.bounding_box(css("#chart > .paper"))
+  lines = tab.bounding_boxes(key_text)
+  expect cut_off(tab) == []
+  for i, line in lines {
+    expect line.y + line.height <= paper.y + paper.height
+    expect lines[..i].all(earlier => not earlier.overlaps(line))
+  }
+}
+
 test "the key's lines are clear of each other, and on the paper, with or without a pale ribbon" {
   (rows, count) =
     each(("Well,Tank,100\nTank,Hall\nHall,Drain,99", 6), ("Well,Tank,102\nTank,Drain,98", 5))
   tab = open_rows_at("2", rows)
   tab.click("Chart")
-  paper = tab.bounding_box(css("#chart > .paper"))
-  lines = tab.bounding_boxes(css("#chart > g:last-child text"))
-  expect lines.size == count and cut_off(tab) == []
-  for i, line in lines {
-    expect line.y + line.height <= paper.y + paper.height
-    expect lines[..i].all(earlier => not earlier.overlaps(line))
-  }
+  expect tab.count(key_text) == count
+  expect_a_clear_key(tab)
+}
+
+test "a site with a gap and a contradiction has every entry of the key at once" {
+  tab = open_rows_at("2", mixed_site)
+  tab.click("Chart")
+  expect tab.texts(css(".bar text")).join("|")
+    == "Well|100|Tank|shared gap 1|Hall|shared gap 1|Drain|99|Rain|10|Pond|in dispute|Ditch|?|Sewer|?"
+  expect tab.texts(css(".ribbon-label"))[1] == "98 to 100.98"
+  expect tab.count(css(".ribbon:nth-child(2) .pale")) == 1
+  expect tab.texts(key_text).join("|")
+    == "Typed|= Deduced|Unknown, not to scale|Disputed|{pale_key}|{gap_key.join("|")}"
+  expect_a_clear_key(tab)
 }
 
 test "the dairy's boilers share a gap, with a pale ribbon between them" {

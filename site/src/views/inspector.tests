@@ -1,5 +1,5 @@
 import test_tabs { css }
-import ../helpers { amount, card, enter, open_rows, open_rows_at }
+import ../helpers { amount, card, enter, mixed_site, open_rows, open_rows_at }
 import ../rules/sheet { read_sheet }
 
 with test_tabs
@@ -74,6 +74,23 @@ test "a junction in a gap isn't said to pass on either of its totals" {
   tab.click(card("Tank"))
   expect tab.texts(css(".inspector p")) == [
     "Tank has a metering gap. The figures have 102 going in and 98 coming out, so 4 goes missing. Their margins add up to 4.",
+  ]
+}
+
+test "on a site with a gap and a contradiction, each place's details say how it stands" {
+  tab = open_rows_at("2", mixed_site)
+  for (target, sentence) in [
+    (card("Well"), "It supplies 100."),
+    (card("Pond"), "It's part of a contradiction."),
+    (card("Ditch"), "Its total isn't known yet."),
+    ("Amount of Ditch → Sewer", "It's left blank until the contradiction beside it is mended."),
+  ] {
+    tab.focus(target)
+    expect tab.texts(css(".inspector p")) == [sentence]
+  }
+
+  expect tab.texts(css(".plan p")) == [
+    "1 more reading should settle all that isn't on hold, though with a metering gap it may take more or fewer.",
   ]
 }
 

@@ -118,6 +118,16 @@ test "the page says which typed amounts went with the flows between the two" {
   expect table_rows(tab) == ["Well,Tank,9,,,,Typed", "Tank,Drain,,9,,,Deduced"]
 }
 
+test "an amount that went with a merge is given in the diagram's unit" {
+  tab = open_rows("Well,Tank,9\nTank,Tanks,9\nTanks,Drain")
+  enter(tab, "Unit", "kg")
+  merge(tab, "Tanks", "Tank")
+  expect tab.is_visible(
+    "The merge removed Tank → Tanks (typed 9 kg), between the two places. Undo takes it back."
+  )
+  expect amount(tab, "Tank → Drain") == "= 9"
+}
+
 test "a merge that would join a typed flow to a blank one is refused, until the amount is cleared" {
   tab = open_rows("Well,Tank,70\nBore,Tank\nTank,Hall,100")
   before = saved_text(tab)
