@@ -20,7 +20,7 @@ pub const commands: List<Command<Action>> = [
   Command { id: :help, label: "Show this help", keys: "?" },
 ]
 
-// What a key would do outside a field.
+// The page's listener leaves Ctrl+Z and Ctrl+Shift+Z to a field, so a field looks its keys up here.
 pub fn action_for(key: KeyEvent) -> Action? {
   keys = try shortcuts.keys_of(key)
   commands.first_where(command => command.keys == keys)?.id

@@ -122,6 +122,16 @@ test "typing that a look has saved is one step for the Undo button" {
   expect amount(tab, "Tank → Yard") == "2" and amount(tab, "Tank → Leak") == "= 38"
 }
 
+test "typing that a look has saved counts as entered once a command is run on top of it" {
+  tab = open_rows(tank)
+  tab.type("Reading of Tank → Yard", "2.")
+  look_at(tab, :tab)
+  tab.fire_event("Tidy", "click")
+  expect amount(tab, "Tank → Leak") == "= 38"
+  tab.click("Undo")
+  expect amount(tab, "Tank → Yard") == "?" and tab.is_disabled("Undo")
+}
+
 test "typing can go on after another tab has changed something else" {
   tab = open_rows(tank)
   tab.type("Amount of Tank → Yard", "2.")

@@ -2,14 +2,16 @@
 import storage
 import tab
 import extra/undo { History }
+import widgets/toasts
 import ../examples { Example }
 import ../rules/diagram { Diagram }
+import ../rules/field { Field, enter_text }
 import ../rules/study { Study }
+import ./selection
+
+part typing
 
 var history = History<Diagram>.new(max_steps: 200)
-
-// The diagram that's showing, while the saved one also has typing that isn't yet entered.
-var before_early_save: Diagram? = none
 
 // Undo mustn't erase what another tab has done.
 live saved = storage.slot(
@@ -19,8 +21,7 @@ live saved = storage.slot(
   on.outside_change: forget_the_past(),
 )
 
-pub live as_saved = @saved.value
-pub live diagram = @before_early_save else @as_saved
+pub live diagram = @without_typing else @saved.value
 pub live study = Study(@diagram)
 pub live is_save_unreadable = @saved.is_unreadable
 pub live can_undo = @history.can_undo()
@@ -35,19 +36,19 @@ task catch_up {
 
 fn forget_the_past() {
   @history.clear()
-  @before_early_save = none
+  forget_early_save()
 }
 
-// Typing that has been saved early counts as entered, once another change is made on top of it.
-fn newest() -> Diagram {
+// Every change starts from the last save, whether that was another tab's or an early one.
+fn begin_change() -> Diagram {
   @saved.read_again()
-  if @before_early_save.take() is some(before) { @history.record(before) }
+  keep_early_save()
   @diagram
 }
 
 // A change that fails leaves no trace.
 pub fn change<R: Owned, E>(make_change: fn(edit Diagram) -> R fails E) -> R fails E {
-  var next = newest()
+  var next = begin_change()
   outcome = make_change(edit next)
   if next != @diagram {
     @history.record(@diagram)
@@ -57,29 +58,12 @@ pub fn change<R: Owned, E>(make_change: fn(edit Diagram) -> R fails E) -> R fail
   outcome
 }
 
-// Saves a change without showing it, in place of the last such one. To show it could remove the
-// very field that's being typed in, as under Measure next.
-pub fn save_early<E>(make_change: fn(edit Diagram) fails E) fails E {
-  take_back_early_save()
-  var next = copy @diagram
-  make_change(edit next)
-  if next != @diagram {
-    @before_early_save = copy @diagram
-    @saved.set(next)
-  }
-}
-
-pub fn take_back_early_save() {
-  @saved.read_again()
-  if @before_early_save.take() is some(before) { @saved.set(before) }
-}
-
 pub fn undo() {
-  var next = newest()
+  var next = begin_change()
   if @history.undo(edit next) { @saved.set(next) }
 }
 
 pub fn redo() {
-  var next = newest()
+  var next = begin_change()
   if @history.redo(edit next) { @saved.set(next) }
 }
