@@ -1,7 +1,7 @@
 // Ctrl+Z and Ctrl+Shift+Z, while the cursor is in a field.
 import test_tabs { css }
-import ./commands { action_for }
-import ./helpers {
+import ../commands { action_for }
+import ../helpers {
   amount, card, enter, open_rows, paste_rows, pick, press_keys, saved_diagram, search_box,
   select_all_in, tank,
 }

@@ -1,11 +1,116 @@
-// A look at another tab or window, in the middle of an entry.
-import test_tabs { css, open_tab }
-import ./helpers {
+// What becomes of typing that isn't yet entered. The keys that undo it are tested in
+// views/entry_field.tests.
+import json
+import test_tabs { BrowserTab, css, open_tab }
+import ../helpers {
   Elsewhere, amount, card, diagram_accuracy, enter, look_at, open_rows, paste_rows, press_keys,
   save_elsewhere, saved_diagram, saved_text, search_box, select_all_in, tank,
 }
+import ../rules/diagram { Route }
 
 with test_tabs
+
+// ## The ways that an entry ends
+
+const site = "Well,Tank,30\nTank,Air\nTank,Drain"
+
+fn tap_the_desk(tab: BrowserTab) {
+  tab.finger_down(css(".desk"), 30.0, 620.0)
+  tab.finger_up()
+}
+
+test "a name is kept when a finger taps the desk" {
+  tab = open_rows("")
+  tab.tap("Add a source")
+  tab.type("New name", "Mains")
+  tap_the_desk(tab)
+  expect tab.texts(css(".face")) == ["Mains"]
+}
+
+test "an amount is kept when the page is reloaded before Enter" {
+  tab = open_rows(site)
+  tab.type("Amount of Tank → Air", "7")
+  tab.reload()
+  expect amount(tab, "Tank → Air") == "7"
+}
+
+test "an amount that ends in a point is saved by a reload" {
+  tab = open_rows(tank)
+  tab.type("Amount of Tank → Yard", "2.")
+  tab.reload()
+  expect amount(tab, "Tank → Yard") == "2"
+}
+
+table Box    | label: Str {
+  title      | "Title"
+  unit       | "Unit"
+  card_name  | "New name"
+  panel_name | "Name"
+  wire       | "Amount of Well → Tank"
+  ledger     | "Figure of Well → Tank"
+  reading    | "Reading of Tank → Air"
+}
+
+// Starts again from `before`, and types in the box. Returns the diagram with that entered.
+fn type_in(tab: BrowserTab, box: Box, before: Diagram) -> Diagram {
+  save_elsewhere(tab, json.encode(before))
+  tab.press_in(card("Tank"), "f2")
+  tab.type(box.label, "1,234.5")
+
+  var after = copy before
+  match box {
+    :title => after.title = "1,234.5"
+    :unit => after.unit = "1,234.5"
+    :card_name | :panel_name => after.rename(2, "1,234.5")
+    :wire | :ledger => after.type_amount(Route { from: 1, to: 2 }, some(1234.5))
+    :reading => after.type_amount(Route { from: 2, to: 3 }, some(1234.5))
+  }
+
+  after
+}
+
+type Ending = enter | tap_elsewhere | turn_the_screen | reload | escape
+
+test "however an entry ends, just what was typed is saved, unless it's by Escape" {
+  set_time_limit(5m)
+  ending = each(Ending.all)
+  tab = open_rows(site)
+  before = saved_diagram(tab)
+  for box in Box.all {
+    after = type_in(tab, box, before)
+    match ending {
+      :enter => tab.press("enter")
+      :tap_elsewhere => tap_the_desk(tab)
+      :turn_the_screen => {
+        tab.resize(700, 1280)
+        tab.click("Drawing")
+      }
+      :reload => tab.reload()
+      :escape => {
+        tab.press("escape")
+        tab.click("Drawing")
+      }
+    }
+
+    expect (box, saved_diagram(tab)) == (box, if ending == :escape { before } else { after })
+    tab.resize(1280, 800)
+  }
+}
+
+// ## A look at another tab or window, which doesn't end it
+
+test "in any field, a switch to another app saves just what was typed, and enters nothing" {
+  set_time_limit(2m)
+  tab = open_rows(site)
+  before = saved_diagram(tab)
+  for box in Box.all {
+    after = type_in(tab, box, before)
+    tab.hide()
+    expect (box, saved_diagram(tab)) == (box, after)
+    tab.show()
+    expect tab.is_focused(box.label) and tab.is_disabled("Undo")
+  }
+}
 
 test "an amount can be typed on after a look elsewhere" {
   set_time_limit(2m)
@@ -33,13 +138,6 @@ test "an accuracy can be typed on after a look elsewhere" {
   look_at(tab, each(Elsewhere.all))
   press_keys(tab, "5 enter")
   expect tab.value(diagram_accuracy) == "1.5%" and tab.count(css(".toast")) == 0
-}
-
-test "an amount that ends in a point is saved by a reload" {
-  tab = open_rows(tank)
-  tab.type("Amount of Tank → Yard", "2.")
-  tab.reload()
-  expect amount(tab, "Tank → Yard") == "2"
 }
 
 // An entry would take the last two fields off the page.
@@ -131,6 +229,8 @@ test "typing that a look has saved counts as entered once a command is run on to
   tab.click("Undo")
   expect amount(tab, "Tank → Yard") == "?" and tab.is_disabled("Undo")
 }
+
+// ## Another tab that saves meanwhile
 
 test "typing can go on after another tab has changed something else" {
   tab = open_rows(tank)

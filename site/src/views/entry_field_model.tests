@@ -1,11 +1,11 @@
 // Long runs of keys in the page's fields, compared with a plain model of what each key should do.
 import random
 import test_tabs { BrowserTab, css }
-import ./helpers {
+import ../helpers {
   Elsewhere, diagram_accuracy, look_at, open_rows, pick, saved_diagram, search_box, tank,
 }
-import ./rules/diagram { Diagram, Route }
-import ./rules/field { Field, enter_text }
+import ../rules/diagram { Diagram, Route }
+import ../rules/field { Field, enter_text }
 
 with test_tabs
 
