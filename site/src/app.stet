@@ -8,7 +8,7 @@ import ./commands { commands, run }
 import ./rules/diagram { Diagram }
 import ./rules/field { enter_text }
 import ./rules/sheet { read_sheet }
-import ./state/selection
+import ./state/delete_keys
 import ./state/stage { Tab }
 import ./state/work
 import ./views/board { Board }
@@ -54,9 +54,9 @@ view Page() {
 
   <div
     class="app"
-    on.beforeinput={selection.note_typing()}
+    on.beforeinput={delete_keys.note(:typing)}
     on.keydown={
-      selection.note_key(event)
+      delete_keys.note_key(event)
       if @keys.press(event, commands) is some(wanted) { run(wanted) }
     }
   >

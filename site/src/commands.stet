@@ -1,6 +1,7 @@
 // The commands that have keyboard shortcuts.
 import widgets/shortcuts { Command }
 import ./state/camera
+import ./state/delete_keys
 import ./state/dragging
 import ./state/selection
 import ./state/stage
@@ -34,7 +35,7 @@ pub fn run(wanted: Action) {
       if selection.chosen is none { selection.stop_renaming() }
       camera.fit_unless_chosen()
     }
-    :delete => if stage.shown == :drawing and not selection.has_typed { selection.delete() }
+    :delete => if delete_keys.can_delete { selection.delete() }
     :rename => if stage.shown == :drawing and selection.chosen is some(:place(id)) {
       selection.start_renaming(id)
     }

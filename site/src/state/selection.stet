@@ -4,6 +4,7 @@ import ../reasons { reasons_for }
 import ../rules/diagram { PlaceId, Route }
 import ../rules/network { Node }
 import ../wording { deleted_flow_text, deleted_place_text }
+import ./delete_keys { Step }
 import ./work
 
 pub type Choice = place(PlaceId) | flow(Route)
@@ -12,12 +13,6 @@ var latest: Choice? = none
 
 // The place whose name is being typed on its card.
 pub var renaming: PlaceId? = none
-
-// From when she types until she next chooses something, Backspace and Delete are for mending text.
-pub var has_typed = false
-
-// Whether it's the Tab key that's moving the focus.
-var is_tabbing = false
 
 // Undo, or another tab, may have taken away what was chosen.
 pub live chosen: Choice? = match @latest {
@@ -34,24 +29,9 @@ pub live witnesses: List<Node> = if @chosen is some(:flow(route))
   []
 }
 
-pub fn choose(choice: Choice) {
+pub fn choose(choice: Choice, by: Step = :choice) {
   @latest = choice
-  @has_typed = false
-}
-
-// The focus also comes back by itself, after a renaming or a look at another tab. That's no choice
-// of hers.
-pub fn follow_focus(choice: Choice) {
-  if @is_tabbing { choose(choice) } else { @latest = choice }
-}
-
-pub fn note_key(key: KeyEvent) {
-  @is_tabbing = key.key == "Tab" and not (key.ctrl or key.alt or key.meta)
-}
-
-pub fn note_typing() {
-  @has_typed = true
-  @is_tabbing = false
+  delete_keys.note(by)
 }
 
 pub fn clear() {

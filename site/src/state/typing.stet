@@ -31,9 +31,7 @@ pub helper typing_in(field: Field) {
     if @is_overtaken { return drop() }
     typed = copy @text else return
     drop()
-
-    // A Tab that ends an entry is part of the typing, though it may land on a card.
-    selection.note_typing()
+    delete_keys.note(:typing)
     change(diagram => enter_text(edit diagram, field, typed)) catch mistake {
       toasts.show("“{typed}” wasn't entered. {mistake.message}", kind: :error, duration: 8s)
     }

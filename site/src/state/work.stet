@@ -7,7 +7,7 @@ import ../examples { Example }
 import ../rules/diagram { Diagram }
 import ../rules/field { Field, enter_text }
 import ../rules/study { Study }
-import ./selection
+import ./delete_keys
 
 part typing
 

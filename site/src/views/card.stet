@@ -41,21 +41,13 @@ table arrow_step(key: Str) -> (F64, F64)? {
   else         => none
 }
 
-// A click that has no count comes from the keyboard. Here it may be a stray Enter or space at the
-// end of a new name.
 view Face(id: PlaceId, place: Place) {
   <button
     id="place-{id}"
     class="plain face"
     aria-label="{place.name}, a {place.kind.name}"
-    on.focus={selection.follow_focus(:place(id))}
-    on.click={
-      if event.click_count == 0 {
-        selection.follow_focus(:place(id))
-      } else {
-        selection.choose(:place(id))
-      }
-    }
+    on.focus={selection.choose(:place(id), by: :focus)}
+    on.click={selection.choose(:place(id), by: :card_click(event.click_count))}
     on.pointerdown={dragging.begin(:move, id, event)}
     on.pointermove={dragging.follow(event)}
     on.pointerup={dragging.finish(event)}

@@ -3,6 +3,7 @@ import icons { Icon }
 import ../rules/contradiction { Mismatch }
 import ../rules/plan { Measurement }
 import ../rules/study { Status, Study }
+import ../state/delete_keys
 import ../wording { contradiction_title, gap_title, listed, mismatch_text, range_text }
 import ./accuracy_field { DiagramAccuracy }
 import ./amount_field { AmountField }
@@ -12,12 +13,11 @@ import ./poster { Preview }
 import ./totals { Totals }
 
 pub view Findings(study: Study) {
-  // The focus falls here when an entry removes its field, so these keys mustn't delete anything.
   <aside
     class="findings"
     aria-label="Findings"
     tabindex="-1"
-    on.keydown={if event.key is "Backspace" | "Delete" { event.stop_propagation() }}
+    on.keydown={delete_keys.stop_at_side_panel(event)}
   >
     <Summary study={study}/>
     <Inspector study={study}/>

@@ -37,7 +37,7 @@ pub view WireField(finding: Finding, wire: Wire) {
       id="flow-{finding.route.from}-{finding.route.to}"
       finding={finding}
       on.focus={
-        selection.follow_focus(:flow(finding.route))
+        selection.choose(:flow(finding.route), by: :focus)
         camera.bring_into_view(wire.field_at)
       }
       on.click={selection.choose(:flow(finding.route))}
