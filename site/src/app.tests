@@ -3,8 +3,6 @@ import ./helpers { amount, card, enter, open_rows, open_rows_at, save_elsewhere 
 
 with test_tabs
 
-const line = "Well,Tank,30\nTank,Drain"
-
 test "a site can be drawn from nothing, and becomes a chart" {
   tab = open_rows("")
   tab.click("Add a source")
@@ -24,25 +22,8 @@ test "a site can be drawn from nothing, and becomes a chart" {
   expect tab.texts(css(".ribbon-label")) == ["410", "275.5", "= 134.5"]
 }
 
-test "the keys delete, undo and redo" {
-  tab = open_rows(line)
-  tab.click(card("Tank"))
-  tab.press("delete")
-  expect tab.texts(css(".face")) == ["Well", "Drain"]
-  tab.press("ctrl+z")
-  expect amount(tab, "Well → Tank") == "30"
-  tab.press("ctrl+shift+z")
-  expect tab.is_visible("No flows yet")
-}
-
-test "Delete in an amount's field leaves the flow alone" {
-  tab = open_rows(line)
-  tab.press_in("Amount of Tank → Drain", "delete")
-  expect amount(tab, "Tank → Drain") == "= 30"
-}
-
 test "Escape calls off a drag" {
-  tab = open_rows(line)
+  tab = open_rows("Well,Tank,30\nTank,Drain")
   tab.hover(each(card("Tank"), "Add a flow from Well"))
   tab.pointer_down()
   tab.point_at(card("Drain"), 30.0, 30.0)

@@ -20,6 +20,11 @@ pub fn saved_text(tab: BrowserTab) -> Text {
 
 pub fn saved_diagram(tab: BrowserTab) -> Diagram { json.decode<Diagram>(saved_text(tab)) }
 
+pub fn places_and_flows(tab: BrowserTab) -> (Int, Int) {
+  diagram = saved_diagram(tab)
+  (diagram.places.size, diagram.flows.size)
+}
+
 // Saves as another tab would. A tab that's frozen, or kept for the Back button, doesn't hear of it.
 pub fn save_elsewhere(tab: BrowserTab, text: Str, is_heard: Bool = true) {
   tab.store(:unsent, slot, text, is_heard)

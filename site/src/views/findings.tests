@@ -1,5 +1,5 @@
 import test_tabs { BrowserTab, css, open_tab }
-import ../helpers { amount, card, diagram_accuracy, enter, open_rows, open_rows_at }
+import ../helpers { amount, diagram_accuracy, enter, open_rows, open_rows_at }
 import ../rules/sketch { dairy }
 
 with test_tabs
@@ -48,31 +48,6 @@ test "each contradiction is listed, while an unrelated part still gets its plan"
     "The figures have 100 going in and 10 coming out, so 90 goes missing.",
   ]
   expect tab.texts(css(".plan li div")) == ["Rain → Drain Could be 0 or more."]
-}
-
-test "Backspace after a mistyped reading doesn't delete the chosen place" {
-  tab = open_rows("Well,Tank,30\nTank,Air\nTank,Drain")
-  tab.click(card("Tank"))
-  enter(tab, "Reading of Tank → Air", "12")
-  tab.press("backspace")
-  expect tab.texts(css(".face")) == ["Well", "Tank", "Air", "Drain"]
-}
-
-test "the keys that mend an entry delete nothing, even if its field has gone" {
-  set_time_limit(2m)
-  (chosen, field, text) = each(
-    ("Amount of Well → Tank", "Reading of Tank → Air", "12"),
-    ("Amount of Well → Tank", "Figure of Pond → Drain", "5"),
-    ("Amount of Tank → Air", "Figure of Tank → Air", "12"),
-    ("Amount of Tank → Air", "Amount of Tank → Air", "12"),
-  )
-  tab = open_rows("Well,Tank,30\nTank,Air\nTank,Drain\nRain,Pond,5\nPond,Drain,6")
-  tab.click(chosen)
-  enter(tab, field, text)
-  for key in ["backspace", "delete"] {
-    tab.press(key)
-    expect tab.count(css(".wire-field")) == 5
-  }
 }
 
 fn mismatches(tab: BrowserTab) -> List<Text> {

@@ -1,27 +1,31 @@
-// When Backspace and Delete delete what's chosen, and what the page then says.
-import test_tabs { BrowserTab, css }
-import ./helpers {
-  amount, card, diagram_accuracy, enter, look_at, open_rows, pick, press_keys, save_elsewhere,
-  saved_diagram, saved_text, search_box, tank,
+// When Backspace and Delete delete what's chosen. What the page then says is in selection.tests.
+import test_tabs { css }
+import ../helpers {
+  amount, card, diagram_accuracy, enter, look_at, open_rows, pick, places_and_flows, press_keys,
+  save_elsewhere, saved_text, search_box, tank,
 }
 
 with test_tabs
 
-fn places_and_flows(tab: BrowserTab) -> (Int, Int) {
-  diagram = saved_diagram(tab)
-  (diagram.places.size, diagram.flows.size)
+const line = "Well,Tank,30\nTank,Drain"
+
+// ## Where the keys delete
+
+test "the keys delete, undo and redo" {
+  tab = open_rows(line)
+  tab.click(card("Tank"))
+  tab.press("delete")
+  expect tab.texts(css(".face")) == ["Well", "Drain"]
+  tab.press("ctrl+z")
+  expect amount(tab, "Well → Tank") == "30"
+  tab.press("ctrl+shift+z")
+  expect tab.is_visible("No flows yet")
 }
 
-test "Backspace deletes nothing after a reading has left a searched table" {
-  tab = open_rows(tank)
-  tab.click(card("Tank"))
-  tab.click("Table")
-  tab.type(search_box, "Unknown")
-  enter(tab, "Amount of Tank → Yard", "15")
-  tab.press("backspace")
-  expect places_and_flows(tab) == (5, 4)
-  tab.click("Drawing")
-  expect amount(tab, "Tank → Leak") == "= 25"
+test "Delete in an amount's field leaves the flow alone" {
+  tab = open_rows(line)
+  tab.press_in("Amount of Tank → Drain", "delete")
+  expect amount(tab, "Tank → Drain") == "= 30"
 }
 
 test "the keys delete nothing in the chart or the table" {
@@ -44,6 +48,45 @@ test "the keys delete nothing from the side panel, though nothing has been typed
   expect places_and_flows(tab) == (4, 0)
 }
 
+// ## After typing
+
+test "Backspace after a mistyped reading doesn't delete the chosen place" {
+  tab = open_rows("Well,Tank,30\nTank,Air\nTank,Drain")
+  tab.click(card("Tank"))
+  enter(tab, "Reading of Tank → Air", "12")
+  tab.press("backspace")
+  expect tab.texts(css(".face")) == ["Well", "Tank", "Air", "Drain"]
+}
+
+test "the keys that mend an entry delete nothing, even if its field has gone" {
+  set_time_limit(2m)
+  (chosen, field, text) = each(
+    ("Amount of Well → Tank", "Reading of Tank → Air", "12"),
+    ("Amount of Well → Tank", "Figure of Pond → Drain", "5"),
+    ("Amount of Tank → Air", "Figure of Tank → Air", "12"),
+    ("Amount of Tank → Air", "Amount of Tank → Air", "12"),
+  )
+  tab = open_rows("Well,Tank,30\nTank,Air\nTank,Drain\nRain,Pond,5\nPond,Drain,6")
+  tab.click(chosen)
+  enter(tab, field, text)
+  for key in ["backspace", "delete"] {
+    tab.press(key)
+    expect tab.count(css(".wire-field")) == 5
+  }
+}
+
+test "Backspace deletes nothing after a reading has left a searched table" {
+  tab = open_rows(tank)
+  tab.click(card("Tank"))
+  tab.click("Table")
+  tab.type(search_box, "Unknown")
+  enter(tab, "Amount of Tank → Yard", "15")
+  tab.press("backspace")
+  expect places_and_flows(tab) == (5, 4)
+  tab.click("Drawing")
+  expect amount(tab, "Tank → Leak") == "= 25"
+}
+
 test "Backspace after a mistyped name deletes nothing" {
   set_time_limit(2m)
   tab = open_rows(tank)
@@ -52,58 +95,6 @@ test "Backspace after a mistyped name deletes nothing" {
   if each(true, false) { tab.press("enter") } else { look_at(tab, :tab) }
   tab.press("backspace")
   expect places_and_flows(tab) == (5, 4)
-}
-
-test "deleting a place says which readings went with it, and one Undo brings it all back" {
-  tab = open_rows(tank)
-  before = saved_diagram(tab)
-  tab.click(card("Tank"))
-  tab.press("delete")
-  expect places_and_flows(tab) == (4, 0)
-  expect tab.is_visible(
-    "Deleted Tank and its 4 flows, with the readings of Well → Tank (100) and Tank → Hall (60). Undo brings it all back."
-  )
-  tab.click("Undo")
-  expect saved_diagram(tab) == before
-}
-
-test "the Delete button says what went too, but only if a reading did" {
-  tab = open_rows("Well,Tank,100\nTank,Hall,0\nTank,Yard\nTank,Leak")
-  enter(tab, "Unit", "kg")
-  for target in [card("Leak"), "Amount of Tank → Yard", "Amount of Tank → Hall", card("Well")] {
-    tab.focus(target)
-    tab.click("Delete")
-  }
-
-  expect places_and_flows(tab) == (3, 0)
-  expect tab.texts(css(".toast")).sorted() == [
-    "Deleted Tank → Hall, with its reading of 0 kg. Undo brings it back. ×",
-    "Deleted Well and its flow, with the reading of Well → Tank (100 kg). Undo brings it all back. ×",
-  ]
-}
-
-test "a deletion names four readings, but of five it names three and counts the rest" {
-  tab = open_rows("Well,Tank,10\nTank,A,1\nTank,B,2\nTank,C,3\nTank,D")
-  start = "Deleted Tank and its 5 flows, with the readings of Well → Tank (10), Tank → A (1), Tank → B (2)"
-  tab.press_in(card("Tank"), "delete")
-  expect tab.is_visible("{start} and Tank → C (3). Undo brings it all back.")
-  tab.click("Undo")
-  enter(tab, "Amount of Tank → D", "4")
-  tab.focus(card("Tank"))
-  tab.click("Delete")
-  expect tab.is_visible("{start} and 2 more. Undo brings it all back.")
-}
-
-test "deleting the busiest place of the largest diagram names a few readings, and counts the rest" {
-  set_time_limit(2m)
-  var rows = "In,Out\nT0,T1\nT1,T2\nT2,T3"
-  for i in 0..148 { rows += "\nIn,T{i},{i}\nT{i},Out" }
-  tab = open_rows(rows)
-  tab.press_in(card("In"), "delete")
-  expect places_and_flows(tab) == (149, 151)
-  expect tab.is_visible(
-    "Deleted In and its 149 flows, with the readings of In → T0 (0), In → T1 (1), In → T2 (2) and 145 more. Undo brings it all back."
-  )
 }
 
 // Each is a way to go on from typing without choosing anything.
