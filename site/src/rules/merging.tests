@@ -1,5 +1,4 @@
 import json
-import ./diagram { Diagram, Flow, MergeRefusal, PlaceId, Route }
 import ./sheet { read_sheet }
 import ./sketch { Meters, Sketch }
 
