@@ -52,13 +52,17 @@ pub fn listed(items: [Text]) -> Text {
   if items.size == 1 { last } else { "{items[..items.size - 1].join(", ")} and {last}" }
 }
 
+// Each typed flow that touches all of these places, written like "Well → Tank (100 kg)".
+fn readings_touching(diagram: Diagram, places: [PlaceId], prefix: Str = "") -> List<Text> {
+  diagram.flows.filter_map((route, flow) => {
+    if not places.all(id => route.touches(id)) { return none }
+    "{diagram.label(route)} ({prefix}{with_unit(diagram, (try flow.typed).units)})"
+  })
+}
+
 // These two are given the diagram from before. They're none if no reading went.
 pub fn deleted_place_text(diagram: Diagram, id: PlaceId) -> Text? {
-  readings = diagram.flows.filter_map((route, flow) => {
-    if not route.touches(id) { return none }
-    "{diagram.label(route)} ({with_unit(diagram, (try flow.typed).units)})"
-  })
-
+  readings = readings_touching(diagram, [id])
   if readings.is_empty() { return none }
   flows = diagram.flows.count((route, _) => route.touches(id))
   its_flows = if flows == 1 { "its flow" } else { "its {flows} flows" }
@@ -82,11 +86,7 @@ pub fn merge_refusal_text(diagram: Diagram, refusal: MergeRefusal) -> Text {
 
 // A merge drops the flows between its two places, and a reading shouldn't go unnoticed with them.
 pub fn dropped_readings_text(diagram: Diagram, gone: PlaceId, kept: PlaceId) -> Text? {
-  readings = diagram.flows.filter_map((route, flow) => {
-    if not (route.touches(gone) and route.touches(kept)) { return none }
-    "{diagram.label(route)} (typed {with_unit(diagram, (try flow.typed).units)})"
-  })
-
+  readings = readings_touching(diagram, [gone, kept], prefix: "typed ")
   if readings.is_empty() { return none }
   "The merge removed {listed(readings)}, between the two places. Undo takes it back."
 }
