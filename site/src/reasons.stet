@@ -46,8 +46,8 @@ fn second_opinion(study: Study, flow: Size, typed: Int) -> Text {
 // These are for a deduced flow's amount, or an unknown one's range.
 pub fn reasons_for(study: Study, flow: Size) -> List<Reason> {
   match study.findings[flow].figure {
-    :deduced(_, _) => reasons_from(study.solution.as_typed, study.diagram, flow)
-    :open(_) => reasons_from(study.solution.within_margins, study.diagram, flow)
+    :deduced(_, _) => reasons_from(study.solution.survey_as_typed, study.diagram, flow)
+    :open(_) => reasons_from(study.solution.survey_within_margins, study.diagram, flow)
     :typed(_) | :on_hold => []
   }
 }

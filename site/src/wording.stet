@@ -1,10 +1,10 @@
 // How the page words what it has found.
 import ./rules/amount { units_text }
 import ./rules/bounds { Bounds }
-import ./rules/contradiction { Mismatch }
 import ./rules/diagram { Diagram, MergeRefusal, PlaceId, Refusal, Route }
 import ./rules/direction { isolated }
 import ./rules/group { Crossing, margin_total, shortfall, typed_total }
+import ./rules/mismatch { Mismatch }
 import ./rules/network { Node }
 import ./rules/solution { Figure }
 import ./rules/study { Study }

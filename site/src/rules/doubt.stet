@@ -1,8 +1,8 @@
 // A junction is in doubt if a contradiction names it, or it's at an end of a disputed figure, or is
 // joined to such a junction by blanks that don't pass through the outside. Nothing is deduced from
 // its balance.
-import ./contradiction { Mismatch, names }
 import ./group { Group }
+import ./mismatch { Mismatch, names }
 import ./network { Link, Node, are_joined_by, node_count, outside }
 import ./pipes { Pipes, a_flow_is_a_step_each_way, flows_join_what_they_reach }
 

@@ -25,7 +25,7 @@ pub fn plan_measurements(solved: Solution, is_hard: [Bool]) -> List<Measurement>
 
 // A flow closes a new ring if its ends are already joined by the open flows before it.
 fn independent_rings(solved: Solution) -> List<Ring> {
-  links = solved.as_typed.links
+  links = solved.survey_as_typed.links
   open =
     Pipes(links, flow => solved.figures[flow] is :open(_) and solved.refused_value(flow) is none)
   var rings = List<Ring>()

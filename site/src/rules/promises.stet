@@ -1,6 +1,5 @@
 // The rules of SPEC.md, each proved for every solution.
 import ./bounds { Limit, bounds_hold }
-import ./contradiction { names }
 import ./diagram { Diagram, Kind, PlaceId, Route }
 import ./doubt { doubt_is_shared, is_disputed }
 import ./excuses {
@@ -8,6 +7,7 @@ import ./excuses {
   no_member_is_excused, the_rest_must_balance,
 }
 import ./group { Crossing, a_figure_crosses_if_short, no_filling_if_short }
+import ./mismatch { names }
 import ./network {
   Link, Node, Units, allows, are_joined_by, balances, is_as_good, is_filling, node_count,
   only_its_own_flows_count, outside,
@@ -30,14 +30,15 @@ pub proof fn typed_amounts_are_never_altered(solved: Solution, flow: Size, units
 pub proof fn a_blank_is_filled_with_its_only_value(solved: Solution, flow: Size, amounts: [Int]) {
   require flow < solved.links.size
 
-  spec found = solved.as_typed.bounds[flow]
+  spec found = solved.survey_as_typed.bounds[flow]
   claim if solved.figures[flow] is :deduced(units, _)
-      and found.apply_to(solved.as_typed.links, amounts) {
+      and found.apply_to(solved.survey_as_typed.links, amounts) {
     amounts[flow] == units
   }
 
-  if solved.figures[flow] is :deduced(_, _) and found.apply_to(solved.as_typed.links, amounts) {
-    bounds_hold(solved.as_typed.links, found, flow, amounts)
+  if solved.figures[flow] is :deduced(_, _)
+      and found.apply_to(solved.survey_as_typed.links, amounts) {
+    bounds_hold(solved.survey_as_typed.links, found, flow, amounts)
   }
 }
 
@@ -49,7 +50,7 @@ pub proof fn a_deduced_amount_is_in_its_range(solved: Solution, flow: Size) {
 pub proof fn a_range_leaves_out_no_possible_value(solved: Solution, flow: Size, amounts: [Int]) {
   require flow < solved.links.size
 
-  spec links = solved.within_margins.links
+  spec links = solved.survey_within_margins.links
   claim if solved.figures[flow].range() is some(range) and range.apply_to(links, amounts) {
     range.contain(amounts[flow])
   }
@@ -61,10 +62,12 @@ pub proof fn a_range_leaves_out_no_possible_value(solved: Solution, flow: Size, 
 
 // The promises above are never empty, even if there's a contradiction or a gap somewhere.
 pub proof fn some_filling_is_possible(solved: Solution) {
-  claim solved.is_possible(solved.example) and solved.is_possible_as_typed(solved.as_typed.example)
+  claim solved.is_possible(solved.example)
+    and solved.is_possible_as_typed(solved.survey_as_typed.example)
 
   the_rest_must_balance(
-    solved.as_typed.links, solved.exact, solved.is_unsolved, solved.as_typed.example,
+    solved.survey_as_typed.links, solved.links_as_typed, solved.is_unsolved,
+    solved.survey_as_typed.example,
   )
 }
 
@@ -72,16 +75,20 @@ pub proof fn some_filling_is_possible(solved: Solution) {
 pub proof fn bounds_apply_to_all_that_is_possible(solved: Solution, flow: Size, amounts: [Int]) {
   require flow < solved.links.size
   claim if solved.figures[flow].range() is some(range) and solved.is_possible(amounts) {
-    range.apply_to(solved.within_margins.links, amounts)
+    range.apply_to(solved.survey_within_margins.links, amounts)
   }
 
   claim if solved.is_possible_as_typed(amounts) {
-    solved.as_typed.bounds[flow].apply_to(solved.as_typed.links, amounts)
+    solved.survey_as_typed.bounds[flow].apply_to(solved.survey_as_typed.links, amounts)
   }
 
   // Each kind of possible filling is one that balances all of its survey's network.
-  the_rest_must_balance(solved.within_margins.links, solved.links, solved.is_doubtful, amounts)
-  the_rest_must_balance(solved.as_typed.links, solved.exact, solved.is_unsolved, amounts)
+  the_rest_must_balance(
+    solved.survey_within_margins.links, solved.links, solved.is_doubtful, amounts,
+  )
+  the_rest_must_balance(
+    solved.survey_as_typed.links, solved.links_as_typed, solved.is_unsolved, amounts,
+  )
 }
 
 // No range could be narrower. So a blank is only "0 or more" if it really can be zero.
@@ -93,11 +100,15 @@ pub proof fn both_ends_of_a_range_are_possible(solved: Solution, flow: Size) {
   }
 
   if solved.figures[flow].range() is some(range) {
-    a_limit_is_possible(solved.within_margins, solved.links, solved.is_doubtful, flow, range.least)
+    a_limit_is_possible(
+      solved.survey_within_margins, solved.links, solved.is_doubtful, flow, range.least,
+    )
 
     // The top is met in the same way as the bottom.
     if range.most is some(most) {
-      a_limit_is_possible(solved.within_margins, solved.links, solved.is_doubtful, flow, most)
+      a_limit_is_possible(
+        solved.survey_within_margins, solved.links, solved.is_doubtful, flow, most,
+      )
     }
   }
 }
@@ -108,7 +119,7 @@ pub proof fn a_range_with_no_top_has_none(solved: Solution, flow: Size, top: Uni
     and range.most is none
   claim any it: Filling { solved.is_possible(it.amounts) and it.amounts[flow] > top }
 
-  any_top_is_passed(solved.within_margins, solved.links, solved.is_doubtful, flow, top)
+  any_top_is_passed(solved.survey_within_margins, solved.links, solved.is_doubtful, flow, top)
 }
 
 // Nobody is sent to measure a flow that the figures already settle, unless the margins rule out
@@ -119,7 +130,7 @@ pub proof fn a_blank_with_only_one_value_is_filled(solved: Solution, flow: Size,
     if solved.is_possible_as_typed(it.amounts) { it.amounts[flow] == units }
   }
 
-  claim if solved.within_margins.bounds[flow].contain(units) {
+  claim if solved.survey_within_margins.bounds[flow].contain(units) {
     solved.figures[flow] is :deduced(shown, _) and shown == units
   }
 
@@ -127,23 +138,27 @@ pub proof fn a_blank_with_only_one_value_is_filled(solved: Solution, flow: Size,
     solved.figures[flow] is :deduced(shown, _) and shown == units
   }
 
-  spec found = solved.as_typed.bounds[flow]
+  spec found = solved.survey_as_typed.bounds[flow]
   some_filling_is_possible(solved)
-  a_limit_is_possible(solved.as_typed, solved.exact, solved.is_unsolved, flow, found.least)
+  a_limit_is_possible(
+    solved.survey_as_typed, solved.links_as_typed, solved.is_unsolved, flow, found.least,
+  )
   match found.most {
-    some(most) => a_limit_is_possible(solved.as_typed, solved.exact, solved.is_unsolved, flow, most)
+    some(most) => a_limit_is_possible(
+      solved.survey_as_typed, solved.links_as_typed, solved.is_unsolved, flow, most,
+    )
     none => any_top_is_passed(
-      solved.as_typed,
-      solved.exact,
+      solved.survey_as_typed,
+      solved.links_as_typed,
       solved.is_unsolved,
       flow,
-      solved.as_typed.example[flow],
+      solved.survey_as_typed.example[flow],
     )
   }
 
-  margins_change_no_balance(solved.exact, solved.links, solved.as_typed.example)
-  bounds_apply_to_all_that_is_possible(solved, flow, solved.as_typed.example)
-  a_range_leaves_out_no_possible_value(solved, flow, solved.as_typed.example)
+  margins_change_no_balance(solved.links_as_typed, solved.links, solved.survey_as_typed.example)
+  bounds_apply_to_all_that_is_possible(solved, flow, solved.survey_as_typed.example)
+  a_range_leaves_out_no_possible_value(solved, flow, solved.survey_as_typed.example)
 }
 
 // Nobody is shown an amount or a range that was worked out from a figure that may be wrong.
@@ -173,8 +188,8 @@ pub proof fn a_solved_junction_balances_or_is_named(
     or names(solved.contradictions, junction)
     or names(solved.gaps, junction)
 
-  only_its_own_flows_count(solved.links, junction, shown, solved.as_typed.example)
-  margins_change_no_balance(solved.exact, solved.links, solved.as_typed.example)
+  only_its_own_flows_count(solved.links, junction, shown, solved.survey_as_typed.example)
+  margins_change_no_balance(solved.links_as_typed, solved.links, solved.survey_as_typed.example)
   prove every index, found in solved.mismatches {
     if found.group.has(junction) {
       names(solved.contradictions, junction) or names(solved.gaps, junction)
@@ -208,11 +223,11 @@ pub proof fn a_gap_balances_only_within_its_margins(solved: Solution, index: Siz
   require index < solved.gaps.size
 
   spec gap = solved.gaps[index]
-  claim not allows(solved.exact, gap.group, amounts)
+  claim not allows(solved.links_as_typed, gap.group, amounts)
   claim allows(solved.links, gap.group, solved.example)
   claim every junction in gap.group { not names(solved.contradictions, junction) }
 
-  no_filling_if_short(solved.exact, gap.group, gap.short, amounts)
+  no_filling_if_short(solved.links_as_typed, gap.group, gap.short, amounts)
 }
 
 // Without accuracies there's just one kind of possible filling, and every mismatch is a
@@ -260,7 +275,7 @@ pub proof fn a_drawn_junction_passes_on_all_that_enters(study: Study, id: PlaceI
     == study.findings.sum(it => if it.route.from == id { it.figure.units() else 0 } else { 0 })
 
   spec links = study.solution.links
-  spec example = study.solution.as_typed.example
+  spec example = study.solution.survey_as_typed.example
   a_solved_junction_balances_or_is_named(study.solution, id, example)
   totals_agree(study.findings, links, example, id, links.size)
 }
@@ -278,7 +293,7 @@ pub proof fn a_total_is_the_only_possible_one(study: Study, id: PlaceId, amounts
       and (study.diagram.kind_of(id) == Kind.destination or leaving == total)
   }
 
-  spec links = study.solution.exact
+  spec links = study.solution.links_as_typed
   a_known_side_adds_up(study, id, :enters, amounts)
   a_known_side_adds_up(study, id, :leaves, amounts)
   if study.diagram.kind_of(id) == Kind.junction {
@@ -334,6 +349,6 @@ pub proof fn only_drawn_junctions_are_in_gaps(study: Study, index: Size) {
   claim every id in gap.group { id != outside and study.diagram.kind_of(id) == Kind.junction }
 
   prove study.solution.mismatches.has(gap)
-  a_figure_crosses_if_short(study.solution.exact, gap.group, gap.short)
-  every_member_has_a_flow(study.solution.exact, gap.group)
+  a_figure_crosses_if_short(study.solution.links_as_typed, gap.group, gap.short)
+  every_member_has_a_flow(study.solution.links_as_typed, gap.group)
 }

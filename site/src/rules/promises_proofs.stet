@@ -7,8 +7,10 @@ proof fn nothing_rests_on_a_junction_in_doubt(solved: Solution, flow: Size) {
   }
 
   if solved.figures[flow].range() is not none {
-    nothing_rests_on_an_excuse(solved.within_margins, solved.links, solved.is_doubtful, flow)
-    nothing_rests_on_an_excuse(solved.as_typed, solved.exact, solved.is_unsolved, flow)
+    nothing_rests_on_an_excuse(solved.survey_within_margins, solved.links, solved.is_doubtful, flow)
+    nothing_rests_on_an_excuse(
+      solved.survey_as_typed, solved.links_as_typed, solved.is_unsolved, flow,
+    )
   }
 }
 
@@ -169,6 +171,6 @@ proof fn known_sides_agree(study: Study, id: PlaceId) {
   }
 
   some_filling_is_possible(study.solution)
-  a_total_is_the_only_possible_one(study, id, study.solution.as_typed.example)
-  a_known_side_adds_up(study, id, :leaves, study.solution.as_typed.example)
+  a_total_is_the_only_possible_one(study, id, study.solution.survey_as_typed.example)
+  a_known_side_adds_up(study, id, :leaves, study.solution.survey_as_typed.example)
 }

@@ -12,7 +12,9 @@ pub data BadRow { number: Int, reason: Text }
 pub data Entry { number: Int, from: Text, to: Text, typed: Amount?, accuracy: Accuracy? }
 
 data Row { number: Int, cells: List<Text> }
-data Reading { separator: csv.Separator, rows: List<Row> }
+
+// One way to split a sheet into cells.
+data Split { separator: csv.Separator, rows: List<Row> }
 
 // Only the page's own table has a column for `status`. There's none for `amount` if the third and
 // last has the accuracies.
@@ -62,14 +64,14 @@ fn split(text: Str, separator: csv.Separator) -> (List<Row>, Int?) {
 // Under the wrong separator, an amount could pass for the end of a name. So this looks for the one
 // that gives headings or amounts, and failing that, for one that isn't just punctuation.
 fn separator_of(text: Str) -> csv.Separator {
-  readings = separators.map(separator => Reading { separator, rows: split(text, separator).0 })
-  if readings.first_where(it => starts_with_headings(it.rows)) is some(headed) {
+  splits = separators.map(separator => Split { separator, rows: split(text, separator).0 })
+  if splits.first_where(it => starts_with_headings(it.rows)) is some(headed) {
     return headed.separator
   }
 
-  var likely = readings.filter(it => it.first_row_with_amount() is not none)
+  var likely = splits.filter(it => it.first_row_with_amount() is not none)
   if text.has('\t') {
-    tabbed = Reading { separator: '\t', rows: split(text, '\t').0 }
+    tabbed = Split { separator: '\t', rows: split(text, '\t').0 }
     if starts_with_headings(tabbed.rows) or tabbed.first_row_with_amount() is not none {
       return '\t'
     }
@@ -78,7 +80,7 @@ fn separator_of(text: Str) -> csv.Separator {
   }
 
   match likely {
-    [] => readings.min_by(it => it.oddness())?.separator else panic("there are separators")
+    [] => splits.min_by(it => it.oddness())?.separator else panic("there are separators")
     [only] => only.separator
     [_, rival, ..] => fail BadRow {
       number: rival.first_row_with_amount() else panic("it was chosen for having one"),
@@ -87,12 +89,12 @@ fn separator_of(text: Str) -> csv.Separator {
   }
 }
 
-fn Reading.first_row_with_amount(self) -> Int? {
+fn Split.first_row_with_amount(self) -> Int? {
   @rows.first_where(row => starts_with_number(row.cell(2)))?.number
 }
 
 // Fewer rows that split count against a separator, and then more spaces that follow it.
-fn Reading.oddness(self) -> (Int, Int) {
+fn Split.oddness(self) -> (Int, Int) {
   (
     -@rows.count(row => row.cells.size > 1),
     @rows.sum(row => row.cells.count(cell => cell.starts_with(" "))),

@@ -116,7 +116,7 @@ fn Sheet.meaning(self) -> List<(Text, Text, Int?)> {
   )
 }
 
-fn reading(text: Str) -> List<(Text, Text, Int?)> {
+fn flows_in(text: Str) -> List<(Text, Text, Int?)> {
   read_entries(text).map(entry => (copy entry.from, copy entry.to, entry.typed?.units))
 }
 
@@ -129,9 +129,9 @@ test "a plainly written sheet is read exactly, whatever its columns and separato
   has_two_accuracies = sheet.headings is some(headings)
     and (headings.before + headings.after).count(it => it == :accuracy) > 1
   if is_unclear or has_two_accuracies {
-    expect reading(sheet.text(:plain)) fails BadRow { .. }
+    expect flows_in(sheet.text(:plain)) fails BadRow { .. }
   } else {
-    expect reading(sheet.text(:plain)) == sheet.meaning()
+    expect flows_in(sheet.text(:plain)) == sheet.meaning()
   }
 }
 
@@ -142,7 +142,7 @@ test "a carelessly written sheet is read as it was meant, or else refused" (
   for notation in Notation.all {
     // Only semicolons hint that 1.200 may not be what it says.
     if notation == :grouped_by_points and sheet.mark != :semicolon { continue }
-    entries = reading(sheet.text(notation, quotes_amounts)) catch _ { continue }
+    entries = flows_in(sheet.text(notation, quotes_amounts)) catch _ { continue }
     expect entries == sheet.meaning()
   }
 }
@@ -156,9 +156,9 @@ test "clutter round the amounts never gets a sheet misread, whatever their headi
     // Between tabs, another tab begins another cell.
     if clutter == :lined_up and sheet.mark == :tab { continue }
     var text = sheet.text(if is_grouped { :grouped } else { :plain }, quotes_amounts, clutter)
-    expect (reading(text) catch _ { sheet.meaning() }) == sheet.meaning()
+    expect (flows_in(text) catch _ { sheet.meaning() }) == sheet.meaning()
     text = text.replace("Amount", "Volume")
-    expect (reading(text) catch _ { sheet.meaning() }) == sheet.meaning()
+    expect (flows_in(text) catch _ { sheet.meaning() }) == sheet.meaning()
   }
 }
 
@@ -249,7 +249,7 @@ test "a unit or a stray tab doesn't hide an amount" {
 }
 
 test "pasted cells may have an inch mark, and lines may end as an old Mac's do" {
-  expect reading("Well\t6\" main\t5") == [("Well", `6" main`, some(50_000))]
+  expect flows_in("Well\t6\" main\t5") == [("Well", `6" main`, some(50_000))]
   expect amounts("Well,Tank,5\rTank,Drain\r") == [some(5), none]
 }
 

@@ -1,11 +1,11 @@
 // Works out all that can be said about each flow.
 import ./bounds { Bounds }
-import ./contradiction { Mismatch, are_all_the_contradictions, find_contradictions, names }
 import ./doubt { doubt_is_shared, doubtful_junctions, marks_the_doubt }
 import ./excuses {
   balances_all_but, drops_the_margins, excuses, still_falls_short, the_rest_must_balance,
 }
 import ./group { falls_short, is_short }
+import ./mismatch { Mismatch, are_all_the_mismatches, find_mismatches, names }
 import ./network { Link, Node, Units, are_joined_by, balances, is_filling, node_count }
 import ./survey { Survey }
 import ./trial { Trial }
@@ -21,7 +21,7 @@ pub type Figure =
 pub type Solution {
   pub readonly links: List<Link>,
   // The same flows with no margins, and the groups that those can't balance.
-  pub readonly exact: List<Link>,
+  pub readonly links_as_typed: List<Link>,
   pub readonly mismatches: List<Mismatch>,
   pub readonly figures: List<Figure>,
   pub readonly contradictions: List<Mismatch>,
@@ -33,20 +33,22 @@ pub type Solution {
   // One way to fill every flow within its margin, which is never shown.
   pub readonly example: List<Units>,
   // The first of these gives the ranges, and the second the deduced amounts.
-  pub readonly within_margins: Survey,
-  pub readonly as_typed: Survey,
+  pub readonly survey_within_margins: Survey,
+  pub readonly survey_as_typed: Survey,
 }
-  claim @figures.size == @links.size and drops_the_margins(@exact, @links)
-  claim are_all_the_contradictions(@links, @contradictions, @example)
-  claim are_all_the_contradictions(@exact, @mismatches, @as_typed.example)
+  claim @figures.size == @links.size and drops_the_margins(@links_as_typed, @links)
+  claim are_all_the_mismatches(@links, @contradictions, @example)
+  claim are_all_the_mismatches(@links_as_typed, @mismatches, @survey_as_typed.example)
   claim are_the_gaps(@gaps, @mismatches, @contradictions)
   claim marks_the_doubt(@links, @contradictions, @is_doubtful)
   claim @is_unsolved.size == node_count and every node in 0..node_count {
     @is_unsolved[node] == (@is_doubtful[node] or names(@gaps, node))
   }
-  claim excuses(@within_margins.links, @links, @is_doubtful)
-  claim excuses(@as_typed.links, @exact, @is_unsolved)
-  claim every flow, figure in @figures { figure.is_sound(@links, flow, @as_typed, @within_margins) }
+  claim excuses(@survey_within_margins.links, @links, @is_doubtful)
+  claim excuses(@survey_as_typed.links, @links_as_typed, @is_unsolved)
+  claim every flow, figure in @figures {
+    figure.is_sound(@links, flow, @survey_as_typed, @survey_within_margins)
+  }
   claim every flow, link in @links {
     (@figures[flow] is :on_hold)
       == (link.typed is none and (@is_doubtful[link.from] or @is_doubtful[link.to]))
@@ -70,7 +72,7 @@ pub spec fn Solution.is_possible(self, amounts: [Int]) -> Bool {
 
 // This kind keeps every reading just as it was typed, and so can't be asked to balance the gaps.
 pub spec fn Solution.is_possible_as_typed(self, amounts: [Int]) -> Bool {
-  balances_all_but(@exact, @is_unsolved, amounts)
+  balances_all_but(@links_as_typed, @is_unsolved, amounts)
 }
 
 // Unlike a List's amounts, these needn't fit in 64 bits.
@@ -87,12 +89,12 @@ pub spec fn Solution.rests_on(self, flow: Size, junction: Node) -> Bool {
   require flow < @links.size
 
   @figures[flow].range() is some(range)
-    and (range.rest_on(junction) or @as_typed.bounds[flow].rest_on(junction))
+    and (range.rest_on(junction) or @survey_as_typed.bounds[flow].rest_on(junction))
 }
 
 // What the readings as typed would make a blank, if that's outside its range.
 pub fn Solution.refused_value(self, flow: Size) -> Int? {
-  if @figures[flow] is :open(_) { @as_typed.only_value(flow) } else { none }
+  if @figures[flow] is :open(_) { @survey_as_typed.only_value(flow) } else { none }
 }
 
 pub fn Figure.range(self) -> Bounds? {
@@ -126,9 +128,9 @@ pub fn Figure.width(self) -> Int? {
 pub fn solve(links: [Link]) -> Solution {
   claim result.links == links
 
-  exact = links.map(link => link.as_typed())
-  first = Trial(exact)
-  mismatches = find_contradictions(exact, first)
+  links_as_typed = links.map(link => link.as_typed())
+  first = Trial(links_as_typed)
+  mismatches = find_mismatches(links_as_typed, first)
   prove every found in mismatches { are_joined_by(:loose_flows, links, found.group) }
 
   (contradictions, example) = beyond_the_margins(links, mismatches)
@@ -144,16 +146,20 @@ pub fn solve(links: [Link]) -> Solution {
     doubt_is_shared(links, is_doubtful, found.group)
   }
 
-  solvable = excusing(exact, is_unsolved)
-  proof the_rest_must_balance(solvable, exact, is_unsolved, first.amounts)
-  as_typed = Survey(solvable, first.amounts)
+  solvable = excusing(links_as_typed, is_unsolved)
+  proof the_rest_must_balance(solvable, links_as_typed, is_unsolved, first.amounts)
+  survey_as_typed = Survey(solvable, first.amounts)
 
   // Every named junction is in doubt, so the example balances all the rest.
   trusted = excusing(links, is_doubtful)
   proof the_rest_must_balance(trusted, links, is_doubtful, example)
 
   // With no margins, a second survey would only repeat the first.
-  within_margins = if trusted == as_typed.links { copy as_typed } else { Survey(trusted, example) }
+  survey_within_margins = if trusted == survey_as_typed.links {
+    copy survey_as_typed
+  } else {
+    Survey(trusted, example)
+  }
 
   var figures = List<Figure>()
   for flow, link in links {
@@ -161,13 +167,13 @@ pub fn solve(links: [Link]) -> Solution {
     figures.push(match link.typed {
       some(units) => :typed(units)
       none if is_held => :on_hold
-      none => deduce(as_typed.only_value(flow), within_margins.bounds[flow])
+      none => deduce(survey_as_typed.only_value(flow), survey_within_margins.bounds[flow])
     })
   }
 
   Solution {
     links,
-    exact,
+    links_as_typed,
     mismatches,
     figures,
     contradictions,
@@ -175,8 +181,8 @@ pub fn solve(links: [Link]) -> Solution {
     is_doubtful,
     is_unsolved,
     example,
-    within_margins,
-    as_typed,
+    survey_within_margins,
+    survey_as_typed,
   }
 }
 
@@ -185,13 +191,13 @@ pub fn solve(links: [Link]) -> Solution {
 // otherwise pass its trouble on to its neighbors, and name them too.
 fn beyond_the_margins(links: [Link], mismatches: [Mismatch]) -> (List<Mismatch>, List<Units>) {
   proved require every found in mismatches { are_joined_by(:loose_flows, links, found.group) }
-  claim are_all_the_contradictions(links, result.0, result.1)
+  claim are_all_the_mismatches(links, result.0, result.1)
 
   plain = mismatches.filter(it => falls_short(links, it.group, it.short))
   is_named = List.filled_by(node_count, node => names(plain, node))
   rest = excusing(links, is_named)
   trial = Trial(rest)
-  others = find_contradictions(rest, trial)
+  others = find_mismatches(rest, trial)
 
   prove every found in others {
     are_joined_by(:loose_flows, links, found.group) and is_short(links, found.group, found.short)

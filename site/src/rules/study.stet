@@ -1,7 +1,7 @@
 // A diagram together with all that follows from it, in the terms that the page shows.
-import ./contradiction { Mismatch }
 import ./diagram { Diagram, Kind, PlaceId, Route }
 import ./group { Crossing, crossing }
+import ./mismatch { Mismatch }
 import ./network { Link, Node, links_of, margin_in, stands_for }
 import ./plan { Measurement, plan_measurements }
 import ./solution { Figure, Solution, solve }

@@ -26,7 +26,7 @@ test "a total is only given if it's the true one, and what comes in goes out" (s
     var expected = 0
     for flow, route in study.diagram.flows.keys() {
       end = if place.kind == :source { route.from } else { route.to }
-      if end == id { expected += study.solution.as_typed.example[flow] }
+      if end == id { expected += study.solution.survey_as_typed.example[flow] }
     }
 
     expect total == expected

@@ -103,7 +103,7 @@ fn Trial.send(edit self, path: [Step], way: Crossing, units: Units) {
 }
 
 // The junctions that share an unbalanced one's trouble. Those that compete for the same flows are
-// put together, so that the group's totals show the whole gap.
+// put together, so that the group's totals show the whole mismatch.
 pub fn Trial.stuck_group(self, junction: Node, way: Crossing) -> Group {
   claim result.has(junction) and are_joined_by(:loose_flows, @links, result)
 

@@ -1,6 +1,6 @@
 // The panel that says how far the figures go, where they disagree and what to measure next.
 import icons { Icon }
-import ../rules/contradiction { Mismatch }
+import ../rules/mismatch { Mismatch }
 import ../rules/plan { Measurement }
 import ../rules/study { Status, Study }
 import ../state/delete_keys

@@ -1,4 +1,5 @@
-// Finds the groups of junctions whose typed totals disagree by more than their margins.
+// Finds the groups of junctions whose typed totals disagree by more than their margins. Given flows
+// with no margins, it also finds those that turn out to be metering gaps.
 import ./group { Crossing, Group, crossing, falls_short, is_short }
 import ./network { Link, Node, are_joined_by, balances, is_filling, node_count, surplus }
 import ./trial { Trial }
@@ -20,11 +21,7 @@ pub fn names(mismatches: [Mismatch], junction: Node) -> Bool {
 }
 
 // Whether each group falls short, and the example balances every junction that's in none of them.
-pub spec fn are_all_the_contradictions(
-  links: [Link],
-  mismatches: [Mismatch],
-  example: [Int],
-) -> Bool {
+pub spec fn are_all_the_mismatches(links: [Link], mismatches: [Mismatch], example: [Int]) -> Bool {
   is_filling(links, example)
     and every found in mismatches { are_joined_by(:loose_flows, links, found.group) }
     and every found in mismatches { is_short(links, found.group, found.short) }
@@ -33,9 +30,9 @@ pub spec fn are_all_the_contradictions(
     }
 }
 
-pub fn find_contradictions(links: [Link], trial: Trial) -> List<Mismatch> {
+pub fn find_mismatches(links: [Link], trial: Trial) -> List<Mismatch> {
   proved require trial.links == links
-  claim are_all_the_contradictions(links, result, trial.amounts)
+  claim are_all_the_mismatches(links, result, trial.amounts)
 
   var found = List<Mismatch>()
   for junction in 1..node_count {

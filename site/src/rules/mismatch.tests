@@ -2,7 +2,7 @@ import ./network { Node }
 import ./sketch { blank, metered, typed }
 
 fn groups(links: [Link]) -> List<List<Node>> {
-  find_contradictions(links, Trial(links)).map(found => found.group.sorted())
+  find_mismatches(links, Trial(links)).map(found => found.group.sorted())
 }
 
 test "a junction whose typed flows disagree is named alone" {
