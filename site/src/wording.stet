@@ -7,7 +7,7 @@ import ./rules/group { Crossing, margin_total, shortfall, typed_total }
 import ./rules/mismatch { Mismatch }
 import ./rules/network { Node }
 import ./rules/solution { Figure }
-import ./rules/study { Study }
+import ./rules/study { Standing, Study }
 
 // A deduced amount is always marked with an equals sign, so that it can't pass for a typed one.
 fn deduced_text(units: Int) -> Text { "= {units_text(units)}" }
@@ -20,14 +20,17 @@ pub fn figure_text(figure: Figure) -> Text {
   }
 }
 
-pub fn total_text(study: Study, id: PlaceId) -> Text {
-  if study.is_contradicted(id) { return "in dispute" }
-  if study.gap_at(id) is some(gap) {
-    return "{if gap.group.size == 1 { "gap" } else { "shared gap" }} {units_text(size_of(study, gap))}"
-  }
+pub fn total_text(study: Study, id: PlaceId) -> Text { standing_text(study, study.standing(id)) }
 
-  total = study.throughput(id) else return "?"
-  if study.has_typed_side(id) { units_text(total) } else { deduced_text(total) }
+pub fn standing_text(study: Study, standing: Standing) -> Text {
+  match standing {
+    :in_dispute => "in dispute"
+    :in_gap(gap) if gap.group.size == 1 => "gap {units_text(size_of(study, gap))}"
+    :in_gap(gap) => "shared gap {units_text(size_of(study, gap))}"
+    :unknown => "?"
+    :typed(total) => units_text(total)
+    :deduced(total) => deduced_text(total)
+  }
 }
 
 pub fn range_text(bounds: Bounds) -> Text {

@@ -118,6 +118,16 @@ pub fn Study.dead_ends(self) -> List<DeadEnd> {
   found
 }
 
+// What the page can say of a place's total.
+pub type Standing = in_dispute | in_gap(Mismatch) | unknown | typed(Int) | deduced(Int)
+
+pub fn Study.standing(self, id: PlaceId) -> Standing {
+  if @is_contradicted(id) { return :in_dispute }
+  if @gap_at(id) is some(gap) { return :in_gap(gap) }
+  total = @throughput(id) else return :unknown
+  if @has_typed_side(id) { :typed(total) } else { :deduced(total) }
+}
+
 // How much passes through a place, if all its flows on one side are known. A junction that's in
 // doubt may not balance, so there both sides have to be known and agree. One in a gap has no total.
 pub fn Study.throughput(self, id: PlaceId) -> Int? {

@@ -4,7 +4,7 @@ import ../layout/sankey { Bar, Ribbon, Sankey, bar_width, letter_width }
 import ../rules/diagram { Kind, PlaceId }
 import ../rules/study { Finding, Study }
 import ../state/selection
-import ../wording { figure_text, range_text, total_text }
+import ../wording { figure_text, range_text, standing_text, total_text }
 
 const colors: List<Literal> = [
   "#2f8fd0", "#27a7b8", "#5f7fe0", "#e0a030", "#45ad7c", "#9a78dc", "#c9803f", "#8aa63c",
@@ -203,9 +203,8 @@ view RibbonLabel(finding: Finding, ribbon: Ribbon) {
 
 view PlaceBar(study: Study, bar: Bar) {
   live place = study.diagram.place(bar.id)
-  live is_contradicted = study.is_contradicted(bar.id)
-  live is_deduced = study.throughput(bar.id) is not none and not study.has_typed_side(bar.id)
-  live color = if @is_contradicted {
+  live standing = study.standing(bar.id)
+  live color = if @standing is :in_dispute {
     alarm
   } else if @place.kind == :destination {
     slate
@@ -230,9 +229,9 @@ view PlaceBar(study: Study, bar: Bar) {
       x={x}
       y={y + 15.0}
       fill-opacity="0.75"
-      font-style={if @is_deduced { "italic" } else { "normal" }}
+      font-style={if @standing is :deduced(_) { "italic" } else { "normal" }}
     >
-      {total_text(study, bar.id)}
+      {standing_text(study, @standing)}
     </text>
   </g>
 }

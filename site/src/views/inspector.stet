@@ -58,17 +58,19 @@ view FlowDetails(study: Study, route: Route) {
   </Details>
 }
 
-fn balance_text(study: Study, id: PlaceId) -> Text {
-  if study.is_contradicted(id) { return "It's part of a contradiction." }
-  if study.gap_at(id) is some(gap) {
-    return "{gap_title(study.diagram, gap)}. {mismatch_text(study, gap)}"
-  }
+table verb_for(kind: Kind) -> Str {
+  :source      => "supplies"
+  :junction    => "passes on"
+  :destination => "receives"
+}
 
-  total = with_unit(study.diagram, study.throughput(id) else return "Its total isn't known yet.")
-  match study.diagram.place(id).kind {
-    :source => "It supplies {total}."
-    :junction => "It passes on {total}."
-    :destination => "It receives {total}."
+fn balance_text(study: Study, id: PlaceId) -> Text {
+  match study.standing(id) {
+    :in_dispute => "It's part of a contradiction."
+    :in_gap(gap) => "{gap_title(study.diagram, gap)}. {mismatch_text(study, gap)}"
+    :unknown => "Its total isn't known yet."
+    :typed(total) | :deduced(total) =>
+      "It {verb_for(study.diagram.place(id).kind)} {with_unit(study.diagram, total)}."
   }
 }
 
