@@ -14,10 +14,8 @@ const slate: Literal = "#64748b"
 const alarm: Literal = "#e0443e"
 const least_margin = 138.0
 const heading_height = 52.0
-const legend_gap = 44.0
-const legend_height = 32.0
-const legend_row = 24.0
-const gap_note_height = 42.0
+const space_above_key = 44.0
+const space_below_key = 8.0
 
 fn color_of(id: PlaceId) -> Literal { colors[(id - 1) % colors.size] }
 
@@ -68,14 +66,9 @@ pub view Chart(study: Study) {
   live margins = margins_for(study, @chart)
   live heading_width = 58.0 + 1.4 * width_of(study.diagram.title) + width_of(study.diagram.unit)
   live width = max(@margins.0 + @chart.width + @margins.1, max(@heading_width, 640.0))
-  live has_pale = study.findings.any(is_pale)
-  live legend_top = heading_height + @chart.height + legend_gap
-  live has_gaps = not study.solution.gaps.is_empty()
-  live gap_note_top = legend_row + if @has_pale { legend_row } else { 0.0 }
-  live height = @legend_top
-    + legend_height
-    + (if @has_pale { legend_row } else { 0.0 })
-    + (if @has_gaps { gap_note_height } else { 0.0 })
+  live notes = Note.all.filter(note => note.is_needed(study))
+  live key_top = heading_height + @chart.height + space_above_key
+  live height = @key_top + key_height(@notes) + space_below_key
 
   <svg
     id="chart"
@@ -119,10 +112,7 @@ pub view Chart(study: Study) {
         }
       </g>
     </g>
-    <g font-size="13" transform="translate(24 {@legend_top})">
-      <Legend has_disputes={study.count(:disputed) > 0} has_pale={@has_pale}/>
-      if @has_gaps { <GapNote top={@gap_note_top}/> }
-    </g>
+    <Key top={@key_top} notes={@notes} has_disputes={study.count(:disputed) > 0}/>
   </svg>
 }
 
@@ -236,7 +226,37 @@ view PlaceBar(study: Study, bar: Bar) {
   </g>
 }
 
-view Legend(has_disputes: Bool, has_pale: Bool) {
+// The key is a row of swatches, and below that, each of these notes that the chart needs.
+table Note    | height: F64 {
+  pale_ribbon | 24.0
+  gap         | 42.0
+}
+
+const swatches_height = 24.0
+
+fn Note.is_needed(self, study: Study) -> Bool {
+  match self {
+    :pale_ribbon => study.findings.any(is_pale)
+    :gap => not study.solution.gaps.is_empty()
+  }
+}
+
+fn key_height(notes: [Note]) -> F64 { swatches_height + notes.sum(note => note.height) }
+
+view Key(top: F64, notes: [Note], has_disputes: Bool) {
+  <g font-size="13" transform="translate(24 {top})">
+    <Swatches has_disputes={has_disputes}/>
+    for i, note in notes key note {
+      note_top = key_height(notes[..i])
+      match note {
+        :pale_ribbon => <PaleNote top={note_top}/>
+        :gap => <GapNote top={note_top}/>
+      }
+    }
+  </g>
+}
+
+view Swatches(has_disputes: Bool) {
   <rect width="30" height="14" fill={slate} fill-opacity="0.5"/>
   <text x="38" y="12">"Typed"</text>
   <rect x="104" width="30" height="14" fill={slate} fill-opacity="0.5"/>
@@ -248,14 +268,15 @@ view Legend(has_disputes: Bool, has_pale: Bool) {
     <rect x="452" width="30" height="14" fill={alarm} fill-opacity="0.5"/>
     <text x="490" y="12">"Disputed"</text>
   }
-  if has_pale {
-    <g transform="translate(0 {legend_row})">
-      <PaleShape outline="M 0,0 h 30 v 14 h -30 Z"/>
-      <text x="38" y="12">
-        "Unknown, drawn as wide as the least that it can be, and labelled with its range"
-      </text>
-    </g>
-  }
+}
+
+view PaleNote(top: F64) {
+  <g transform="translate(0 {top})">
+    <PaleShape outline="M 0,0 h 30 v 14 h -30 Z"/>
+    <text x="38" y="12">
+      "Unknown, drawn as wide as the least that it can be, and labelled with its range"
+    </text>
+  </g>
 }
 
 // It takes two lines, since one wouldn't fit the narrowest chart.
