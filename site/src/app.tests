@@ -1,7 +1,34 @@
 import test_tabs { css, open_tab }
-import ./helpers { amount, card, enter, open_rows, open_rows_at, save_elsewhere }
+import ./helpers {
+  amount, card, enter, open_rows, open_rows_at, paste_rows, press_keys, save_elsewhere,
+}
 
 with test_tabs
+
+test "README.md's example runs as shown" {
+  tab = open_tab("/")
+  paste_rows(tab, "Mains,Tank,100\nTank,Kitchen,60\nTank,Garden\nTank,Leak\nKitchen,Drain")
+  expect ["Kitchen → Drain", "Tank → Garden", "Tank → Leak"].map(flow => amount(tab, flow))
+    == ["= 60", "?", "?"]
+  expect tab.texts(css(".plan li div"))
+    == ["Tank → Garden Could be 0 to 40. Also settles Tank → Leak."]
+
+  enter(tab, "Reading of Tank → Garden", "25")
+  expect amount(tab, "Tank → Leak") == "= 15" and tab.is_visible("Every flow is known")
+
+  tab.click("Amount of Kitchen → Drain")
+  press_keys(tab, "7 0 enter")
+  expect tab.texts(css(".disagreement :is(h3, p)")) == [
+    "Kitchen doesn't balance",
+    "The figures have 60 going in and 70 coming out, so 10 comes from nowhere.",
+  ]
+  expect amount(tab, "Tank → Kitchen") == "60" and amount(tab, "Kitchen → Drain") == "70"
+
+  tab.click("Undo")
+  tab.click("Chart")
+  expect tab.texts(css(".ribbon-label")) == ["100", "60", "25", "= 15", "= 60"]
+  expect tab.count(css(".hatched")) == 2 and tab.count(css(".deduced .hatched")) == 2
+}
 
 test "a site can be drawn from nothing, and becomes a chart" {
   tab = open_rows("")
